@@ -1,0 +1,63 @@
+// Whole numbers, kept as their prime factors, and the trade that two of them make when they meet.
+import big
+import ./primes { Prime, PrimeSet, prime_count, primes }
+
+// `powers` says how many times each prime divides the number. Kept this way, a least common
+// multiple can't overflow, however large it gets.
+pub data Number { powers: [u8; prime_count] }
+
+// Clear water, which has no factors.
+pub const one = Number { powers: [0; prime_count] }
+
+// It's none if the value is below 1, or has a prime factor over 100.
+pub fn Number.of(value: Int) -> Number? {
+  if value < 1 { return none }
+  var number = one, rest = value
+  for prime in 0..prime_count {
+    while rest % primes[prime] == 0 {
+      rest /= primes[prime]
+      number.powers[prime] += 1
+    }
+  }
+
+  if rest == 1 { number } else { none }
+}
+
+pub fn Number.value(self) -> big.Nat {
+  var product = big.Nat.from_u64(1)
+  for prime in 0..prime_count {
+    if @powers[prime] == 0 { continue }
+    product = product.mul(big.Nat.from_u64(u64(primes[prime])).pow(@powers[prime]))
+  }
+
+  product
+}
+
+// Of the primes that are `open`, the upper number keeps the smaller power and the lower one takes
+// the larger. When all are open, that leaves their greatest common divisor above and their least
+// common multiple below. Returns whether anything moved.
+pub fn trade(edit upper: Number, edit lower: Number, open: PrimeSet) -> Bool {
+  claim every prime: Prime {
+    (above, below) = (old upper.powers[prime], old lower.powers[prime])
+    if open.has(prime) {
+      upper.powers[prime] == min(above, below) and lower.powers[prime] == max(above, below)
+    } else {
+      upper.powers[prime] == above and lower.powers[prime] == below
+    }
+  }
+
+  claim result == (upper != old upper)
+
+  // Equal numbers never change each other.
+  claim if old upper == old lower { upper == old upper and lower == old lower }
+
+  var has_moved = false
+  for prime in 0..prime_count {
+    if upper.powers[prime] > lower.powers[prime] and open.has(prime) {
+      swap(edit upper.powers[prime], edit lower.powers[prime])
+      has_moved = true
+    }
+  }
+
+  has_moved
+}

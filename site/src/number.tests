@@ -1,0 +1,31 @@
+import ./primes { all_primes, no_primes }
+
+// The values that two cells hold after they meet.
+fn after_trade(above: Int, below: Int, open: PrimeSet) -> (Text, Text) {
+  var upper = Number.of(above) else panic("can't pour {above}")
+  var lower = Number.of(below) else panic("can't pour {below}")
+  _ = trade(edit upper, edit lower, open)
+  ("{upper.value()}", "{lower.value()}")
+}
+
+test "any two numbers up to 100 trade to their gcd and their lcm" {
+  for above in 1..=100 {
+    for below in 1..=100 {
+      gcd = above.gcd(below)
+      expect after_trade(above, below, all_primes) == ("{gcd}", "{above * below / gcd}")
+    }
+  }
+}
+
+test "only the open primes are traded" {
+  expect after_trade(60, 1, PrimeSet.of([2, 5])) == ("3", "20")
+  expect after_trade(60, 1, no_primes) == ("60", "1")
+}
+
+test "a number with a prime factor over 100 is refused, and so is one below 1" {
+  for value in [101, 202, 9973, 0, -6] { expect Number.of(value) is none }
+}
+
+test "a value can be far too large for 64 bits" {
+  expect "{Number { powers: [1; prime_count] }.value()}" == "2305567963945518424753102147331756070"
+}
