@@ -1,0 +1,44 @@
+// How the tank's cells are laid out. They're hexagons that stand in columns, with each odd column
+// half a cell lower than the even ones. So of two neighbors, one is always the upper, and a line of
+// cells has no corners to leak through.
+
+pub const columns = 108
+pub const rows = 66
+pub const cell_count = columns * rows
+
+pub type Column = Int where 0 <= it < columns
+pub type Row = Int where 0 <= it < rows
+
+// Cells are numbered along each row, from the top left.
+pub type Spot = Int where 0 <= it < cell_count
+
+// The three ways to a lower neighbor.
+pub type Way = down | left | right
+
+pub fn spot(column: Column, row: Row) -> Spot { row * columns + column }
+pub fn column_of(at: Spot) -> Column { at % columns }
+pub fn row_of(at: Spot) -> Row { at / columns }
+
+// How far a cell is below the highest ones, in half cells.
+pub fn depth_of(at: Spot) -> Int { 2 * row_of(at) + column_of(at) % 2 }
+
+// It's none at the tank's floor and sides.
+pub fn below(at: Spot, way: Way) -> Spot? {
+  claim if result is some(lower) {
+    depth_of(lower) - depth_of(at) == (if way == :down { 2 } else { 1 })
+      and column_of(lower) - column_of(at) == match way {
+        :down => 0
+        :left => -1
+        :right => 1
+      }
+  }
+
+  (column, row) = (column_of(at), row_of(at))
+  (to_column, to_row) = match way {
+    :down => (column, row + 1)
+    :left => (column - 1, row + column % 2)
+    :right => (column + 1, row + column % 2)
+  }
+
+  spot(try Column.of(to_column), try Row.of(to_row))
+}
