@@ -2,40 +2,52 @@
 // methods, so its rules hold whatever they do.
 import random { Rng }
 import ./honeycomb { Spot, Way, below, cell_count, columns, rows, spot }
+import ./laws { are_sieves_tight, count_of }
 import ./number { Number, one, trade }
-import ./primes { Prime, all_primes, prime_count }
+import ./primes { Prime, PrimeSet, all_primes, prime_count }
 
 // One time in this many, a cell tries the sides before it tries straight down, so streams fan out.
 const wander_odds = 12
 
-pub type Tank { pub readonly numbers: List<Number>, pub readonly counts: [Int; prime_count] }
-  where numbers.size == cell_count
+// `passes` has the primes that can go into or out of each cell. That's all of them in open water,
+// some in a sieve, and none in a wall.
+pub type Tank {
+  pub readonly numbers: List<Number>,
+  pub readonly passes: List<PrimeSet>,
+  pub readonly counts: [Int; prime_count],
+} where numbers.size == cell_count and passes.size == cell_count
   // The ledger is exact: `counts` has how many of each prime factor there are in all the cells.
   claim every prime: Prime { @counts[prime] == count_of(prime, @numbers) }
 
-pub spec fn count_of(prime: Prime, numbers: [Number]) -> Int {
-  numbers.sum(number => Int(number.powers[prime]))
+pub fn Tank.new() -> Tank {
+  Tank {
+    numbers: List.filled(cell_count, one),
+    passes: List.filled(cell_count, all_primes),
+    counts: [0; prime_count],
+  }
 }
 
-pub fn Tank.new() -> Tank {
-  Tank { numbers: List.filled(cell_count, one), counts: [0; prime_count] }
+pub fn Tank.is_clear(self, at: Spot) -> Bool { @numbers[at] == one and @passes[at] == all_primes }
+
+// Makes a cell a sieve, or with `all_primes` open water again. Any factors there that the sieve
+// doesn't pass are caught in its mesh.
+pub fn Tank.set_sieve(edit self, at: Spot, passes: PrimeSet) {
+  claim @numbers == old @numbers and @passes == (old @passes).with_item_at(at, passes)
+
+  @passes[at] = passes
 }
 
 // Puts a number in a cell, if the cell is clear.
 pub fn Tank.pour(edit self, at: Spot, number: Number) {
-  claim @numbers
-    == if (old @numbers)[at] == one {
-      (old @numbers).with_item_at(at, number)
-    } else {
-      old @numbers
-    }
+  spec poured = if old @is_clear(at) { number } else { old @numbers[at] }
+  claim @numbers == (old @numbers).with_item_at(at, poured) and @passes == old @passes
 
-  if @numbers[at] == one { @replace(at, number) }
+  if @is_clear(at) { @replace(at, number) }
 }
 
 // Takes a cell's number out of the tank.
 pub fn Tank.scoop(edit self, at: Spot) {
-  claim @numbers == (old @numbers).with_item_at(at, one)
+  claim @numbers == (old @numbers).with_item_at(at, one) and @passes == old @passes
 
   @replace(at, one)
 }
@@ -50,7 +62,8 @@ fn Tank.replace(edit self, at: Spot, number: Number) {
 
 // Every cell meets its three lower neighbors. Returns false if none of them had anything to trade.
 pub fn Tank.step(edit self, edit rng: Rng) -> Bool {
-  claim @counts == old @counts
+  claim @counts == old @counts and @passes == old @passes
+  claim are_sieves_tight(old @numbers, @numbers, @passes)
 
   // The lowest cells go first, so that a factor moves only one cell in each step.
   var has_moved = false
@@ -68,12 +81,13 @@ pub fn Tank.step(edit self, edit rng: Rng) -> Bool {
 }
 
 fn Tank.sink(edit self, at: Spot, edit rng: Rng) -> Bool {
-  claim @counts == old @counts
+  claim @counts == old @counts and @passes == old @passes
+  claim are_sieves_tight(old @numbers, @numbers, @passes)
 
   if @numbers[at] == one { return false }
   var has_moved = false
   for way in ways_to_try(edit rng) {
-    if below(at, way) is some(lower) and @meet(at, lower) { has_moved = true }
+    if @meet(at, way) { has_moved = true }
   }
 
   has_moved
@@ -88,13 +102,18 @@ fn ways_to_try(edit rng: Rng) -> [Way; 3] {
   }
 }
 
-fn Tank.meet(edit self, upper: Spot, lower: Spot) -> Bool {
-  proved require upper != lower
-  claim @counts == old @counts
+fn Tank.meet(edit self, upper: Spot, way: Way) -> Bool {
+  claim @counts == old @counts and @passes == old @passes
+  claim are_sieves_tight(old @numbers, @numbers, @passes)
 
-  @numbers.edit_two(
-    upper,
+  lower = below(upper, way) else return false
+  open = @passes[upper].shared_with(@passes[lower])
+  has_moved = @numbers.edit_two(upper, lower, (edit a, edit b) => trade(edit a, edit b, open))
+  proof laws.count_inside_follows(old @numbers, upper, @numbers[upper])
+  proof laws.count_inside_follows(
+    (old @numbers).with_item_at(upper, @numbers[upper]),
     lower,
-    (edit above, edit under) => trade(edit above, edit under, all_primes),
+    @numbers[lower],
   )
+  has_moved
 }

@@ -1,5 +1,5 @@
 import ./helpers { number, settle, value_at }
-import ./honeycomb { column_of, depth_of }
+import ./honeycomb { Row, column_of, depth_of, row_of }
 
 fn filled_spots(tank: Tank) -> List<Spot> {
   List.filled_by(cell_count, at => Spot(at)).filter(at => tank.numbers[at] != one)
@@ -53,4 +53,37 @@ test "the ledger counts what's poured into clear cells, less what's scooped" {
   tank.pour(2, number(9))
   tank.scoop(1)
   expect tank.counts[..4] == [2, 3, 0, 0]
+}
+
+fn lay_shelf(edit tank: Tank, row: Row, passes: [Int]) {
+  for column in 0..columns { tank.set_sieve(spot(column, row), PrimeSet.of(passes)) }
+}
+
+test "shelves of sieves take a number apart" {
+  var tank = Tank()
+  lay_shelf(edit tank, 20, [2, 3])
+  lay_shelf(edit tank, 40, [3, 7])
+  tank.pour(spot(50, 0), number(2 * 2 * 3 * 5 * 7))
+  settle(edit tank)
+  expect filled_spots(tank).map(at => (value_at(tank, at), Int(row_of(at))))
+    == [(35, 19), (4, 39), (3, rows - 1)]
+}
+
+test "nothing can be poured into a sieve" {
+  var tank = Tank()
+  tank.set_sieve(7, PrimeSet.of([2]))
+  tank.pour(7, number(6))
+  expect filled_spots(tank).is_empty()
+}
+
+test "a sieve that's drawn over a number holds what it doesn't pass, until it's erased" {
+  var tank = Tank()
+  tank.pour(spot(50, 10), number(6))
+  tank.set_sieve(spot(50, 10), PrimeSet.of([2]))
+  settle(edit tank)
+  expect value_at(tank, spot(50, 10)) == 3
+
+  tank.set_sieve(spot(50, 10), all_primes)
+  settle(edit tank)
+  expect value_at(tank, spot(50, 10)) == 1 and tank.counts[..2] == [1, 1]
 }
