@@ -5,9 +5,14 @@
 pub const columns = 108
 pub const rows = 66
 pub const cell_count = columns * rows
+pub const depth_count = 2 * rows
+pub const layer_size = columns / 2
 
 pub type Column = Int where 0 <= it < columns
 pub type Row = Int where 0 <= it < rows
+
+// How far a cell is below the highest ones, in half cells.
+pub type Depth = Int where 0 <= it < depth_count
 
 // Cells are numbered along each row, from the top left.
 pub type Spot = Int where 0 <= it < cell_count
@@ -19,8 +24,17 @@ pub fn spot(column: Column, row: Row) -> Spot { row * columns + column }
 pub fn column_of(at: Spot) -> Column { at % columns }
 pub fn row_of(at: Spot) -> Row { at / columns }
 
-// How far a cell is below the highest ones, in half cells.
-pub fn depth_of(at: Spot) -> Int { 2 * row_of(at) + column_of(at) % 2 }
+pub fn depth_of(at: Spot) -> Depth { 2 * row_of(at) + column_of(at) % 2 }
+
+// The cells at one depth are a layer, which has every second column.
+pub fn spot_in_layer(depth: Depth, place: Int) -> Spot {
+  require 0 <= place < layer_size
+  claim every at: Spot {
+    (at == result) == (depth_of(at) == depth and column_of(at) / 2 == place)
+  }
+
+  spot(2 * place + depth % 2, depth / 2)
+}
 
 // It's none at the tank's floor and sides.
 pub fn below(at: Spot, way: Way) -> Spot? {

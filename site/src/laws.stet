@@ -8,6 +8,20 @@ pub spec fn count_of(prime: Prime, numbers: [Number]) -> Int {
   numbers.sum(number => Int(number.powers[prime]))
 }
 
+// Whether a cell has more of some prime than a lower neighbor has, and no sieve is in the way.
+pub spec fn has_spare(upper: Spot, way: Way, numbers: [Number], passes: [PrimeSet]) -> Bool {
+  lower = below(upper, way) else return false
+  numbers.size == cell_count and passes.size == cell_count and any prime: Prime {
+    numbers[upper].powers[prime] > numbers[lower].powers[prime]
+      and passes[upper].has(prime)
+      and passes[lower].has(prime)
+  }
+}
+
+pub spec fn is_settled(at: Spot, numbers: [Number], passes: [PrimeSet]) -> Bool {
+  every way: Way { not has_spare(at, way, numbers, passes) }
+}
+
 // Whether a region is shut to a prime, by sieves all along its border.
 pub spec fn is_sealed(inside: [Bool], prime: Prime, passes: [PrimeSet]) -> Bool {
   inside.size == cell_count and passes.size == cell_count and every upper: Spot {

@@ -1,8 +1,10 @@
 // The tank, which has a number in each cell. Other modules can change it only through these
 // methods, so its rules hold whatever they do.
 import random { Rng }
-import ./honeycomb { Spot, Way, below, cell_count, columns, rows, spot }
-import ./laws { are_sieves_tight, count_of }
+import ./honeycomb {
+  Depth, Spot, Way, below, cell_count, column_of, depth_count, depth_of, layer_size, spot_in_layer,
+}
+import ./laws { are_sieves_tight, count_of, has_spare, is_settled }
 import ./number { Number, one, trade }
 import ./primes { Prime, PrimeSet, all_primes, prime_count }
 
@@ -64,17 +66,42 @@ fn Tank.replace(edit self, at: Spot, number: Number) {
 pub fn Tank.step(edit self, edit rng: Rng) -> Bool {
   claim @counts == old @counts and @passes == old @passes
   claim are_sieves_tight(old @numbers, @numbers, @passes)
+  claim result == not every at: Spot { is_settled(at, old @numbers, @passes) }
+  claim result or @numbers == old @numbers
 
   // The lowest cells go first, so that a factor moves only one cell in each step.
   var has_moved = false
-  for row in reverse 0..rows {
-    for parity in reverse 0..2 {
-      is_leftward = rng.below(2) == 0
-      for k in 0..columns / 2 {
-        column = 2 * (if is_leftward { columns / 2 - 1 - k } else { k }) + parity
-        if @sink(spot(column, row), edit rng) { has_moved = true }
-      }
+  for depth in reverse 0..depth_count {
+    invariant has_moved == not every at: Spot {
+      depth_of(at) < depth or is_settled(at, old @numbers, @passes)
     }
+
+    if @sink_layer(depth, edit rng) { has_moved = true }
+  }
+
+  has_moved
+}
+
+// The cells at one depth go in a random direction, so that heaps don't lean.
+fn Tank.sink_layer(edit self, depth: Depth, edit rng: Rng) -> Bool {
+  claim @counts == old @counts and @passes == old @passes
+  claim are_sieves_tight(old @numbers, @numbers, @passes)
+  claim result == not every at: Spot {
+    depth_of(at) != depth or is_settled(at, old @numbers, @passes)
+  }
+
+  claim result or @numbers == old @numbers
+
+  is_leftward = rng.below(2) == 0
+  var has_moved = false
+  for k in 0..layer_size {
+    invariant has_moved or every at: Spot {
+      turn = if is_leftward { layer_size - 1 - column_of(at) / 2 } else { column_of(at) / 2 }
+      depth_of(at) != depth or turn >= k or is_settled(at, @numbers, @passes)
+    }
+
+    at = spot_in_layer(depth, if is_leftward { layer_size - 1 - k } else { k })
+    if @sink(at, edit rng) { has_moved = true }
   }
 
   has_moved
@@ -83,17 +110,17 @@ pub fn Tank.step(edit self, edit rng: Rng) -> Bool {
 fn Tank.sink(edit self, at: Spot, edit rng: Rng) -> Bool {
   claim @counts == old @counts and @passes == old @passes
   claim are_sieves_tight(old @numbers, @numbers, @passes)
+  claim result == not is_settled(at, old @numbers, @passes)
+  claim result or @numbers == old @numbers
 
   if @numbers[at] == one { return false }
-  var has_moved = false
-  for way in ways_to_try(edit rng) {
-    if @meet(at, way) { has_moved = true }
-  }
-
-  has_moved
+  [first, second, third] = ways_to_try(edit rng)
+  [@meet(at, first), @meet(at, second), @meet(at, third)].has(true)
 }
 
 fn ways_to_try(edit rng: Rng) -> [Way; 3] {
+  claim every way: Way { result.has(way) }
+
   match rng.below(2 * wander_odds) {
     0 => [:left, :down, :right]
     1 => [:right, :down, :left]
@@ -105,6 +132,8 @@ fn ways_to_try(edit rng: Rng) -> [Way; 3] {
 fn Tank.meet(edit self, upper: Spot, way: Way) -> Bool {
   claim @counts == old @counts and @passes == old @passes
   claim are_sieves_tight(old @numbers, @numbers, @passes)
+  claim result == has_spare(upper, way, old @numbers, @passes)
+  claim result or @numbers == old @numbers
 
   lower = below(upper, way) else return false
   open = @passes[upper].shared_with(@passes[lower])

@@ -1,5 +1,5 @@
 import ./helpers { number, settle, value_at }
-import ./honeycomb { Row, column_of, depth_of, row_of }
+import ./honeycomb { Row, columns, row_of, rows, spot }
 
 fn filled_spots(tank: Tank) -> List<Spot> {
   List.filled_by(cell_count, at => Spot(at)).filter(at => tank.numbers[at] != one)
