@@ -4,10 +4,6 @@ import ./honeycomb { Spot, Way, below, cell_count }
 import ./number { Number }
 import ./primes { Prime, PrimeSet }
 
-pub spec fn count_of(prime: Prime, numbers: [Number]) -> Int {
-  numbers.sum(number => Int(number.powers[prime]))
-}
-
 // Whether a cell has more of some prime than a lower neighbor has, and no sieve is in the way.
 pub spec fn has_spare(upper: Spot, way: Way, numbers: [Number], passes: [PrimeSet]) -> Bool {
   lower = below(upper, way) else return false

@@ -1,5 +1,6 @@
 // Whole numbers, kept as their prime factors, and the trade that two of them make when they meet.
 import big
+import ./arithmetic { are_gcd_and_lcm }
 import ./primes { Prime, PrimeSet, prime_count, primes }
 
 // `powers` says how many times each prime divides the number. Kept this way, a least common
@@ -44,6 +45,12 @@ pub fn trade(edit upper: Number, edit lower: Number, open: PrimeSet) -> Bool {
     } else {
       upper.powers[prime] == above and lower.powers[prime] == below
     }
+  }
+
+  claim if every prime: Prime { open.has(prime) } {
+    are_gcd_and_lcm(upper, lower, old upper, old lower)
+  } by {
+    arithmetic.sorted_powers_give_gcd_and_lcm(upper, lower, old upper, old lower)
   }
 
   claim result == (upper != old upper)

@@ -1,10 +1,11 @@
 // The tank, which has a number in each cell. Other modules can change it only through these
 // methods, so its rules hold whatever they do.
 import random { Rng }
+import ./arithmetic { count_of, product_of }
 import ./honeycomb {
   Depth, Spot, Way, below, cell_count, column_of, depth_count, depth_of, layer_size, spot_in_layer,
 }
-import ./laws { are_sieves_tight, count_of, has_spare, is_settled }
+import ./laws { are_sieves_tight, has_spare, is_settled }
 import ./number { Number, one, trade }
 import ./primes { Prime, PrimeSet, all_primes, prime_count }
 
@@ -64,6 +65,11 @@ fn Tank.replace(edit self, at: Spot, number: Number) {
 
 // Every cell meets its three lower neighbors. Returns false if none of them had anything to trade.
 pub fn Tank.step(edit self, edit rng: Rng) -> Bool {
+  claim product_of(@numbers) == product_of(old @numbers) by {
+    arithmetic.counts_give_product(@counts, @numbers)
+    arithmetic.counts_give_product(@counts, old @numbers)
+  }
+
   claim @counts == old @counts and @passes == old @passes
   claim are_sieves_tight(old @numbers, @numbers, @passes)
   claim result == not every at: Spot { is_settled(at, old @numbers, @passes) }
