@@ -2,8 +2,8 @@
 // half a cell lower than the even ones. So of two neighbors, one is always the upper, and a line of
 // cells has no corners to leak through.
 
-pub const columns = 108
-pub const rows = 66
+pub const columns = 112
+pub const rows = 62
 pub const cell_count = columns * rows
 pub const depth_count = 2 * rows
 pub const layer_size = columns / 2

@@ -24,6 +24,17 @@ pub fn Number.of(value: Int) -> Number? {
   if rest == 1 { number } else { none }
 }
 
+// This is much quicker in a browser than `== one`, and each step asks it of every cell.
+pub fn Number.is_one(self) -> Bool {
+  claim result == (self == one)
+
+  for prime in 0..prime_count {
+    if @powers[prime] != 0 { return false }
+  }
+
+  true
+}
+
 pub fn Number.value(self) -> big.Nat {
   var product = big.Nat.from_u64(1)
   for prime in 0..prime_count {

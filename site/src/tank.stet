@@ -119,7 +119,7 @@ fn Tank.sink(edit self, at: Spot, edit rng: Rng) -> Bool {
   claim result == not is_settled(at, old @numbers, @passes)
   claim result or @numbers == old @numbers
 
-  if @numbers[at] == one { return false }
+  if @numbers[at].is_one() { return false }
   [first, second, third] = ways_to_try(edit rng)
   [@meet(at, first), @meet(at, second), @meet(at, third)].has(true)
 }
