@@ -3,13 +3,13 @@ import browser
 import gpu
 import graphics
 import ./picture { Picture }
-import ./world { World }
+import ./scenes { Scene }
 
 const step_seconds = 1.0 / 40.0
 
 var screen: HTMLCanvasElement? = none
 var has_gpu: Bool? = none
-var world = World()
+var world = Scene.springs.build()
 
 // A browser may take its GPU away, as after a long sleep, and then have none for a while.
 task find_gpu {

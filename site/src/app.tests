@@ -1,6 +1,6 @@
 import test_tabs { css, open_blank_tab, wait }
 
-test "a heap of 10s is drawn green, under dark water" with test_tabs {
+test "the first scene has a green heap, under dark water" with test_tabs {
   set_time_limit(120s)
   tab = open_blank_tab()
   tab.add_gpu()

@@ -2,6 +2,7 @@ import random
 import ./honeycomb { Spot }
 import ./number { Number }
 import ./tank { Tank }
+import ./world { World }
 
 pub fn number(value: Int) -> Number { Number.of(value) else panic("can't pour {value}") }
 
@@ -15,4 +16,13 @@ pub fn settle(edit tank: Tank) {
     steps += 1
     expect steps < 5000
   }
+}
+
+pub fn run_until_still(edit world: World) {
+  for _ in 0..10_000 {
+    world.step()
+    if world.is_still { return }
+  }
+
+  panic("the world never came to rest")
 }

@@ -1,17 +1,27 @@
-// The tank, and the four streams that pour into it.
+// The tank, and the taps that hang in it.
 import random { Rng }
-import ./honeycomb { spot }
-import ./number { Number }
 import ./tank { Tank }
+import ./taps { Tap }
 
-pub type World { pub readonly tank: Tank, rng: Rng }
+// `is_still` says that nothing moved or was poured in the last step.
+pub type World {
+  pub tank: Tank,
+  pub taps: List<Tap> = [],
+  pub are_taps_open: Bool = true,
+  pub readonly is_still: Bool = false,
+  rng: Rng,
+}
 
 pub fn World.new() -> World { World { tank: Tank(), rng: random.new(1) } }
 
 pub fn World.step(edit self) {
-  for (column, value) in [(30, 12), (50, 45), (70, 14), (90, 10)] {
-    if Number.of(value) is some(number) { @tank.pour(spot(column, 2), number) }
+  claim if not old @are_taps_open { @tank.counts == old @tank.counts }
+
+  @is_still = not @tank.step(edit @rng)
+  if not @are_taps_open { return }
+  for edit tap in @taps {
+    if tap.drip(edit @tank) { @is_still = false }
   }
 
-  _ = @tank.step(edit @rng)
+  @taps.retain(tap => tap.number() is not none)
 }
