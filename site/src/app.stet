@@ -27,13 +27,14 @@ task find_gpu {
 task play {
   run while @has_gpu == true and @screen is some(canvas)
 
-  var picture = Picture()
+  var picture = Picture(@world)
   var last_frame = await Window.next_frame(), unspent = 0.0
   loop {
     now = await Window.next_frame()
 
     // Steps are all the same length. A hidden tab gets no frames, so the gap is limited.
-    unspent = min(unspent + (now - last_frame) / 1000.0, 4.25 * step_seconds)
+    seconds = min((now - last_frame) / 1000.0, 4 * step_seconds)
+    unspent += seconds
     last_frame = now
     while unspent >= step_seconds {
       @world.step()
@@ -41,7 +42,8 @@ task play {
     }
 
     graphics.resize_to_display(canvas)
-    picture.draw(canvas, @world.tank)
+    picture.follow(@world, F32(seconds))
+    picture.draw(canvas)
   }
 }
 

@@ -1,17 +1,15 @@
-import test_tabs { css, open_blank_tab, wait }
+import shading { vec2 }
+import test_tabs
+import ./screen { look, open_page, place, seen_at }
 
-test "the first scene has a green heap, under dark water" with test_tabs {
+with test_tabs
+
+test "the first screen has water, a sieve, the 3s that it holds, and the 2s that it passed" {
   set_time_limit(120s)
-  tab = open_blank_tab()
-  tab.add_gpu()
-  tab.resize(560, 365)
-  tab.visit("/")
-  tab.set_frame_rate(10)
-  tab.set_gpu_drawing(false)
-  wait(10s)
-  tab.set_gpu_drawing(true)
-  wait(200ms)
-  (heap, water) =
-    (tab.color_at(css("canvas"), 480.0, 345.0), tab.color_at(css("canvas"), 20.0, 30.0))
-  expect heap.g > 100 and heap.g > heap.r and water.g < 40
+  tab = open_page()
+  look(tab)
+  expect seen_at(tab, place(4, 4)) == "dark"
+  expect seen_at(tab, place(13, 19) + vec2(0, 0.38)) == "yellow"
+  expect seen_at(tab, place(16, 18)) == "red"
+  expect seen_at(tab, place(17, 48)) == "yellow"
 }

@@ -37,9 +37,9 @@ pub fn tint_of(number: Number) -> Rgb {
 
   if count == 0 { return black }
   shade = 0.45 + 0.55 * exp((1 - count) * 0.17) - fract(count / 2 + 0.5) * min(count - 1, 3) * 0.035
-  mixed = vec2(sum.y, sum.z) + violet * max(count - 2, 0).pow(1.3) * 0.04
-  hue = away_from_yellow(mixed.normalize_or_zero(), (1 - shade) * 3.5)
-  color = hue * (chroma / count * (0.35 + 0.65 * shade))
+  mixed = vec2(sum.y, sum.z) + violet * max(count - 2, 0).pow(1.3) * 0.075
+  hue = away_from_yellow(mixed.normalize_or_zero(), min((1 - shade) * 4.5, 1.1))
+  color = hue * (chroma / count * (0.45 + 0.6 * shade))
   from_oklab(vec3(sum.x / count * shade, color.x, color.y)).map(saturate)
 }
 

@@ -1,35 +1,87 @@
-// Draws the tank. The numbers are copied to the GPU for each frame, and all the rest happens there.
+// Draws the tank. Its cells are copied to the GPU for each frame, and all the rest happens there.
 import browser
 import gpu
-import graphics { Frame }
-import shading { black, srgb }
+import graphics { Fragment, Frame, Texture }
+import shading { Rgb, Vec2, black, direction, transparent }
 import ./geometry { camera, center_of, spot_at, toward_neighbor }
 import ./honeycomb { cell_count }
-import ./tank { Tank }
+import ./mesh { mesh_over }
+import ./number { Number }
+import ./primes { PrimeSet, all_primes }
 import ./tiles { Tile }
+import ./water { glass_around, room, water_at }
+import ./world { World }
 
-pub type Picture { tiles: gpu.Buffer<Tile> }
+const glow_width = 160
+const glow_height = 104
+const glow_samples = 32
+const glow_radius: F32 = 5.5
 
-pub fn Picture.new() -> Picture {
-  Picture { tiles: gpu.Buffer.filled_by(cell_count, at => Tile { grain: shading.random(at) }) }
+// Turning by this much each time spreads samples evenly around a point.
+const golden_angle: F32 = 2.4
+
+pub type Picture {
+  numbers: gpu.Buffer<Number>,
+  passes: gpu.Buffer<PrimeSet>,
+  tiles: gpu.Buffer<Tile>,
+  time: F32 = 0,
 }
 
-pub fn Picture.draw(edit self, canvas: HTMLCanvasElement, tank: Tank) {
-  numbers = gpu.Buffer.of(tank.numbers)
-  @tiles.each((at, edit tile) => tile.show(numbers.items()[at]))
+pub fn Picture.new(world: World) -> Picture {
+  Picture {
+    numbers: gpu.Buffer.of(world.tank.numbers),
+    passes: gpu.Buffer.of(world.tank.passes),
+    tiles: gpu.Buffer.filled_by(cell_count, at => Tile { grain: shading.random(at) }),
+  }
+}
 
-  frame = Frame.new(canvas)
+// Catches up with the world, `seconds` after the last time.
+pub fn Picture.follow(edit self, world: World, seconds: F32) {
+  @time += seconds
+  @numbers = gpu.Buffer.of(world.tank.numbers)
+  @passes = gpu.Buffer.of(world.tank.passes)
+  @tiles.each((at, edit tile) => tile.show(@numbers.items()[at], seconds))
+}
+
+pub fn Picture.draw(self, canvas: HTMLCanvasElement) {
+  var frame = Frame.new(canvas)
   blur = camera.size.y / F32(frame.height)
-  frame.render_to_screen(black, (edit pass) => {
+  glow = @draw_glow(edit frame)
+  frame.render_to_screen(room, (edit pass) => {
     pass.camera = camera
-    pass.fill(pixel => {
-      place = pixel.position_2d()
-      at = spot_at(place) else return black
-      tile = @tiles.items()[at]
-      if tile.factor_count == 0 { return srgb(0x101830) }
-      offset = place - center_of(at)
-      beyond = spot_at(center_of(at) + toward_neighbor(offset)) else at
-      tile.color_at(numbers.items()[at], offset, @tiles.items()[beyond], blur)
-    })
+    pass.fill(pixel => @color_at(pixel.position_2d(), glow, blur))
   })
+}
+
+// The cells' own light, blurred.
+fn Picture.draw_glow(self, edit frame: Frame) -> Texture {
+  lights = frame.render_to_texture(glow_width, glow_height, transparent, (edit pass) => {
+    pass.camera = camera
+    pass.fill(pixel => @tiles.items()[spot_at(pixel.position_2d()) else return black].glow())
+  })
+
+  frame.render_to_texture(glow_width, glow_height, transparent, (edit pass) => pass.fill(pixel => {
+    var sum = black
+    for k in 0..glow_samples {
+      reach = F32(k) / F32(glow_samples)
+      offset = direction(F32(k) * golden_angle) * (glow_radius * reach)
+      sum += lights.sample(pixel.uv + offset / camera.size).rgb() * (1 - reach)
+    }
+
+    sum / F32(glow_samples)
+  }))
+}
+
+fn Picture.color_at(self, place: Vec2, glow: Texture, blur: F32) -> Rgb {
+  light = glow.sample((place - camera.top_left) / camera.size).rgb()
+  glass_around(@cell_over(water_at(place, @time) + light, place, blur), place, blur)
+}
+
+fn Picture.cell_over(self, water: Rgb, place: Vec2, blur: F32) -> Rgb {
+  at = spot_at(place) else return water
+  offset = place - center_of(at)
+  beyond = @tiles.items()[spot_at(center_of(at) + toward_neighbor(offset)) else at]
+  color = @tiles.items()[at].color_over(water, @numbers.items()[at], offset, beyond, blur)
+  passes = @passes.items()[at]
+  if passes == all_primes { color } else { mesh_over(color, passes, offset, blur) }
 }
