@@ -1,0 +1,44 @@
+// The world that's on the page, and the clock that runs it.
+import ./scenes { Scene }
+
+pub table Speed | label: Str | steps_a_second: F64 {
+  slow          | "Slow"     | 5.0
+  normal        | "Normal"   | 40.0
+  fast          | "Fast"     | 120.0
+}
+
+// A hidden tab gets no frames, so a longer gap than this isn't made up.
+pub const longest_frame_seconds = 0.1
+
+pub var scene = Scene.springs
+pub var world = Scene.springs.build()
+pub var speed = Speed.normal
+pub var is_paused = false
+
+task keep_time {
+  run while not @is_paused
+
+  var last_frame = await Window.next_frame(), steps_due = 0.0
+  loop {
+    now = await Window.next_frame()
+    steps_due += min((now - last_frame) / 1000.0, longest_frame_seconds) * @speed.steps_a_second
+    last_frame = now
+    while steps_due >= 1 {
+      @world.step()
+      steps_due -= 1
+    }
+  }
+}
+
+pub fn open(scene: Scene) { (@scene, @world) = (scene, scene.build()) }
+
+pub fn set_speed(speed: Speed) { @speed = speed }
+
+pub fn toggle_pause() { @is_paused = not @is_paused }
+
+pub fn step_once() {
+  @is_paused = true
+  @world.step()
+}
+
+pub fn toggle_taps() { @world.are_taps_open = not @world.are_taps_open }

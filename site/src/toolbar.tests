@@ -1,0 +1,37 @@
+import test_tabs { BrowserTab, css, open_tab, wait }
+
+with test_tabs
+
+fn product(tab: BrowserTab) -> List<Text> { tab.texts(css(".ledger .power")) }
+
+// A chip's text runs into its power's, so 2 to the power of 1,100 reads "21,100".
+test "the ledger grows while the taps run, and holds still while the tank settles" {
+  tab = open_tab("/")
+  tab.click("Pause")
+  tab.type("Scene", "Shelves")
+  expect product(tab) == ["21,100", "3840", "5600", "7500"]
+
+  // The taps are on 60, 360, 90, 120 and 30.
+  tab.click("One step")
+  expect product(tab) == ["21,110", "3847", "5605", "7500"]
+
+  tab.click("Shut the taps")
+  tab.click("Play")
+  wait(2s)
+  expect product(tab) == ["21,110", "3847", "5605", "7500"]
+
+  tab.click("Open the taps")
+  wait(3s)
+  expect product(tab) == ["21,900", "31,400", "51,000", "7500"]
+}
+
+test "an empty tank multiplies to 1" {
+  tab = open_tab("/")
+  tab.type("Scene", "Empty tank")
+  expect tab.texts(css(".ledger .product")) == ["1"]
+  expect tab.is_visible("1 digit")
+}
+
+test "a browser with no GPU is told what it needs" {
+  expect open_tab("/").is_visible("This page needs WebGPU.")
+}
