@@ -42,6 +42,67 @@ h2 { margin: 0; font-size: 0.8rem; font-weight: 500; color: var(--faint); }
 h1 { margin: 0; font: 600 1.3rem/1 Georgia, "Liberation Serif", serif; }
 h1 span { font-style: italic; font-weight: 400; color: var(--faint); }
 
+/* The panel of tools */
+
+.panel {
+  grid-area: panel;
+  display: flex;
+  flex-direction: column;
+  gap: 0.7rem;
+  width: 20rem;
+  padding: 0.9rem;
+  overflow-y: auto;
+  background: var(--panel);
+  border-right: 1px solid var(--line);
+}
+
+.tools { display: grid; grid-template-columns: repeat(7, 1fr); gap: 2px; }
+
+.tools button {
+  flex-direction: column;
+  gap: 0.25rem;
+  height: auto;
+  min-width: 0;
+  padding: 0.5rem 0 0.4rem;
+  border: 0;
+  font-size: 0.75rem;
+  background: none;
+  box-shadow: none;
+}
+
+.tools button:hover { background: var(--line); }
+.tools button[aria-pressed="true"] { background: white; color: var(--room); }
+.tools svg { width: 1.3rem; height: 1.3rem; }
+.hint { margin: 0; font-size: 0.85rem; color: var(--faint); }
+
+.chosen { display: flex; align-items: center; gap: 0.6rem; min-height: 2.6rem; margin-bottom: 0.6rem; }
+.chosen input { flex: none; width: 5.6rem; font-size: 1.1rem; font-weight: 700; text-align: center; }
+.chosen .danger { font-size: 0.8rem; line-height: 1.3; }
+
+.hundred { display: grid; grid-template-columns: repeat(10, 1fr); gap: 2px; }
+
+.hundred button {
+  display: block;
+  padding: 0;
+  overflow: hidden;
+  border-radius: 4px;
+  font-size: 0.75rem;
+  line-height: 1.35rem;
+  text-align: center;
+  background: #1c2340;
+}
+
+.hundred button:hover { background: #38436e; }
+.hundred button[aria-pressed="true"] { background: white; color: var(--room); font-weight: 700; }
+.stripe { display: flex; width: 100%; gap: 1px; height: 4px; }
+.stripe i { flex: 1; }
+
+.prime-picker { display: grid; grid-template-columns: repeat(5, 1fr); gap: 0.4rem; }
+.prime-picker button { padding: 0; border-radius: 1rem; background: none; }
+.prime-picker .prime { display: block; width: 100%; border-radius: 1rem; line-height: 2.2rem; }
+.prime-picker [aria-pressed="true"] .prime { outline: 2px solid white; outline-offset: 1px; }
+.prime-picker [aria-pressed="false"] .prime { scale: 0.8; opacity: 0.6; }
+
 /* The tank */
 
 .about { grid-area: about; margin: 0; padding: 0.6rem 1rem 0; text-align: center; color: var(--faint); }

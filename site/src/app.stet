@@ -1,6 +1,7 @@
 // The page.
 import widgets/tooltips { Tooltips }
 import ./ledger { Ledger }
+import ./panel { Panel }
 import ./session
 import ./stage { Stage }
 import ./toolbar { Toolbar }
@@ -8,6 +9,7 @@ import ./toolbar { Toolbar }
 view Page() {
   <main class="dark">
     <Toolbar/>
+    <Panel/>
     <p class="about">{session.scene.about}</p>
     <Stage/>
     <Ledger/>

@@ -1,6 +1,6 @@
 import shading { vec2 }
-import test_tabs
-import ./screen { look, open_page, place, seen_at }
+import test_tabs { css, wait }
+import ./screen { drag, ledger, look, open_page, pixel_of, place, point_at, seen_at, touch }
 
 with test_tabs
 
@@ -12,4 +12,72 @@ test "the first screen has water, a sieve, the 3s that it holds, and the 2s that
   expect seen_at(tab, place(13, 19) + vec2(0, 0.38)) == "yellow"
   expect seen_at(tab, place(16, 18)) == "red"
   expect seen_at(tab, place(17, 48)) == "yellow"
+}
+
+test "a drawn sieve holds back the 3s of poured 15s, and a wall catches the 5s" {
+  set_time_limit(120s)
+  tab = open_page()
+  tab.type("Scene", "Empty tank")
+  tab.click("Sieve")
+  tab.click("Pass 2")
+  tab.click("Pass 5")
+  drag(tab, place(20, 20), place(90, 20))
+  tab.click("Wall")
+  drag(tab, place(20, 40), place(90, 40))
+  tab.click("Pour")
+  tab.click("15")
+  point_at(tab, place(56, 8))
+  tab.pointer_down()
+  wait(2s)
+  tab.pointer_up()
+  wait(3s)
+  look(tab)
+  expect [17, 37, 60].map(row => seen_at(tab, place(56, row))) == ["red", "blue", "dark"]
+  expect seen_at(tab, place(24, 20) + vec2(0, 0.38)) == "blue"
+  expect seen_at(tab, place(24, 40)) == "gray"
+
+  // Without the sieve, the 3s join the 5s again.
+  before = ledger(tab)
+  tab.click("Erase")
+  drag(tab, place(20, 20), place(90, 20))
+  wait(4s)
+  look(tab)
+  expect seen_at(tab, place(56, 17)) == "dark"
+  expect seen_at(tab, place(56, 37) + vec2(0, 0.3)) == "purple"
+  expect ledger(tab) == before
+}
+
+test "a typed number is poured, and one that the tank can't hold is refused" {
+  set_time_limit(120s)
+  tab = open_page()
+  tab.type("Scene", "Empty tank")
+  tab.click("Pause")
+  for refused in ["202", "1", "-6", "", "six", "1000002", "99999999999999999999"] {
+    tab.type("Number to pour", refused)
+    touch(tab, place(20, 20))
+    expect tab.is_visible("Try 2 to 1,000,000, with no prime factor over 100.")
+  }
+
+  expect tab.is_visible("1 digit")
+  tab.type("Number to pour", "1,164")
+  expect tab.texts(css(".chosen .power")) == ["22", "3", "97"]
+  touch(tab, place(20, 20))
+  expect ledger(tab) == ["214", "37", "977"]
+
+  tab.click("Scoop")
+  touch(tab, place(20, 20))
+  expect tab.is_visible("1 digit")
+}
+
+test "a second finger doesn't disturb the first one's stroke" {
+  set_time_limit(120s)
+  tab = open_page()
+  tab.type("Scene", "Empty tank")
+  tab.click("Pause")
+  (first, second) = (pixel_of(tab, place(20, 20)), pixel_of(tab, place(80, 20)))
+  tab.finger_down(css("canvas"), first.0, first.1)
+  tab.finger_down(css("canvas"), second.0, second.1, finger: 2)
+  tab.finger_move(css("canvas"), second.0, second.1 + 40, finger: 2)
+  wait(300ms)
+  expect ledger(tab) == ["214", "37", "57"]
 }

@@ -35,3 +35,13 @@ pub view Product(powers: [Int]) {
 pub view Factors(number: Number) {
   <Product powers={number.powers.map(power => Int(power))}/>
 }
+
+// A bar with a length of color for each factor.
+pub view Stripe(number: Number) {
+  <span class="stripe">
+    for prime in 0..prime_count {
+      [r, g, b] = css_channels(color_of(prime))
+      for k in 0..number.powers[prime] { <i style.background-color="rgb({r} {g} {b})"></i> }
+    }
+  </span>
+}

@@ -49,3 +49,20 @@ pub fn seen_at(tab: BrowserTab, at: Vec2) -> Text {
 
   if g > b { "green" } else if r > g { "purple" } else { "blue" }
 }
+
+pub fn point_at(tab: BrowserTab, at: Vec2) {
+  (x, y) = pixel_of(tab, at)
+  tab.point_at(css("canvas"), x, y)
+}
+
+pub fn drag(tab: BrowserTab, from: Vec2, to: Vec2) {
+  point_at(tab, from)
+  tab.pointer_down()
+  point_at(tab, to)
+  tab.pointer_up()
+}
+
+pub fn touch(tab: BrowserTab, at: Vec2) { drag(tab, at, at) }
+
+// A chip's text runs into its power's, so 2 to the power of 14 reads "214".
+pub fn ledger(tab: BrowserTab) -> List<Text> { tab.texts(css(".ledger .power")) }

@@ -1,5 +1,7 @@
 // The world that's on the page, and the clock that runs it.
+import shading { Vec2 }
 import ./scenes { Scene }
+import ./tools { Brush }
 
 pub table Speed | label: Str | steps_a_second: F64 {
   slow          | "Slow"     | 5.0
@@ -42,3 +44,7 @@ pub fn step_once() {
 }
 
 pub fn toggle_taps() { @world.are_taps_open = not @world.are_taps_open }
+
+pub fn press(brush: Brush, place: Vec2) { brush.press(edit @world, place) }
+
+pub fn stroke(brush: Brush, from: Vec2, to: Vec2) { brush.stroke(edit @world, from, to) }

@@ -3,6 +3,7 @@ import browser
 import gpu
 import graphics
 import ./geometry { camera }
+import ./hand
 import ./picture { Picture }
 import ./session
 
@@ -44,6 +45,11 @@ pub view Stage() {
         role="img"
         aria-label="A tank of numbers, which settle in strata that are colored by their prime factors"
         on.mount={@screen = element}
+        on.pointerdown={hand.press(event)}
+        on.pointermove={hand.move(event)}
+        on.pointerup={hand.lift(event)}
+        on.pointerleave={hand.leave(event)}
+        on.pointercancel={hand.leave(event)}
       ></canvas>
       if @has_gpu == false { <p class="notice">"This page needs WebGPU."</p> }
     </div>

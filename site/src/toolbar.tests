@@ -1,28 +1,26 @@
-import test_tabs { BrowserTab, css, open_tab, wait }
+import test_tabs { css, open_tab, wait }
+import ./screen { ledger }
 
 with test_tabs
 
-fn product(tab: BrowserTab) -> List<Text> { tab.texts(css(".ledger .power")) }
-
-// A chip's text runs into its power's, so 2 to the power of 1,100 reads "21,100".
 test "the ledger grows while the taps run, and holds still while the tank settles" {
   tab = open_tab("/")
   tab.click("Pause")
   tab.type("Scene", "Shelves")
-  expect product(tab) == ["21,100", "3840", "5600", "7500"]
+  expect ledger(tab) == ["21,100", "3840", "5600", "7500"]
 
   // The taps are on 60, 360, 90, 120 and 30.
   tab.click("One step")
-  expect product(tab) == ["21,110", "3847", "5605", "7500"]
+  expect ledger(tab) == ["21,110", "3847", "5605", "7500"]
 
   tab.click("Shut the taps")
   tab.click("Play")
   wait(2s)
-  expect product(tab) == ["21,110", "3847", "5605", "7500"]
+  expect ledger(tab) == ["21,110", "3847", "5605", "7500"]
 
   tab.click("Open the taps")
   wait(3s)
-  expect product(tab) == ["21,900", "31,400", "51,000", "7500"]
+  expect ledger(tab) == ["21,900", "31,400", "51,000", "7500"]
 }
 
 test "an empty tank multiplies to 1" {
