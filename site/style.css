@@ -103,6 +103,23 @@ h1 span { font-style: italic; font-weight: 400; color: var(--faint); }
 .prime-picker [aria-pressed="true"] .prime { outline: 2px solid white; outline-offset: 1px; }
 .prime-picker [aria-pressed="false"] .prime { scale: 0.8; opacity: 0.6; }
 
+.reading {
+  flex: none;
+  display: grid;
+  align-content: start;
+  gap: 0.35rem;
+  min-height: 10.5rem;
+  margin-top: auto;
+  padding: 0.8rem 0.9rem;
+  border-radius: 10px;
+  overflow-wrap: anywhere;
+  background: var(--room);
+}
+
+.reading strong { font: 700 2rem/1.1 Georgia, "Liberation Serif", serif; font-variant-numeric: lining-nums; }
+.reading strong.long { font-size: 1.1rem; }
+.reading p { margin: 0; font-size: 0.85rem; }
+
 /* The tank */
 
 .about { grid-area: about; margin: 0; padding: 0.6rem 1rem 0; text-align: center; color: var(--faint); }

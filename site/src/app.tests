@@ -81,3 +81,26 @@ test "a second finger doesn't disturb the first one's stroke" {
   wait(300ms)
   expect ledger(tab) == ["214", "37", "57"]
 }
+
+test "a touched cell is read out and outlined, and stays so when the pointer leaves" {
+  set_time_limit(120s)
+  tab = open_page()
+  tab.type("Scene", "Empty tank")
+  tab.click("Pause")
+  tab.click("84")
+  touch(tab, place(20, 20))
+  tab.click("Sieve")
+  tab.click("Pass 7")
+  touch(tab, place(20, 21))
+  expect tab.texts(css(".reading .mesh")) == ["It's a sieve that passes 2 7"]
+
+  point_at(tab, place(60, 20))
+  expect tab.texts(css(".reading strong")) == ["1"]
+
+  tab.hover("Read")
+  look(tab)
+  expect tab.texts(css(".reading strong")) == ["84"]
+  expect tab.texts(css(".reading .power")) == ["22", "3", "7"]
+  expect tab.is_visible("84 over 1 trades to 3 over 28.")
+  expect seen_at(tab, place(20, 21) + vec2(0, 0.53)) == "white"
+}

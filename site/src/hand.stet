@@ -1,6 +1,8 @@
 // What the person is holding, and where they're pointing it.
 import shading { Vec2, vec2 }
-import ./geometry { camera }
+import ./cursor { Cursor, nowhere }
+import ./geometry { camera, center_of, spot_at }
+import ./honeycomb { Spot }
 import ./number { Number }
 import ./primes { Prime, PrimeSet }
 import ./session
@@ -16,6 +18,15 @@ pub var passes = PrimeSet.of([2])
 pub var place: Vec2? = none
 var pressed: Int? = none
 
+// The cell that's read is the one under the pointer, or else the last one that was touched.
+var touched: Spot? = none
+
+pub live probe = if @place is some(place) and spot_at(place) is some(at) {
+  some(at)
+} else {
+  @touched
+}
+
 pub live number = pourable(@typed)
 pub live brush = Brush { tool: @tool, number: @number, passes: @passes }
 
@@ -29,6 +40,15 @@ pub fn pick_up(tool: Tool) { @tool = tool }
 pub fn type_number(text: Str) { @typed = text }
 
 pub fn toggle_prime(prime: Prime) { @passes.toggle(prime) }
+
+pub fn marks() -> Cursor {
+  has_brush = @tool is not :read | :tap
+  Cursor {
+    probe: @probe.map(center_of) else nowhere,
+    brush: if has_brush { @place else nowhere } else { nowhere },
+    brush_radius: @tool.radius,
+  }
+}
 
 fn place_of(event: PointerEvent) -> Vec2 {
   share = vec2(F32(event.x / max(event.width, 1.0)), F32(event.y / max(event.height, 1.0)))
@@ -49,7 +69,7 @@ pub fn move(event: PointerEvent) {
 }
 
 pub fn lift(event: PointerEvent) {
-  if not is_other_finger(event) { @pressed = none }
+  if @pressed == event.id { (@pressed, @touched) = (none, spot_at(place_of(event))) }
 }
 
 pub fn leave(event: PointerEvent) {

@@ -4,6 +4,7 @@ import ./factors { Chip, Factors, Stripe }
 import ./hand
 import ./number { Number }
 import ./primes { prime_count, primes }
+import ./reading { Reading }
 import ./tools { Tool }
 
 table icon_of(tool: Tool) -> icons.Drawing {
@@ -29,6 +30,7 @@ pub view Panel() {
     <p class="hint">{hand.tool.hint}</p>
     if hand.tool is :pour | :tap { <NumberPicker/> }
     if hand.tool == :sieve { <PrimePicker/> }
+    <Reading/>
   </aside>
 }
 

@@ -1,8 +1,9 @@
 // Draws the tank. Its cells are copied to the GPU for each frame, and all the rest happens there.
 import browser
 import gpu
-import graphics { Fragment, Frame, Texture }
+import graphics { Frame, Texture }
 import shading { Rgb, Vec2, black, direction, transparent }
+import ./cursor { Cursor }
 import ./geometry { camera, center_of, spot_at, toward_neighbor }
 import ./honeycomb { cell_count }
 import ./mesh { mesh_over }
@@ -43,13 +44,16 @@ pub fn Picture.follow(edit self, world: World, seconds: F32) {
   @tiles.each((at, edit tile) => tile.show(@numbers.items()[at], seconds))
 }
 
-pub fn Picture.draw(self, canvas: HTMLCanvasElement) {
+pub fn Picture.draw(self, canvas: HTMLCanvasElement, cursor: Cursor) {
   var frame = Frame.new(canvas)
   blur = camera.size.y / F32(frame.height)
   glow = @draw_glow(edit frame)
   frame.render_to_screen(room, (edit pass) => {
     pass.camera = camera
-    pass.fill(pixel => @color_at(pixel.position_2d(), glow, blur))
+    pass.fill(pixel => {
+      place = pixel.position_2d()
+      cursor.over(@color_at(place, glow, blur), place, blur)
+    })
   })
 }
 
