@@ -1,5 +1,6 @@
 import shading { vec2 }
 import test_tabs { css, wait }
+import ./lens { Lens }
 import ./screen { drag, ledger, look, open_page, pixel_of, place, point_at, seen_at, touch }
 
 with test_tabs
@@ -103,4 +104,22 @@ test "a touched cell is read out and outlined, and stays so when the pointer lea
   expect tab.texts(css(".reading .power")) == ["22", "3", "7"]
   expect tab.is_visible("84 over 1 trades to 3 over 28.")
   expect seen_at(tab, place(20, 21) + vec2(0, 0.53)) == "white"
+}
+
+test "the lens shows a cell's number, in a ring of its factors" {
+  set_time_limit(120s)
+  tab = open_page(1440, 860)  // In a smaller window, the hole in a 0 is too fine to find.
+  tab.type("Scene", "Empty tank")
+  tab.click("Pause")
+  tab.click("10")
+  touch(tab, place(50, 50))
+  tab.click("Read")
+  look(tab)
+  middle = Lens(place(50, 50)).center
+  expect seen_at(tab, middle + vec2(1.2, -1.9)) == "yellow"
+  expect seen_at(tab, middle + vec2(-1.2, -1.9)) == "blue"
+
+  // A line across the middle crosses the 1's stroke, and the two sides of the 0.
+  across = List.filled_by(17, k => seen_at(tab, middle + vec2(F32(k - 8) * 0.15, 0)) == "dark")
+  expect List.filled_by(16, k => across[k] and not across[k + 1]).count(starts => starts) == 3
 }

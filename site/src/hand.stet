@@ -3,6 +3,7 @@ import shading { Vec2, vec2 }
 import ./cursor { Cursor, nowhere }
 import ./geometry { camera, center_of, spot_at }
 import ./honeycomb { Spot }
+import ./lens { Lens }
 import ./number { Number }
 import ./primes { Prime, PrimeSet }
 import ./session
@@ -29,6 +30,17 @@ pub live probe = if @place is some(place) and spot_at(place) is some(at) {
 
 pub live number = pourable(@typed)
 pub live brush = Brush { tool: @tool, number: @number, passes: @passes }
+
+pub live lens = if @tool == :read and @probe is some(at) {
+  some(Lens(focus_near(at)))
+} else {
+  none
+}
+
+// The lens follows the pointer smoothly while that's in the tank.
+fn focus_near(at: Spot) -> Vec2 {
+  if @place is some(place) and spot_at(place) == at { place } else { center_of(at) }
+}
 
 fn pourable(text: Str) -> Number? {
   value = try text.trim().replace(",", "").to_int()

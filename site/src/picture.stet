@@ -1,14 +1,16 @@
 // Draws the tank. Its cells are copied to the GPU for each frame, and all the rest happens there.
 import browser
 import gpu
-import graphics { Frame, Texture }
-import shading { Rgb, Vec2, black, direction, transparent }
+import graphics { Frame, RenderPass, Texture }
+import shading { Quad, Rgb, Vec2, black, direction, transparent, white }
 import ./cursor { Cursor }
 import ./geometry { camera, center_of, spot_at, toward_neighbor }
 import ./honeycomb { cell_count }
+import ./lens { Lens, lens_radius, magnification }
 import ./mesh { mesh_over }
 import ./number { Number }
-import ./primes { PrimeSet, all_primes }
+import ./numerals { Numerals }
+import ./primes { PrimeSet, all_primes, no_primes }
 import ./tiles { Tile }
 import ./water { glass_around, room, water_at }
 import ./world { World }
@@ -25,6 +27,7 @@ pub type Picture {
   numbers: gpu.Buffer<Number>,
   passes: gpu.Buffer<PrimeSet>,
   tiles: gpu.Buffer<Tile>,
+  numerals: Numerals,
   time: F32 = 0,
 }
 
@@ -33,6 +36,7 @@ pub fn Picture.new(world: World) -> Picture {
     numbers: gpu.Buffer.of(world.tank.numbers),
     passes: gpu.Buffer.of(world.tank.passes),
     tiles: gpu.Buffer.filled_by(cell_count, at => Tile { grain: shading.random(at) }),
+    numerals: Numerals(),
   }
 }
 
@@ -44,7 +48,7 @@ pub fn Picture.follow(edit self, world: World, seconds: F32) {
   @tiles.each((at, edit tile) => tile.show(@numbers.items()[at], seconds))
 }
 
-pub fn Picture.draw(self, canvas: HTMLCanvasElement, cursor: Cursor) {
+pub fn Picture.draw(self, canvas: HTMLCanvasElement, cursor: Cursor, lens: Lens?) {
   var frame = Frame.new(canvas)
   blur = camera.size.y / F32(frame.height)
   glow = @draw_glow(edit frame)
@@ -54,6 +58,8 @@ pub fn Picture.draw(self, canvas: HTMLCanvasElement, cursor: Cursor) {
       place = pixel.position_2d()
       cursor.over(@color_at(place, glow, blur), place, blur)
     })
+
+    if lens is some(held) { @draw_lens(edit pass, held, cursor, blur) }
   })
 }
 
@@ -88,4 +94,31 @@ fn Picture.cell_over(self, water: Rgb, place: Vec2, blur: F32) -> Rgb {
   color = @tiles.items()[at].color_over(water, @numbers.items()[at], offset, beyond, blur)
   passes = @passes.items()[at]
   if passes == all_primes { color } else { mesh_over(color, passes, offset, blur) }
+}
+
+fn Picture.draw_lens(self, edit pass: RenderPass, held: Lens, cursor: Cursor, blur: F32) {
+  pass.draw_quads(
+    gpu.Buffer.of([held]),
+    :alpha,
+    lens => Quad.square(lens.center, lens_radius + 3),
+    (pixel, lens) => {
+      (place, fine_blur) = (pixel.position_2d(), blur / magnification)
+      source = lens.source_of(place)
+      lens.framed(cursor.over(@close_up(source, fine_blur), source, fine_blur), place, blur)
+    },
+  )
+}
+
+// Close up, each cell has room for its number, inside a ring of its factors.
+fn Picture.close_up(self, place: Vec2, blur: F32) -> Rgb {
+  at = spot_at(place) else return room
+  (offset, number) = (place - center_of(at), @numbers.items()[at])
+  (tile, passes) = (@tiles.items()[at], @passes.items()[at])
+  var color = tile.close_up(water_at(place, @time), number, offset, blur)
+  if passes != all_primes { color = mesh_over(color, passes, offset, blur) }
+  if passes == no_primes and tile.factor_count == 0 { return color }
+  color.mix(
+    white,
+    @numerals.ink_at(number, offset, blur) * (if tile.factor_count == 0 { 0.1 } else { 1 }),
+  )
 }

@@ -34,7 +34,7 @@ task draw {
     last_frame = now
     graphics.resize_to_display(canvas)
     picture.follow(session.world, F32(seconds))
-    picture.draw(canvas, hand.marks())
+    picture.draw(canvas, hand.marks(), hand.lens)
   }
 }
 

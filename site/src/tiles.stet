@@ -1,6 +1,6 @@
 // How a cell's number looks. It's a hexagon in the number's tint, with a bead in its middle that
 // has a slice for each prime factor.
-import shading { Rgb, Vec2, black, exp, gray, ln, mix }
+import shading { Rgb, Vec2, black, exp, fract, gray, ln, mix }
 import ./geometry { hexagon_radius }
 import ./number { Number }
 import ./palette { color_of, tint_of }
@@ -56,6 +56,21 @@ pub fn Tile.color_over(
   // A stratum is lit along its top, and shaded along its bottom.
   if beyond.logarithm == @logarithm { return face * mix(0.78, 1, middle) }
   (if offset.y < 0 { @tint * 1.3 + gray(0.12) } else { @tint * 0.2 }).mix(face, middle)
+}
+
+// Under the lens, the factors go round the edge, and leave a dark middle for the number.
+pub fn Tile.close_up(self, water: Rgb, number: Number, offset: Vec2, blur: F32) -> Rgb {
+  radius = hexagon_radius(offset)
+  if @factor_count == 0 { return water * mix(2.2, 1, coverage(radius - 0.48, blur)) }
+
+  slice = turn_of(offset) * @factor_count
+  from_cut = (0.5 - (fract(slice) - 0.5).abs()) / @factor_count * 6.3 * offset.length()
+  cut = if @factor_count > 1 { coverage(from_cut - 0.012, blur) } else { 0 }
+  ring = coverage((radius - 0.4).abs() - 0.065, blur) * (1 - cut)
+  (@tint * mix(0.02, 0.16, coverage(radius - 0.4, blur))).mix(
+    color_of(factor_at(number, slice)),
+    ring,
+  )
 }
 
 // Goes through the factors from the smallest up, so for 12 it gives 2 until 2.0, and then 3.
