@@ -135,6 +135,27 @@ h1 span { font-style: italic; font-weight: 400; color: var(--faint); }
 canvas { position: absolute; inset: 0; width: 100%; height: 100%; touch-action: none; }
 .notice { position: absolute; inset: 45% 0 auto; text-align: center; }
 
+.tag {
+  position: absolute;
+  translate: -50% -50%;
+  font-size: max(1.3cqw, 9px);
+  font-weight: 700;
+  line-height: 1.4;
+  white-space: nowrap;
+  color: white;
+  pointer-events: none;
+}
+
+.tag.stratum {
+  padding: 0 0.45em;
+  border-radius: 0.7em;
+  background: rgb(10 13 26 / 0.78);
+  transition: left 0.8s, top 0.8s, opacity 0.5s;
+  @starting-style { opacity: 0; }
+}
+
+.tag.tap { font-size: max(1.55cqw, 10px); text-shadow: 0 0 0.3em var(--room); }
+
 /* Products of primes */
 
 .prime {

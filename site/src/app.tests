@@ -123,3 +123,24 @@ test "the lens shows a cell's number, in a ring of its factors" {
   across = List.filled_by(17, k => seen_at(tab, middle + vec2(F32(k - 8) * 0.15, 0)) == "dark")
   expect List.filled_by(16, k => across[k] and not across[k + 1]).count(starts => starts) == 3
 }
+
+test "a tap is drawn and labeled, and so is the heap that it leaves" {
+  set_time_limit(120s)
+  tab = open_page()
+  tab.type("Scene", "Empty tank")
+  tab.click("Tap")
+  tab.click("5")
+  touch(tab, place(30, 40))
+  look(tab)
+  expect seen_at(tab, place(30, 38)) == "blue" and seen_at(tab, place(36, 38)) == "dark"
+  expect tab.texts(css(".tag")) == ["5"]
+
+  tab.click("Fast")
+  wait(7s)
+  expect ledger(tab) == ["5600"]
+  expect tab.texts(css(".tag.stratum")) == ["5"] and tab.count(css(".tag.tap")) == 0
+
+  (label, canvas) = (tab.bounding_box(css(".tag")), tab.bounding_box(css("canvas")))
+  (x, y) = pixel_of(tab, place(30, 55))
+  expect (label.x - canvas.x - x).abs() < 25 and (label.y - canvas.y - y).abs() < 25
+}

@@ -56,3 +56,16 @@ pub fn below(at: Spot, way: Way) -> Spot? {
 
   spot(try Column.of(to_column), try Row.of(to_row))
 }
+
+// The honeycomb is the same when it's turned upside down, and this is where a cell then is.
+pub fn opposite(at: Spot) -> Spot { cell_count - 1 - at }
+
+pub fn neighbors(at: Spot) -> List<Spot> {
+  var found = List<Spot>()
+  for way in Way.all {
+    if below(at, way) is some(lower) { found.push(lower) }
+    if below(opposite(at), way) is some(upper) { found.push(opposite(upper)) }
+  }
+
+  found
+}

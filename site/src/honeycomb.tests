@@ -15,3 +15,8 @@ test "nothing leads through the sides or the floor" {
   expect lower_neighbors(4, rows - 1) == [(3, rows - 1), (5, rows - 1)]
   expect lower_neighbors(5, rows - 1).is_empty()
 }
+
+test "a cell is its neighbors' neighbor" {
+  expect neighbors(spot(5, 7)).size == 6
+  for at in 0..cell_count { expect neighbors(at).all(next => neighbors(next).has(at)) }
+}

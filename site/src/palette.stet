@@ -36,7 +36,8 @@ pub fn tint_of(number: Number) -> Rgb {
   }
 
   if count == 0 { return black }
-  shade = 0.45 + 0.55 * exp((1 - count) * 0.17) - fract(count / 2 + 0.5) * min(count - 1, 3) * 0.035
+  is_even = fract(count / 2) == 0
+  shade = 0.47 + 0.53 * exp((1 - count) * 0.21) - (if is_even { 0.035 } else { 0 })
   mixed = vec2(sum.y, sum.z) + violet * max(count - 2, 0).pow(1.3) * 0.075
   hue = away_from_yellow(mixed.normalize_or_zero(), min((1 - shade) * 4.5, 1.1))
   color = hue * (chroma / count * (0.45 + 0.6 * shade))

@@ -4,6 +4,7 @@ import gpu
 import graphics { Frame, RenderPass, Texture }
 import shading { Quad, Rgb, Vec2, black, direction, transparent, white }
 import ./cursor { Cursor }
+import ./funnels { Funnel }
 import ./geometry { camera, center_of, spot_at, toward_neighbor }
 import ./honeycomb { cell_count }
 import ./lens { Lens, lens_radius, magnification }
@@ -27,6 +28,7 @@ pub type Picture {
   numbers: gpu.Buffer<Number>,
   passes: gpu.Buffer<PrimeSet>,
   tiles: gpu.Buffer<Tile>,
+  funnels: gpu.Buffer<Funnel>,
   numerals: Numerals,
   time: F32 = 0,
 }
@@ -36,6 +38,7 @@ pub fn Picture.new(world: World) -> Picture {
     numbers: gpu.Buffer.of(world.tank.numbers),
     passes: gpu.Buffer.of(world.tank.passes),
     tiles: gpu.Buffer.filled_by(cell_count, at => Tile { grain: shading.random(at) }),
+    funnels: gpu.Buffer.of(world.taps.map(Funnel.of)),
     numerals: Numerals(),
   }
 }
@@ -45,6 +48,7 @@ pub fn Picture.follow(edit self, world: World, seconds: F32) {
   @time += seconds
   @numbers = gpu.Buffer.of(world.tank.numbers)
   @passes = gpu.Buffer.of(world.tank.passes)
+  @funnels = gpu.Buffer.of(world.taps.map(Funnel.of))
   @tiles.each((at, edit tile) => tile.show(@numbers.items()[at], seconds))
 }
 
@@ -59,6 +63,12 @@ pub fn Picture.draw(self, canvas: HTMLCanvasElement, cursor: Cursor, lens: Lens?
       cursor.over(@color_at(place, glow, blur), place, blur)
     })
 
+    pass.draw_quads(
+      @funnels,
+      :alpha,
+      funnel => funnel.quad(),
+      (pixel, funnel) => funnel.color_at(pixel.position_2d(), blur),
+    )
     if lens is some(held) { @draw_lens(edit pass, held, cursor, blur) }
   })
 }

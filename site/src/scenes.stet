@@ -6,7 +6,7 @@ import ./world { World }
 // A scene runs for its `head_start` of steps before it's shown, so that there's something to see.
 pub table Scene | title: Str         | head_start: Int | about: Str {
   springs       | "Springs"          | 620             | "Where heaps overlap, a cell holds the least common multiple of them all."
-  sorter        | "The sorting roof" | 110             | "Each stretch of the roof passes one prime. The left tap pours 210, and the right one counts from 2 to 100."
+  sorter        | "The sorting roof" | 110             | "Each stretch of the roof passes one prime. The left tap pours 2,310, and the right one counts from 2 to 100."
   shelves       | "Shelves"          | 120             | "Each shelf keeps back one more prime, until only the 2s are left."
   mountains     | "Mountains"        | 420             | "With no sieves in the way, every number comes to rest on its own multiples."
   empty         | "Empty tank"       | 0               | "Pour some numbers, and draw some sieves."
@@ -27,10 +27,10 @@ pub fn Scene.build(self) -> World {
 }
 
 fn build_springs(edit world: World) {
-  hang_tap(edit world, spot(22, 4), [12, 6, 4], 480)
-  hang_tap(edit world, spot(46, 4), [15, 45], 560)
-  hang_tap(edit world, spot(68, 4), [14, 35], 560)
-  hang_tap(edit world, spot(92, 4), [30, 10], 640)
+  hang_tap(edit world, spot(22, 6), [12, 6, 4], 480)
+  hang_tap(edit world, spot(46, 6), [15, 45], 560)
+  hang_tap(edit world, spot(68, 6), [14, 35], 560)
+  hang_tap(edit world, spot(92, 6), [30, 10], 640)
 
   // The 3s drop through the ramp on the right, and the rest slides off its end.
   lay(edit world, spot(86, 13), :right, 17, [3])
@@ -41,11 +41,11 @@ fn build_springs(edit world: World) {
 }
 
 fn build_sorter(edit world: World) {
-  hang_tap(edit world, spot(53, 3), [210], 330)
-  hang_tap(edit world, spot(59, 3), List.filled_by(99, k => k + 2), 9)
-  lay(edit world, spot(56, 4), :down, rows, [])
-  lay_roof(edit world, spot(55, 8), :left)
-  lay_roof(edit world, spot(57, 8), :right)
+  hang_tap(edit world, spot(53, 6), [2310], 300)
+  hang_tap(edit world, spot(59, 6), List.filled_by(99, k => k + 2), 8)
+  lay(edit world, spot(56, 7), :down, rows, [])
+  lay_roof(edit world, spot(55, 10), :left)
+  lay_roof(edit world, spot(57, 10), :right)
 }
 
 // Each stretch has a bin of its own, and the larger primes drop off the end.
@@ -60,18 +60,18 @@ fn lay_roof(edit world: World, top: Spot, way: Way) {
 
 fn build_shelves(edit world: World) {
   for k, values in [[420, 60], [210, 360], [840, 90], [630, 120], [1260, 30]] {
-    hang_tap(edit world, spot(12 + 22 * k, 3), values, 100)
+    hang_tap(edit world, spot(12 + 22 * k, 6), values, 100)
   }
 
-  lay_shelf(edit world, 15, 0, columns - 1, [2, 3, 5])
-  lay_shelf(edit world, 30, 0, columns - 1, [2, 3])
-  lay_shelf(edit world, 46, 0, columns - 1, [2])
+  lay_shelf(edit world, 17, 0, columns - 1, [2, 3, 5])
+  lay_shelf(edit world, 32, 0, columns - 1, [2, 3])
+  lay_shelf(edit world, 47, 0, columns - 1, [2])
 }
 
 fn build_mountains(edit world: World) {
-  hang_tap(edit world, spot(10, 3), [27, 9, 3], 420)
-  hang_tap(edit world, spot(32, 3), [16, 8, 4, 2], 400)
-  hang_tap(edit world, spot(56, 3), [125, 25, 5], 800)
-  hang_tap(edit world, spot(80, 3), [49, 7], 800)
-  hang_tap(edit world, spot(102, 3), [121, 11], 620)
+  hang_tap(edit world, spot(10, 6), [27, 9, 3], 420)
+  hang_tap(edit world, spot(32, 6), [16, 8, 4, 2], 400)
+  hang_tap(edit world, spot(56, 6), [125, 25, 5], 800)
+  hang_tap(edit world, spot(80, 6), [49, 7], 800)
+  hang_tap(edit world, spot(102, 6), [121, 11], 620)
 }

@@ -40,7 +40,7 @@ test "the sorting roof puts one prime in each bin, and the rest at its end" {
 test "each shelf keeps back one prime" {
   set_time_limit(120s)
   world = at_rest(:shelves)
-  for (top, bottom, prime) in [(0, 15, 7), (16, 30, 5), (31, 46, 3), (47, rows, 2)] {
+  for (top, bottom, prime) in [(0, 17, 7), (18, 32, 5), (33, 47, 3), (48, rows, 2)] {
     expect primes_in(world, 0, columns, top, bottom) == [prime]
   }
 }

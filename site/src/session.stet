@@ -17,6 +17,9 @@ pub var world = Scene.springs.build()
 pub var speed = Speed.normal
 pub var is_paused = false
 
+// This counts the times that the whole tank has changed at once.
+pub var upsets = 0
+
 task keep_time {
   run while not @is_paused
 
@@ -32,7 +35,10 @@ task keep_time {
   }
 }
 
-pub fn open(scene: Scene) { (@scene, @world) = (scene, scene.build()) }
+pub fn open(scene: Scene) {
+  (@scene, @world) = (scene, scene.build())
+  @upsets += 1
+}
 
 pub fn set_speed(speed: Speed) { @speed = speed }
 

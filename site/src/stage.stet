@@ -4,6 +4,7 @@ import gpu
 import graphics
 import ./geometry { camera }
 import ./hand
+import ./labels { Labels }
 import ./picture { Picture }
 import ./session
 
@@ -51,6 +52,7 @@ pub view Stage() {
         on.pointerleave={hand.leave(event)}
         on.pointercancel={hand.leave(event)}
       ></canvas>
+      if @has_gpu == true { <Labels/> }
       if @has_gpu == false { <p class="notice">"This page needs WebGPU."</p> }
     </div>
   </div>

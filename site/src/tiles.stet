@@ -55,7 +55,7 @@ pub fn Tile.color_over(
 
   // A stratum is lit along its top, and shaded along its bottom.
   if beyond.logarithm == @logarithm { return face * mix(0.78, 1, middle) }
-  (if offset.y < 0 { @tint * 1.3 + gray(0.12) } else { @tint * 0.2 }).mix(face, middle)
+  (if offset.y < 0 { @tint * 1.3 + gray(0.16) } else { @tint * 0.2 }).mix(face, middle)
 }
 
 // Under the lens, the factors go round the edge, and leave a dark middle for the number.
