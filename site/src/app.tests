@@ -144,3 +144,23 @@ test "a tap is drawn and labeled, and so is the heap that it leaves" {
   (x, y) = pixel_of(tab, place(30, 55))
   expect (label.x - canvas.x - x).abs() < 25 and (label.y - canvas.y - y).abs() < 25
 }
+
+test "turning the tank over carries a cell round to the opposite corner" {
+  set_time_limit(120s)
+  tab = open_page()
+  tab.type("Scene", "Empty tank")
+  tab.click("Pause")
+  tab.click("3")
+  touch(tab, place(10, 55))
+  tab.click("Turn over")
+  wait(700ms)
+  look(tab)
+
+  // Halfway round, it stands on end, and can't be poured into.
+  expect seen_at(tab, place(10, 55)) == "dark"
+  touch(tab, place(56, 30))
+  wait(1s)
+  look(tab)
+  expect seen_at(tab, place(101, 6)) == "red" and seen_at(tab, place(10, 55)) == "dark"
+  expect ledger(tab) == ["37"]
+}

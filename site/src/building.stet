@@ -5,9 +5,10 @@ import ./primes { PrimeSet }
 import ./taps { Tap }
 import ./world { World }
 
+pub fn factored(value: Int) -> Number { Number.of(value) else panic("a scene can't pour {value}") }
+
 pub fn hang_tap(edit world: World, at: Spot, values: [Int], batch: Size) {
-  numbers = values.map(value => Number.of(value) else panic("a scene can't pour {value}"))
-  world.taps.push(Tap(at, numbers, batch))
+  world.taps.push(Tap(at, values.map(factored), batch))
 }
 
 // Lays a straight line of sieve, or of wall if it passes nothing. It stops at the tank's edge, and

@@ -2,10 +2,11 @@
 import browser
 import gpu
 import graphics { Frame, RenderPass, Texture }
-import shading { Quad, Rgb, Vec2, black, direction, transparent, white }
+import math { pi }
+import shading { Quad, Rgb, Vec2, black, direction, smoothstep, transparent, white }
 import ./cursor { Cursor }
 import ./funnels { Funnel }
-import ./geometry { camera, center_of, spot_at, toward_neighbor }
+import ./geometry { camera, center_of, spot_at, tank_size, toward_neighbor }
 import ./honeycomb { cell_count }
 import ./lens { Lens, lens_radius, magnification }
 import ./mesh { mesh_over }
@@ -60,7 +61,7 @@ pub fn Picture.draw(self, canvas: HTMLCanvasElement, cursor: Cursor, lens: Lens?
     pass.camera = camera
     pass.fill(pixel => {
       place = pixel.position_2d()
-      cursor.over(@color_at(place, glow, blur), place, blur)
+      cursor.over(@color_at(place, place, glow, blur), place, blur)
     })
 
     pass.draw_quads(
@@ -70,6 +71,22 @@ pub fn Picture.draw(self, canvas: HTMLCanvasElement, cursor: Cursor, lens: Lens?
       (pixel, funnel) => funnel.color_at(pixel.position_2d(), blur),
     )
     if lens is some(held) { @draw_lens(edit pass, held, cursor, blur) }
+  })
+}
+
+// The tank turns about its middle, and draws back so that its corners stay in the picture.
+pub fn Picture.draw_turning(self, canvas: HTMLCanvasElement, progress: F32) {
+  var frame = Frame.new(canvas)
+  angle = direction(smoothstep(0, 1, progress) * F32(-pi))
+  shrink = angle.x.abs() + angle.y.abs() * camera.size.x / camera.size.y
+  blur = camera.size.y / F32(frame.height) * shrink
+  glow = @draw_glow(edit frame)
+  frame.render_to_screen(room, (edit pass) => {
+    pass.camera = camera
+    pass.fill(pixel => {
+      seen = pixel.position_2d()
+      @color_at(tank_size / 2 + (seen - tank_size / 2).rotate(angle) * shrink, seen, glow, blur)
+    })
   })
 }
 
@@ -92,9 +109,10 @@ fn Picture.draw_glow(self, edit frame: Frame) -> Texture {
   }))
 }
 
-fn Picture.color_at(self, place: Vec2, glow: Texture, blur: F32) -> Rgb {
+// A `place` in the tank is `seen` somewhere else while the tank turns, and is lit from above there.
+fn Picture.color_at(self, place: Vec2, seen: Vec2, glow: Texture, blur: F32) -> Rgb {
   light = glow.sample((place - camera.top_left) / camera.size).rgb()
-  glass_around(@cell_over(water_at(place, @time) + light, place, blur), place, blur)
+  glass_around(@cell_over(water_at(seen, @time) + light, place, blur), place, blur)
 }
 
 fn Picture.cell_over(self, water: Rgb, place: Vec2, blur: F32) -> Rgb {

@@ -1,5 +1,5 @@
 // The ready-made tanks.
-import ./building { hang_tap, lay, lay_shelf }
+import ./building { factored, hang_tap, lay, lay_shelf }
 import ./honeycomb { Spot, Way, columns, rows, spot }
 import ./world { World }
 
@@ -9,6 +9,7 @@ pub table Scene | title: Str         | head_start: Int | about: Str {
   sorter        | "The sorting roof" | 110             | "Each stretch of the roof passes one prime. The left tap pours 2,310, and the right one counts from 2 to 100."
   shelves       | "Shelves"          | 120             | "Each shelf keeps back one more prime, until only the 2s are left."
   mountains     | "Mountains"        | 420             | "With no sieves in the way, every number comes to rest on its own multiples."
+  hourglass     | "Hourglass"        | 0               | "The 2s leak out on one side and the 3s on the other. Turn it over, and they all meet again."
   empty         | "Empty tank"       | 0               | "Pour some numbers, and draw some sieves."
 }
 
@@ -19,6 +20,7 @@ pub fn Scene.build(self) -> World {
     :sorter => build_sorter(edit world)
     :shelves => build_shelves(edit world)
     :mountains => build_mountains(edit world)
+    :hourglass => build_hourglass(edit world)
     :empty => {}
   }
 
@@ -74,4 +76,21 @@ fn build_mountains(edit world: World) {
   hang_tap(edit world, spot(56, 6), [125, 25, 5], 800)
   hang_tap(edit world, spot(80, 6), [49, 7], 800)
   hang_tap(edit world, spot(102, 6), [121, 11], 620)
+}
+
+fn build_hourglass(edit world: World) {
+  for (top, way, neck, prime) in [
+    (spot(0, 2), Way.right, spot(54, 30), 2),
+    (spot(columns - 1, 2), Way.left, spot(57, 30), 3),
+  ] {
+    lay(edit world, top, way, 55, [prime])
+    base = lay(edit world, neck, :down, 2, [])
+    lay(edit world, base, if way == :right { :left } else { :right }, columns, [])
+  }
+
+  // The glass widens by two columns on each side for each row.
+  for row in 6..26 {
+    number = factored([210, 420, 630, 2310][(row - 6) / 5])
+    for column in 2 * row..columns - 2 * row { world.tank.pour(spot(column, row), number) }
+  }
 }

@@ -44,3 +44,15 @@ test "each shelf keeps back one prime" {
     expect primes_in(world, 0, columns, top, bottom) == [prime]
   }
 }
+
+test "the hourglass parts its primes, and joins them again when it's turned over" {
+  set_time_limit(120s)
+  var world = at_rest(:hourglass)
+  expect primes_in(world, 0, 20, 20, 45) == [2] and primes_in(world, 91, columns, 20, 45) == [3]
+
+  counts = world.tank.counts
+  world.turn_over()
+  run_until_still(edit world)
+  expect primes_in(world, 0, columns, 0, 30).is_empty() and world.tank.counts == counts
+  expect primes_in(world, 56, 56, 60, 60) == [2, 3, 5, 7, 11]
+}

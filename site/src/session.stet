@@ -12,6 +12,8 @@ pub table Speed | label: Str | steps_a_second: F64 {
 // A hidden tab gets no frames, so a longer gap than this isn't made up.
 pub const longest_frame_seconds = 0.1
 
+const turn_milliseconds = 1600.0
+
 pub var scene = Scene.springs
 pub var world = Scene.springs.build()
 pub var speed = Speed.normal
@@ -20,8 +22,11 @@ pub var is_paused = false
 // This counts the times that the whole tank has changed at once.
 pub var upsets = 0
 
+// While the tank is being turned over, this goes from 0.0 to 1.0, and time stands still.
+pub var turn: F64? = none
+
 task keep_time {
-  run while not @is_paused
+  run while not @is_paused and @turn is none
 
   var last_frame = await Window.next_frame(), steps_due = 0.0
   loop {
@@ -36,7 +41,22 @@ task keep_time {
 }
 
 pub fn open(scene: Scene) {
-  (@scene, @world) = (scene, scene.build())
+  turn_over.stop()
+  (@scene, @world, @turn) = (scene, scene.build(), none)
+  @upsets += 1
+}
+
+pub action turn_over() {
+  skip if running
+
+  @turn = 0.0
+  start = await Window.next_frame()
+  while @turn is some(progress) and progress < 1 {
+    @turn = (await Window.next_frame() - start) / turn_milliseconds
+  }
+
+  @world.turn_over()
+  @turn = none
   @upsets += 1
 }
 
@@ -51,6 +71,10 @@ pub fn step_once() {
 
 pub fn toggle_taps() { @world.are_taps_open = not @world.are_taps_open }
 
-pub fn press(brush: Brush, place: Vec2) { brush.press(edit @world, place) }
+pub fn press(brush: Brush, place: Vec2) {
+  if @turn is none { brush.press(edit @world, place) }
+}
 
-pub fn stroke(brush: Brush, from: Vec2, to: Vec2) { brush.stroke(edit @world, from, to) }
+pub fn stroke(brush: Brush, from: Vec2, to: Vec2) {
+  if @turn is none { brush.stroke(edit @world, from, to) }
+}

@@ -35,7 +35,11 @@ task draw {
     last_frame = now
     graphics.resize_to_display(canvas)
     picture.follow(session.world, F32(seconds))
-    picture.draw(canvas, hand.marks(), hand.lens)
+    if session.turn is some(progress) {
+      picture.draw_turning(canvas, F32(progress))
+    } else {
+      picture.draw(canvas, hand.marks(), hand.lens)
+    }
   }
 }
 
@@ -52,7 +56,7 @@ pub view Stage() {
         on.pointerleave={hand.leave(event)}
         on.pointercancel={hand.leave(event)}
       ></canvas>
-      if @has_gpu == true { <Labels/> }
+      if @has_gpu == true and session.turn is none { <Labels/> }
       if @has_gpu == false { <p class="notice">"This page needs WebGPU."</p> }
     </div>
   </div>

@@ -3,7 +3,8 @@
 import random { Rng }
 import ./arithmetic { count_of, product_of }
 import ./honeycomb {
-  Depth, Spot, Way, below, cell_count, column_of, depth_count, depth_of, layer_size, spot_in_layer,
+  Depth, Spot, Way, below, cell_count, column_of, depth_count, depth_of, layer_size, opposite,
+  spot_in_layer,
 }
 import ./laws { are_sieves_tight, has_spare, is_settled }
 import ./number { Number, one, trade }
@@ -61,6 +62,17 @@ fn Tank.replace(edit self, at: Spot, number: Number) {
   }
 
   @numbers[at] = number
+}
+
+// Turns it upside down, sieves and all.
+pub fn Tank.turn_over(edit self) {
+  claim @counts == old @counts
+  claim every at: Spot {
+    @numbers[opposite(at)] == (old @numbers)[at] and @passes[opposite(at)] == (old @passes)[at]
+  }
+
+  @numbers.reverse()
+  @passes.reverse()
 }
 
 // Every cell meets its three lower neighbors. Returns false if none of them had anything to trade.

@@ -12,11 +12,12 @@ pub view Toolbar() {
       </select>
       <IconButton
         label="Start again"
-        icon={icons.refresh_ccw}
+        icon={icons.skip_back}
         on.click={session.open(session.scene)}
       />
     </div>
     <div class="row end">
+      <button on.click={session.turn_over()}><Icon name={icons.rotate_cw}/>"Turn over"</button>
       <button class.primary={not session.world.are_taps_open} on.click={session.toggle_taps()}>
         if session.world.are_taps_open { "Shut the taps" } else { "Open the taps" }
       </button>

@@ -24,7 +24,6 @@ pub fn water_at(place: Vec2, time: F32) -> Rgb {
 // Frames the tank's contents with its glass, and the room beyond.
 pub fn glass_around(contents: Rgb, place: Vec2, blur: F32) -> Rgb {
   distance = distance_to_box(place - tank_size / 2, tank_size / 2 + vec2(0.3, 0.45), 1.0)
-  gleam = 0.16 + 0.3 * smoothstep(0.7, 0, place.y / tank_size.y)
-  rim = coverage(distance.abs() - 0.1, blur) * gleam
+  rim = coverage(distance.abs() - 0.1, blur) * 0.3
   room.mix(contents, coverage(distance, blur)).mix(glass, rim)
 }

@@ -14,6 +14,12 @@ pub type World {
 
 pub fn World.new() -> World { World { tank: Tank(), rng: random.new(1) } }
 
+// The taps stay where they hang.
+pub fn World.turn_over(edit self) {
+  @tank.turn_over()
+  @is_still = false
+}
+
 pub fn World.step(edit self) {
   claim if not old @are_taps_open { @tank.counts == old @tank.counts }
 
