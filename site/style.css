@@ -38,6 +38,8 @@ h2 { margin: 0; font-size: 0.8rem; font-weight: 500; color: var(--faint); }
 }
 
 .toolbar .row { --gap: 0.35rem; }
+.toolbar .transport { margin-left: auto; }
+.toolbar .icon[aria-pressed="true"] { color: var(--primary); background: var(--line); }
 .toolbar select { width: auto; }
 h1 { margin: 0; font: 600 1.3rem/1 Georgia, "Liberation Serif", serif; }
 h1 span { font-style: italic; font-weight: 400; color: var(--faint); }
@@ -137,7 +139,7 @@ canvas { position: absolute; inset: 0; width: 100%; height: 100%; touch-action: 
 
 .tag {
   position: absolute;
-  translate: -50% -50%;
+  transform: translate(-50%, -50%);
   font-size: max(1.3cqw, 9px);
   font-weight: 700;
   line-height: 1.4;
@@ -150,7 +152,7 @@ canvas { position: absolute; inset: 0; width: 100%; height: 100%; touch-action: 
   padding: 0 0.45em;
   border-radius: 0.7em;
   background: rgb(10 13 26 / 0.78);
-  transition: left 0.8s, top 0.8s, opacity 0.5s;
+  transition: translate 0.8s, opacity 0.5s;
   @starting-style { opacity: 0; }
 }
 
@@ -186,3 +188,12 @@ canvas { position: absolute; inset: 0; width: 100%; height: 100%; touch-action: 
 .ledger small { display: block; font-size: inherit; font-variant-numeric: tabular-nums; color: white; }
 .ledger .product { max-height: 100%; overflow-y: auto; line-height: 2; }
 .ledger .product:has(.power:nth-child(21)) { font-size: 0.8rem; }
+
+/* How it works */
+
+.help { width: min(38rem, 92vw); background: var(--panel); }
+.help h2 { font-size: 1.2rem; font-weight: 700; color: white; }
+.help dl.shortcuts { display: grid; grid-template-columns: 1fr 1fr; gap: 0 2rem; font-size: 0.85rem; }
+.example { display: flex; align-items: center; justify-content: center; gap: 1rem; }
+.example p { margin: 2px 0; padding: 0.4rem 0.8rem; border-radius: 8px; background: var(--room); white-space: nowrap; }
+.example strong { display: inline-block; width: 2rem; font-size: 1.2rem; }

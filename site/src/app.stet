@@ -1,5 +1,8 @@
 // The page.
+import widgets/shortcuts { Listener }
 import widgets/tooltips { Tooltips }
+import ./commands
+import ./help { Help }
 import ./ledger { Ledger }
 import ./panel { Panel }
 import ./session
@@ -7,12 +10,20 @@ import ./stage { Stage }
 import ./toolbar { Toolbar }
 
 view Page() {
-  <main class="dark">
+  var listener = Listener()
+
+  <main
+    class="dark"
+    on.keydown={
+      if @listener.press(event, commands.shortcut_list) is some(chosen) { commands.run(chosen) }
+    }
+  >
     <Toolbar/>
     <Panel/>
     <p class="about">{session.scene.about}</p>
     <Stage/>
     <Ledger/>
+    if commands.is_help_open { <Help/> }
     <Tooltips/>
   </main>
 }

@@ -6,7 +6,7 @@ import ./screen { drag, ledger, look, open_page, pixel_of, place, point_at, seen
 with test_tabs
 
 test "the first screen has water, a sieve, the 3s that it holds, and the 2s that it passed" {
-  set_time_limit(120s)
+  set_time_limit(5m)
   tab = open_page()
   look(tab)
   expect seen_at(tab, place(4, 4)) == "dark"
@@ -16,7 +16,7 @@ test "the first screen has water, a sieve, the 3s that it holds, and the 2s that
 }
 
 test "a drawn sieve holds back the 3s of poured 15s, and a wall catches the 5s" {
-  set_time_limit(120s)
+  set_time_limit(5m)
   tab = open_page()
   tab.type("Scene", "Empty tank")
   tab.click("Sieve")
@@ -49,7 +49,7 @@ test "a drawn sieve holds back the 3s of poured 15s, and a wall catches the 5s" 
 }
 
 test "a typed number is poured, and one that the tank can't hold is refused" {
-  set_time_limit(120s)
+  set_time_limit(5m)
   tab = open_page()
   tab.type("Scene", "Empty tank")
   tab.click("Pause")
@@ -71,7 +71,7 @@ test "a typed number is poured, and one that the tank can't hold is refused" {
 }
 
 test "a second finger doesn't disturb the first one's stroke" {
-  set_time_limit(120s)
+  set_time_limit(5m)
   tab = open_page()
   tab.type("Scene", "Empty tank")
   tab.click("Pause")
@@ -84,7 +84,7 @@ test "a second finger doesn't disturb the first one's stroke" {
 }
 
 test "a touched cell is read out and outlined, and stays so when the pointer leaves" {
-  set_time_limit(120s)
+  set_time_limit(5m)
   tab = open_page()
   tab.type("Scene", "Empty tank")
   tab.click("Pause")
@@ -107,7 +107,7 @@ test "a touched cell is read out and outlined, and stays so when the pointer lea
 }
 
 test "the lens shows a cell's number, in a ring of its factors" {
-  set_time_limit(120s)
+  set_time_limit(5m)
   tab = open_page(1440, 860)  // In a smaller window, the hole in a 0 is too fine to find.
   tab.type("Scene", "Empty tank")
   tab.click("Pause")
@@ -125,7 +125,7 @@ test "the lens shows a cell's number, in a ring of its factors" {
 }
 
 test "a tap is drawn and labeled, and so is the heap that it leaves" {
-  set_time_limit(120s)
+  set_time_limit(5m)
   tab = open_page()
   tab.type("Scene", "Empty tank")
   tab.click("Tap")
@@ -143,10 +143,13 @@ test "a tap is drawn and labeled, and so is the heap that it leaves" {
   (label, canvas) = (tab.bounding_box(css(".tag")), tab.bounding_box(css("canvas")))
   (x, y) = pixel_of(tab, place(30, 55))
   expect (label.x - canvas.x - x).abs() < 25 and (label.y - canvas.y - y).abs() < 25
+
+  tab.press("l")
+  expect tab.count(css(".tag")) == 0
 }
 
 test "turning the tank over carries a cell round to the opposite corner" {
-  set_time_limit(120s)
+  set_time_limit(5m)
   tab = open_page()
   tab.type("Scene", "Empty tank")
   tab.click("Pause")

@@ -8,6 +8,7 @@ import ./number { Number }
 import ./primes { Prime, PrimeSet }
 import ./session
 import ./tools { Brush, Tool }
+import ./tour
 
 pub const largest_pour = 1_000_000
 
@@ -71,6 +72,7 @@ fn place_of(event: PointerEvent) -> Vec2 {
 pub fn press(event: PointerEvent) {
   if event.button != 0 or is_other_finger(event) { return }
   (@pressed, @place) = (event.id, place_of(event))
+  tour.stop()
   session.press(@brush, place_of(event))
 }
 

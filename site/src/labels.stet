@@ -15,9 +15,13 @@ const label_height: F32 = 2.2
 
 data Label { key id: Text, text: Text, place: Vec2 }
 
+pub var are_on = true
 var labels: List<Label> = []
 
+pub fn toggle() { @are_on = not @are_on }
+
 task survey {
+  run while @are_on
   restart on session.upsets
 
   loop {
@@ -47,7 +51,7 @@ fn Label.overlaps(self, other: Label) -> Bool {
 }
 
 pub view Labels() {
-  for label in @labels {
+  for label in @labels if @are_on {
     <Tag place={label.place} class="stratum">{label.text}</Tag>
   }
   for tap in session.world.taps key tap.at {
@@ -58,9 +62,9 @@ pub view Labels() {
 
 // Text that's centered on a place in the tank. It keeps out of the lens's way.
 pub view Tag(place: Vec2, children: view(), ...span) {
-  live percent = (place - camera.top_left) / camera.size * 100
+  live percent = (place - camera.top_left) / camera.size.x * 100
 
   if hand.lens?.covers(place, margin: 1.5) != true {
-    <span class="tag" style.left="{@percent.x}%" style.top="{@percent.y}%" ...>children()</span>
+    <span class="tag" style.translate="{@percent.x}cqw {@percent.y}cqw" ...>children()</span>
   }
 }

@@ -1,5 +1,6 @@
 // The panel beside the tank, for choosing a tool, a number to pour and a sieve's primes.
 import icons { Icon }
+import ./commands
 import ./factors { Chip, Factors, Stripe }
 import ./hand
 import ./number { Number }
@@ -21,7 +22,7 @@ pub view Panel() {
   <aside class="panel">
     <div class="tools" role="group" aria-label="Tools">
       for tool in Tool.all {
-        <button aria-pressed={tool == hand.tool} on.click={hand.pick_up(tool)}>
+        <button aria-pressed={tool == hand.tool} on.click={commands.run(:pick_up(tool))}>
           <Icon name={icon_of(tool)}/>
           {tool.label}
         </button>

@@ -33,3 +33,13 @@ test "an empty tank multiplies to 1" {
 test "a browser with no GPU is told what it needs" {
   expect open_tab("/").is_visible("This page needs WebGPU.")
 }
+
+test "the help works its example by the real rule, and lists the keys" {
+  tab = open_tab("/")
+  tab.click("How it works")
+  expect tab.texts(css(".example strong")) == ["12", "18", "6", "36"]
+  expect tab.has_text(css(".help dl"), "Turn over")
+
+  tab.click("Close")
+  expect tab.count(css(".help")) == 0
+}

@@ -1,0 +1,33 @@
+import test_tabs { BrowserTab, becomes_true, open_tab, wait }
+
+with test_tabs
+
+fn open_quickly() -> BrowserTab {
+  tab = open_tab("/")
+  tab.set_frame_rate(10)
+  tab.click("Fast")
+  tab
+}
+
+test "left alone, the page moves on to the next scene" {
+  set_time_limit(5m)
+  tab = open_quickly()
+  expect becomes_true(30s, () => tab.value("Scene") == "sorter")
+}
+
+test "once somebody picks up a tool, their tank is left as it is" {
+  set_time_limit(5m)
+  tab = open_quickly()
+  tab.press("s")
+  expect tab.attribute("Sieve", "aria-pressed") == "true"
+  wait(30s)
+  expect tab.value("Scene") == "springs"
+  expect tab.attribute("Tour the scenes", "aria-pressed") == "false"
+}
+
+test "the tour can be started from a tank that isn't on it" {
+  tab = open_quickly()
+  tab.type("Scene", "Empty tank")
+  tab.click("Tour the scenes")
+  expect tab.value("Scene") == "springs"
+}
