@@ -105,6 +105,10 @@ h1 span { font-style: italic; font-weight: 400; color: var(--faint); }
 .prime-picker [aria-pressed="true"] .prime { outline: 2px solid white; outline-offset: 1px; }
 .prime-picker [aria-pressed="false"] .prime { scale: 0.8; opacity: 0.6; }
 
+.puzzle { display: grid; gap: 0.5rem; padding-top: 0.7rem; border-top: 1px solid var(--line); }
+.puzzle p { margin: 0; font-size: 0.85rem; }
+.puzzle strong { font: 700 1.6rem/1.2 Georgia, "Liberation Serif", serif; color: var(--primary); }
+
 .reading {
   flex: none;
   display: grid;
@@ -157,6 +161,22 @@ canvas { position: absolute; inset: 0; width: 100%; height: 100%; touch-action: 
 }
 
 .tag.tap { font-size: max(1.55cqw, 10px); text-shadow: 0 0 0.3em var(--room); }
+
+.tag.goal {
+  display: grid;
+  grid-template-columns: auto auto;
+  align-items: baseline;
+  gap: 0.1em 0.35em;
+  padding: 0.2em 0.7em 0.5em;
+  border: 1px solid var(--faint);
+  border-radius: 0.6em;
+  font-weight: 400;
+  background: rgb(10 13 26 / 0.85);
+}
+
+.tag.goal strong { font-size: 1.5em; }
+.tag.goal progress { grid-column: span 2; width: 100%; min-width: 0; height: 0.4em; }
+.tag.goal.met { border-color: var(--primary); box-shadow: 0 0 1.2em var(--primary); }
 
 /* Products of primes */
 

@@ -5,6 +5,7 @@ import ./commands
 import ./help { Help }
 import ./ledger { Ledger }
 import ./panel { Panel }
+import ./scenes
 import ./session
 import ./stage { Stage }
 import ./toolbar { Toolbar }
@@ -20,7 +21,7 @@ view Page() {
   >
     <Toolbar/>
     <Panel/>
-    <p class="about">{session.scene.about}</p>
+    <p class="about">{scenes.about(session.scene)}</p>
     <Stage/>
     <Ledger/>
     if commands.is_help_open { <Help/> }

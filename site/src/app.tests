@@ -167,3 +167,28 @@ test "turning the tank over carries a cell round to the opposite corner" {
   expect seen_at(tab, place(101, 6)) == "red" and seen_at(tab, place(10, 55)) == "dark"
   expect ledger(tab) == ["37"]
 }
+
+test "a puzzle can be drained and tried again, and then solved" {
+  set_time_limit(5m)
+  tab = open_page()
+  tab.type("Scene", "A jar of 3s")
+  expect ["Pour", "Tap", "Turn over"].all(button => tab.is_disabled(button))
+  tab.press("p")
+  expect tab.attribute("Sieve", "aria-pressed") == "true"
+  expect tab.texts(css(".goal strong")) == ["3"]
+
+  tab.click("Pass 2")
+  tab.click("Pass 3")
+  drag(tab, place(50, 14), place(80, 29))
+  tab.click("Open the taps")
+  wait(500ms)
+  expect not tab.is_visible("1 digit") and not tab.is_visible("Solved!")
+  tab.click("Drain, and keep my drawing")
+  expect tab.is_visible("1 digit")
+
+  tab.click("Open the taps")
+  wait(6s)
+  expect tab.is_visible("Solved!") and tab.count(css(".goal.met")) == 1
+  tab.click("Next puzzle")
+  expect tab.texts(css(".goal strong")) == ["10", "21"] and tab.count(css(".goal.met")) == 0
+}

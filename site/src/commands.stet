@@ -11,6 +11,7 @@ pub type Action =
   | pick_up(Tool)
   | open(Scene)
   | start_again
+  | try_again
   | pause
   | step
   | turn_over
@@ -36,12 +37,22 @@ pub const shortcut_list: List<Command<Action>> = [
   Command { id: :toggle_labels, label: "Label the strata", keys: "l" },
 ]
 
+// A puzzle has to be solved with its own numbers, and with its jars on the floor.
+pub fn is_allowed(chosen: Action) -> Bool {
+  not (session.scene.is_puzzle and chosen is :turn_over | :pick_up(:pour | :tap))
+}
+
 // The tour would turn over or throw away a person's work, so it ends as soon as they act.
 pub fn run(chosen: Action) {
+  if not is_allowed(chosen) { return }
   if chosen is not :toggle_tour | :toggle_labels { tour.stop() }
   match chosen {
     :pick_up(tool) => hand.pick_up(tool)
-    :open(scene) => session.open(scene)
+    :open(scene) => {
+      session.open(scene)
+      if scene.is_puzzle { hand.pick_up(:sieve) }
+    }
+    :try_again => session.try_again()
     :start_again => session.open(session.scene)
     :pause => session.toggle_pause()
     :step => session.step_once()

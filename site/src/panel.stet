@@ -2,10 +2,12 @@
 import icons { Icon }
 import ./commands
 import ./factors { Chip, Factors, Stripe }
+import ./goals { PuzzleCard }
 import ./hand
 import ./number { Number }
 import ./primes { prime_count, primes }
 import ./reading { Reading }
+import ./session
 import ./tools { Tool }
 
 table icon_of(tool: Tool) -> icons.Drawing {
@@ -22,7 +24,11 @@ pub view Panel() {
   <aside class="panel">
     <div class="tools" role="group" aria-label="Tools">
       for tool in Tool.all {
-        <button aria-pressed={tool == hand.tool} on.click={commands.run(:pick_up(tool))}>
+        <button
+          disabled={not commands.is_allowed(:pick_up(tool))}
+          aria-pressed={tool == hand.tool}
+          on.click={commands.run(:pick_up(tool))}
+        >
           <Icon name={icon_of(tool)}/>
           {tool.label}
         </button>
@@ -31,6 +37,7 @@ pub view Panel() {
     <p class="hint">{hand.tool.hint}</p>
     if hand.tool is :pour | :tap { <NumberPicker/> }
     if hand.tool == :sieve { <PrimePicker/> }
+    if session.scene.is_puzzle { <PuzzleCard/> }
     <Reading/>
   </aside>
 }

@@ -1,16 +1,34 @@
 // The ready-made tanks.
 import ./building { factored, hang_tap, lay, lay_shelf }
 import ./honeycomb { Spot, Way, columns, rows, spot }
+import ./puzzles { set_puzzle }
 import ./world { World }
 
 // A scene runs for its `head_start` of steps before it's shown, so that there's something to see.
-pub table Scene | title: Str         | head_start: Int | about: Str {
-  springs       | "Springs"          | 620             | "Where heaps overlap, a cell holds the least common multiple of them all."
-  sorter        | "The sorting roof" | 110             | "Each stretch of the roof passes one prime. The left tap pours 2,310, and the right one counts from 2 to 100."
-  shelves       | "Shelves"          | 120             | "Each shelf keeps back one more prime, until only the 2s are left."
-  mountains     | "Mountains"        | 420             | "With no sieves in the way, every number comes to rest on its own multiples."
-  hourglass     | "Hourglass"        | 0               | "The 2s leak out on one side and the 3s on the other. Turn it over, and they all meet again."
-  empty         | "Empty tank"       | 0               | "Pour some numbers, and draw some sieves."
+pub table Scene | title: Str         | head_start: Int | is_puzzle: Bool {
+  springs       | "Springs"          | 620             | false
+  sorter        | "The sorting roof" | 60              | false
+  hourglass     | "Hourglass"        | 0               | false
+  mountains     | "Mountains"        | 200             | false
+  shelves       | "Shelves"          | 120             | false
+  empty         | "Empty tank"       | 0               | false
+  threes        | "A jar of 3s"      | 0               | true
+  two_jars      | "Two jars"         | 0               | true
+  fifteen       | "Make 15"          | 0               | true
+  square        | "A perfect square" | 0               | true
+}
+
+pub table about(scene: Scene) -> Str {
+  :springs   => "Spare factors sink. Where heaps overlap, a cell holds their least common multiple."
+  :sorter    => "Each stretch of the roof passes one prime, into a bin of its own."
+  :hourglass => "The 2s leak out on one side, and the 3s on the other. Turn it over to join them."
+  :mountains => "With no sieves in the way, every number comes to rest on its own multiples."
+  :shelves   => "Each shelf keeps back one more prime, until only the 2s are left."
+  :empty     => "Pour some numbers, and draw some sieves."
+  :threes    => "The tap pours 6s. Can you let just the 3s into the jar?"
+  :two_jars  => "Split 210 between the two jars."
+  :fifteen   => "Neither tap pours 15, but each has a part of it."
+  :square    => "Which of these numbers have the parts of 36? And which would spoil it?"
 }
 
 pub fn Scene.build(self) -> World {
@@ -22,6 +40,10 @@ pub fn Scene.build(self) -> World {
     :mountains => build_mountains(edit world)
     :hourglass => build_hourglass(edit world)
     :empty => {}
+    :threes => set_puzzle(edit world, [(56, 6)], [(56, 3)])
+    :two_jars => set_puzzle(edit world, [(38, 210)], [(38, 10), (74, 21)])
+    :fifteen => set_puzzle(edit world, [(24, 6), (88, 10)], [(56, 15)])
+    :square => set_puzzle(edit world, [(24, 20), (56, 8), (88, 63)], [(56, 36)])
   }
 
   for _ in 0..@head_start { world.step() }

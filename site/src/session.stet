@@ -46,6 +46,13 @@ pub fn open(scene: Scene) {
   @upsets += 1
 }
 
+// Starts the scene afresh, but with the sieves and walls that are in the tank now.
+pub fn try_again() {
+  drawing = copy @world.tank.passes
+  open(@scene)
+  for at, passes in drawing { @world.tank.set_sieve(at, passes) }
+}
+
 pub action turn_over() {
   skip if running
 

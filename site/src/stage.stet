@@ -3,6 +3,7 @@ import browser
 import gpu
 import graphics
 import ./geometry { camera }
+import ./goals { Goals }
 import ./hand
 import ./labels { Labels }
 import ./picture { Picture }
@@ -56,7 +57,10 @@ pub view Stage() {
         on.pointerleave={hand.leave(event)}
         on.pointercancel={hand.leave(event)}
       ></canvas>
-      if @has_gpu == true and session.turn is none { <Labels/> }
+      if @has_gpu == true and session.turn is none {
+        <Labels/>
+        <Goals/>
+      }
       if @has_gpu == false { <p class="notice">"This page needs WebGPU."</p> }
     </div>
   </div>

@@ -11,7 +11,13 @@ pub view Toolbar() {
     <h1>"Sediment " <span>"of prime factors"</span></h1>
     <div class="row">
       <select aria-label="Scene" value={session.scene} on.change={run(:open(value))}>
-        for scene in Scene.all { <option value={scene.name}>{scene.title}</option> }
+        for (group, are_puzzles) in [("Tanks", false), ("Puzzles", true)] key group {
+          <optgroup label={group}>
+            for scene in Scene.all if scene.is_puzzle == are_puzzles {
+              <option value={scene.name}>{scene.title}</option>
+            }
+          </optgroup>
+        }
       </select>
       <IconButton label="Start again" icon={icons.skip_back} on.click={run(:start_again)}/>
       <IconButton
@@ -34,7 +40,9 @@ pub view Toolbar() {
 
 view Transport() {
   <div class="row transport">
-    <button on.click={run(:turn_over)}><Icon name={icons.rotate_cw}/>"Turn over"</button>
+    <button disabled={not commands.is_allowed(:turn_over)} on.click={run(:turn_over)}>
+      <Icon name={icons.rotate_cw}/>"Turn over"
+    </button>
     <button class.primary={not session.world.are_taps_open} on.click={run(:toggle_taps)}>
       if session.world.are_taps_open { "Shut the taps" } else { "Open the taps" }
     </button>
