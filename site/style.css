@@ -21,6 +21,13 @@ main {
     / auto minmax(0, 1fr);
   height: 100dvh;
   background: var(--room);
+
+  /* The look's controls are gray, and these make them blue like the water. */
+  --background: var(--room);
+  --card: var(--panel);
+  --secondary: var(--line);
+  --muted: var(--line);
+  --accent: #38436e;
 }
 
 h2 { margin: 0; font-size: 0.8rem; font-weight: 500; color: var(--faint); }
@@ -200,13 +207,13 @@ canvas { position: absolute; inset: 0; width: 100%; height: 100%; touch-action: 
   align-items: center;
   justify-content: center;
   gap: 1.25rem;
-  height: 4rem;
-  padding: 0 1rem;
+  min-height: 4rem;
+  padding: 0.2rem 1rem;
 }
 
 .ledger h2 { flex: none; text-align: right; }
 .ledger small { display: block; font-size: inherit; font-variant-numeric: tabular-nums; color: white; }
-.ledger .product { max-height: 100%; overflow-y: auto; line-height: 2; }
+.ledger .product { line-height: 1.9; }
 .ledger .product:has(.power:nth-child(21)) { font-size: 0.8rem; }
 
 /* How it works */
@@ -217,3 +224,25 @@ canvas { position: absolute; inset: 0; width: 100%; height: 100%; touch-action: 
 .example { display: flex; align-items: center; justify-content: center; gap: 1rem; }
 .example p { margin: 2px 0; padding: 0.4rem 0.8rem; border-radius: 8px; background: var(--room); white-space: nowrap; }
 .example strong { display: inline-block; width: 2rem; font-size: 1.2rem; }
+
+/* A narrow window, which has the panel below the tank, and scrolls */
+
+@media (max-width: 760px), (max-height: 480px) {
+  main { grid-template: "toolbar" "about" "stage" "ledger" "panel" 1fr / minmax(0, 1fr); height: auto; min-height: 100dvh; }
+  .toolbar { padding-inline: 0.5rem; }
+  .toolbar .row { --gap: 0.2rem; }
+  .toolbar .transport { margin-left: 0; font-size: 0.85rem; }
+  .toolbar .transport button:not(.icon) { padding-inline: 0.4rem; font-size: 0.78rem; }
+  .toolbar .transport .icon { width: 1.7rem; min-width: 0; }
+  .toolbar .transport button:not(.icon) svg { display: none; }
+  .about { font-size: 0.85rem; }
+  .stage { height: min(100vw / var(--aspect), 92dvh); }
+  .ledger { gap: 0.75rem; font-size: 0.85rem; }
+  .panel { width: auto; border: 0; }
+
+  /* The reading stays in sight of the tank. Its height is fixed, so the picker below holds still. */
+  .tools { order: -2; }
+  .reading { order: -1; height: 8.5rem; min-height: 0; margin: 0; padding-block: 0.5rem; gap: 0.2rem; overflow-y: auto; }
+  .reading strong { font-size: 1.4rem; }
+  .hundred button { line-height: 1.9rem; }
+}

@@ -192,3 +192,28 @@ test "a puzzle can be drained and tried again, and then solved" {
   tab.click("Next puzzle")
   expect tab.texts(css(".goal strong")) == ["10", "21"] and tab.count(css(".goal.met")) == 0
 }
+
+test "on a phone, the page fits, and a finger reads a cell" {
+  set_time_limit(5m)
+  tab = open_page(390, 800)
+  expect not tab.overflows_horizontally(css("html"))
+  tab.click("Pause")
+  tab.click("Read")
+  (x, y) = pixel_of(tab, place(14, 17))
+  tab.finger_down(css("canvas"), x, y)
+  tab.finger_up()
+  expect tab.texts(css(".reading strong")) == ["3"]
+  reading = tab.bounding_box(css(".reading"))
+  expect reading.y + reading.height < 800
+}
+
+test "the tank is drawn again, as it was, after the GPU is lost" {
+  set_time_limit(5m)
+  tab = open_page()
+  tab.click("Pause")
+  before = ledger(tab)
+  tab.lose_gpu(missing_for: 1s)
+  wait(3s)
+  look(tab)
+  expect seen_at(tab, place(16, 18)) == "red" and ledger(tab) == before
+}
