@@ -17,6 +17,18 @@ test "any two numbers up to 100 trade to their gcd and their lcm" {
   }
 }
 
+test "each number up to 20,000 is factored exactly, or else has a prime factor over 100" {
+  for value in 1..=20_000 {
+    if Number.of(value) is some(number) {
+      expect number.value().to_u64() == u64(value)
+    } else {
+      expect any divisor in 101..=value {
+        value % divisor == 0 and primes.all(prime => divisor % prime != 0)
+      }
+    }
+  }
+}
+
 test "only the open primes are traded" {
   expect after_trade(60, 1, PrimeSet.of([2, 5])) == ("3", "20")
   expect after_trade(60, 1, no_primes) == ("60", "1")

@@ -1,5 +1,4 @@
 // Each prime's color, and the tint that a number gets from its factors.
-import arrays
 import shading {
   Rgb, Vec2, Vec3, black, direction, exp, fract, rgb, saturate, sign, smoothstep, srgb, vec2, vec3,
 }
@@ -14,8 +13,8 @@ const codes: [u32; prime_count] = [
   0xc77b4a, 0x7fb069, 0xffd6e7, 0x6ba3c9, 0xc05fd0, 0xb5b53a, 0xf4f4f4,
 ]
 
-const colors: [Rgb; prime_count] = arrays.map(codes, srgb)
-const pigments: [Vec3; prime_count] = arrays.map(colors, to_oklab)
+const colors: List<Rgb> = codes.map(srgb)
+const pigments: List<Vec3> = colors.map(to_oklab)
 
 // Two hues, as directions in Oklab.
 const yellow = vec2(-0.26, 0.97)

@@ -14,6 +14,9 @@ pub type PrimeSet { bits: u32 }
 pub const no_primes = PrimeSet { bits: 0 }
 pub const all_primes = PrimeSet { bits: (1 << prime_count) - 1 }
 
+// Open water passes every prime, and a wall passes none.
+claim every prime: Prime { all_primes.has(prime) and not no_primes.has(prime) }
+
 // The set of those values that are primes below 100.
 pub fn PrimeSet.of(values: [Int]) -> PrimeSet {
   var set = no_primes

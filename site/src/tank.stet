@@ -113,6 +113,11 @@ fn Tank.sink_layer(edit self, depth: Depth, edit rng: Rng) -> Bool {
   is_leftward = rng.below(2) == 0
   var has_moved = false
   for k in 0..layer_size {
+    // The proof goes through without this first one, but takes ten times as long.
+    invariant not has_moved or not every at: Spot {
+      depth_of(at) != depth or is_settled(at, old @numbers, @passes)
+    }
+
     invariant has_moved or every at: Spot {
       turn = if is_leftward { layer_size - 1 - column_of(at) / 2 } else { column_of(at) / 2 }
       depth_of(at) != depth or turn >= k or is_settled(at, @numbers, @passes)
