@@ -103,6 +103,7 @@ pub proof fn sorted_powers_give_gcd_and_lcm(low: Number, high: Number, a: Number
     coprime_to_each_prime(spare_b, primes[k])
   }
 
+  // So the two spare parts are coprime, and the common part is all that the numbers share.
   coprime_to_each_prime(spare_a, multiplied_out(spare_b))
   common_factor_is_gcd(value_of(low), multiplied_out(spare_a), multiplied_out(spare_b))
 }
@@ -120,6 +121,8 @@ proof fn coprime_to_each_prime(powers: [Int], other: Int) {
   } else {
     last = powers.size - 1
     coprime_to_each_prime(powers[..last], other)
+
+    // The last prime's power is coprime to it too, and so then is the whole product.
     are_coprime_to_power(primes[last], powers[last], other)
     are_coprime_to_product(multiplied_out(powers[..last]), primes[last].power(powers[last]), other)
   }

@@ -38,14 +38,15 @@ pub fn spot_in_layer(depth: Depth, place: Int) -> Spot {
 
 // It's none at the tank's floor and sides.
 pub fn below(at: Spot, way: Way) -> Spot? {
-  claim if result is some(lower) {
-    depth_of(lower) - depth_of(at) == (if way == :down { 2 } else { 1 })
-      and column_of(lower) - column_of(at) == match way {
-        :down => 0
-        :left => -1
-        :right => 1
-      }
+  spec depth = depth_of(at) + (if way == :down { 2 } else { 1 })
+  spec across = column_of(at) + match way {
+    :down => 0
+    :left => -1
+    :right => 1
   }
+
+  claim (result is none) == (depth >= depth_count or across < 0 or across >= columns)
+  claim if result is some(lower) { depth_of(lower) == depth and column_of(lower) == across }
 
   (column, row) = (column_of(at), row_of(at))
   (to_column, to_row) = match way {

@@ -113,21 +113,23 @@ fn Tank.sink_layer(edit self, depth: Depth, edit rng: Rng) -> Bool {
   is_leftward = rng.below(2) == 0
   var has_moved = false
   for k in 0..layer_size {
-    // The proof goes through without this first one, but takes ten times as long.
-    invariant not has_moved or not every at: Spot {
-      depth_of(at) != depth or is_settled(at, old @numbers, @passes)
+    invariant has_moved == not every at: Spot {
+      depth_of(at) != depth
+        or place_in_turn(column_of(at) / 2, is_leftward) >= k
+        or is_settled(at, old @numbers, @passes)
     }
 
-    invariant has_moved or every at: Spot {
-      turn = if is_leftward { layer_size - 1 - column_of(at) / 2 } else { column_of(at) / 2 }
-      depth_of(at) != depth or turn >= k or is_settled(at, @numbers, @passes)
-    }
+    invariant has_moved or @numbers == old @numbers
 
-    at = spot_in_layer(depth, if is_leftward { layer_size - 1 - k } else { k })
+    at = spot_in_layer(depth, place_in_turn(k, is_leftward))
     if @sink(at, edit rng) { has_moved = true }
   }
 
   has_moved
+}
+
+fn place_in_turn(k: Int, is_leftward: Bool) -> Int {
+  if is_leftward { layer_size - 1 - k } else { k }
 }
 
 fn Tank.sink(edit self, at: Spot, edit rng: Rng) -> Bool {
