@@ -1,7 +1,7 @@
 // What a person's strokes do to the world.
 import shading { Vec2, saturate }
 import ./geometry { center_of, spot_at }
-import ./honeycomb { Spot, cell_count }
+import ./honeycomb { Spot, cell_count, column_of, row_of, spot }
 import ./number { Number }
 import ./primes { PrimeSet, all_primes, no_primes }
 import ./taps { Tap }
@@ -22,6 +22,9 @@ pub table Tool | label: Str | radius: F32 | hint: Str {
 const tap_supply = 600
 const most_taps = 12
 
+// A tap needs room above it for its funnel and its number.
+const highest_tap_row = 5
+
 // What a person is holding. `number` is none while what they've typed can't be poured.
 pub data Brush { tool: Tool, number: Number?, passes: PrimeSet }
 
@@ -32,8 +35,9 @@ pub fn Brush.press(self, edit world: World, place: Vec2) {
 
 // A new tap replaces any that it would overlap, and the oldest one if there are too many.
 fn Brush.hang_tap(self, edit world: World, place: Vec2) {
-  (some(at), some(number)) = (spot_at(place), @number) else return
-  world.taps.retain(tap => (center_of(tap.at) - place).length() > 4)
+  (some(touched), some(number)) = (spot_at(place), @number) else return
+  at = spot(column_of(touched), max(row_of(touched), highest_tap_row))
+  world.taps.retain(tap => (center_of(tap.at) - center_of(at)).length() > 4)
   if world.taps.size >= most_taps { _ = world.taps.remove(0) }
   world.taps.push(Tap(at, [number], tap_supply))
 }

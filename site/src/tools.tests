@@ -1,7 +1,7 @@
 import shading { vec2 }
 import ./geometry { tank_size }
 import ./helpers { number, run_until_still, value_at }
-import ./honeycomb { columns, spot }
+import ./honeycomb { columns }
 
 fn brush(tool: Tool, value: Int = 6) -> Brush {
   Brush { tool, number: number(value), passes: PrimeSet.of([2]) }
@@ -47,8 +47,8 @@ test "erasing takes away a wall and a tap" {
 
 test "taps don't overlap or pile up, and can't hang outside the tank" {
   var world = World()
-  for place in [vec2(-1, 5), vec2(20, 5), vec2(21, 5)] { brush(:tap).press(edit world, place) }
-  expect world.taps.map(tap => tap.at) == [spot(23, 4)]
+  for place in [vec2(-1, 5), vec2(20, 5), vec2(21, 1)] { brush(:tap).press(edit world, place) }
+  expect world.taps.map(tap => tap.at) == [spot(23, 5)]
 
   for k in 1..18 { brush(:tap).press(edit world, vec2(F32(k) * 5, 20)) }
   expect world.taps.size == 12
