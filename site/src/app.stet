@@ -1,14 +1,14 @@
 // The page.
 import widgets/shortcuts { Listener }
 import widgets/tooltips { Tooltips }
-import ./commands
-import ./help { Help }
-import ./ledger { Ledger }
-import ./panel { Panel }
-import ./scenes
-import ./session
-import ./stage { Stage }
-import ./toolbar { Toolbar }
+import ./page/commands
+import ./page/help { Help }
+import ./page/ledger { Ledger }
+import ./page/panel { Panel }
+import ./page/session
+import ./page/stage { Stage }
+import ./page/toolbar { Toolbar }
+import ./world/scenes
 
 view Page() {
   var listener = Listener()

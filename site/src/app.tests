@@ -1,7 +1,7 @@
 import shading { vec2 }
 import test_tabs { css, wait }
-import ./lens { Lens }
-import ./screen { drag, ledger, look, open_page, pixel_of, place, point_at, seen_at, touch }
+import ./page/screen { drag, ledger, look, open_page, pixel_of, place, point_at, seen_at, touch }
+import ./picture/lens { Lens }
 
 with test_tabs
 

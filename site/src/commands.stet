@@ -1,65 +1,0 @@
-// What the toolbar's buttons and the keyboard can ask for.
-import widgets/shortcuts { Command }
-import ./hand
-import ./labels
-import ./scenes { Scene }
-import ./session
-import ./tools { Tool }
-import ./tour
-
-pub type Action =
-  | pick_up(Tool)
-  | open(Scene)
-  | start_again
-  | try_again
-  | pause
-  | step
-  | turn_over
-  | toggle_taps
-  | toggle_labels
-  | toggle_tour
-  | help
-
-pub var is_help_open = false
-
-pub const shortcut_list: List<Command<Action>> = [
-  Command { id: :pick_up(:pour), label: "Pour", keys: "p" },
-  Command { id: :pick_up(:tap), label: "Tap", keys: "t" },
-  Command { id: :pick_up(:sieve), label: "Sieve", keys: "s" },
-  Command { id: :pick_up(:wall), label: "Wall", keys: "w" },
-  Command { id: :pick_up(:erase), label: "Erase", keys: "e" },
-  Command { id: :pick_up(:scoop), label: "Scoop", keys: "c" },
-  Command { id: :pick_up(:read), label: "Read", keys: "r" },
-  Command { id: :pause, label: "Pause or play", keys: "k" },
-  Command { id: :step, label: "One step", keys: "." },
-  Command { id: :turn_over, label: "Turn over", keys: "u" },
-  Command { id: :toggle_taps, label: "Open or shut the taps", keys: "o" },
-  Command { id: :toggle_labels, label: "Label the strata", keys: "l" },
-]
-
-// A puzzle has to be solved with its own numbers, and with its jars on the floor.
-pub fn is_allowed(chosen: Action) -> Bool {
-  not (session.scene.is_puzzle and chosen is :turn_over | :pick_up(:pour | :tap))
-}
-
-// The tour would turn over or throw away a person's work, so it ends as soon as they act.
-pub fn run(chosen: Action) {
-  if not is_allowed(chosen) { return }
-  if chosen is not :toggle_tour | :toggle_labels { tour.stop() }
-  match chosen {
-    :pick_up(tool) => hand.pick_up(tool)
-    :open(scene) => {
-      session.open(scene)
-      if scene.is_puzzle { hand.pick_up(:sieve) }
-    }
-    :try_again => session.try_again()
-    :start_again => session.open(session.scene)
-    :pause => session.toggle_pause()
-    :step => session.step_once()
-    :turn_over => session.turn_over()
-    :toggle_taps => session.toggle_taps()
-    :toggle_labels => labels.toggle()
-    :toggle_tour => tour.toggle()
-    :help => @is_help_open = not @is_help_open
-  }
-}

@@ -1,28 +1,0 @@
-import random
-import ./honeycomb { Spot }
-import ./number { Number }
-import ./tank { Tank }
-import ./world { World }
-
-pub fn number(value: Int) -> Number { Number.of(value) else panic("can't pour {value}") }
-
-pub fn value_at(tank: Tank, at: Spot) -> Int {
-  Int(tank.numbers[at].value().to_u64() else panic("the number at {at} is too large"))
-}
-
-pub fn settle(edit tank: Tank) {
-  var rng = random.new(1), steps = 0
-  while tank.step(edit rng) {
-    steps += 1
-    expect steps < 5000
-  }
-}
-
-pub fn run_until_still(edit world: World) {
-  for _ in 0..10_000 {
-    world.step()
-    if world.is_still { return }
-  }
-
-  panic("the world never came to rest")
-}

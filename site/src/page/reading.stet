@@ -1,0 +1,64 @@
+// The card that reads out one cell: what it holds, and what it will do with the cell below.
+import ../rules/honeycomb { Spot, below }
+import ../rules/number { trade }
+import ../rules/primes { PrimeSet, all_primes, no_primes }
+import ../rules/tank { Tank }
+import ./factors { Chip, Factors, written }
+import ./hand
+import ./session
+
+pub view Reading() {
+  <section class="reading" aria-label="Reading">
+    if hand.probe is some(at) {
+      <Cell at={at}/>
+    } else {
+      <h2>"Touch any cell to read it."</h2>
+      <p>
+        "When two cells meet, the upper keeps their greatest common divisor, and the lower takes their least common multiple. So 12 over 18 becomes 6 over 36."
+      </p>
+    }
+  </section>
+}
+
+view Cell(at: Spot) {
+  live number = session.world.tank.numbers[at]
+  live passes = session.world.tank.passes[at]
+
+  <h2>"This cell holds"</h2>
+  <strong class.long={written(@number).size > 15}>{written(@number)}</strong>
+  if not @number.is_one() { <Factors number={@number}/> }
+  if @passes != all_primes { <Mesh passes={@passes}/> }
+  <p class="outlook">{outlook(session.world.tank, at)}</p>
+}
+
+view Mesh(passes: PrimeSet) {
+  <p class="mesh">
+    if passes == no_primes { "It's a wall." } else { "It's a sieve that passes" }
+    for prime in passes.list() {
+      " "
+      <Chip prime={prime}/>
+    }
+  </p>
+}
+
+// Tries a trade on copies of a cell and the one straight below it, and says how it went.
+fn outlook(tank: Tank, at: Spot) -> Text {
+  (upper, is_in_mesh) = (tank.numbers[at], tank.passes[at] != all_primes)
+  if upper.is_one() {
+    return if is_in_mesh { "" } else { "Clear water has no prime factors." }
+  }
+
+  under = below(at, :down) else return "It's on the floor of the tank."
+  lower = tank.numbers[under]
+  var kept = copy upper, taken = copy lower
+  if trade(edit kept, edit taken, tank.passes[at].shared_with(tank.passes[under])) {
+    return "{written(upper)} over {written(lower)} trades to {written(kept)} over {written(taken)}."
+  }
+
+  if upper == lower {
+    return "The cell below is equal, so they have nothing to trade."
+  }
+
+  if trade(edit kept, edit taken, all_primes) { return "A sieve or a wall holds it up." }
+  "It divides the {written(lower)} below, so they have nothing to trade."
+}

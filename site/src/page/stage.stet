@@ -1,0 +1,67 @@
+// The canvas that the tank is drawn on.
+import browser
+import gpu
+import graphics
+import ../picture/picture { Picture }
+import ../world/geometry { camera }
+import ./goals { Goals }
+import ./hand
+import ./labels { Labels }
+import ./session
+
+var screen: HTMLCanvasElement? = none
+var has_gpu: Bool? = none
+
+// A browser may take its GPU away, as after a long sleep, and then have none for a while.
+task find_gpu {
+  loop {
+    @has_gpu = await gpu.start()
+    if @has_gpu == true {
+      await gpu.lost()
+      @has_gpu = none
+    }
+
+    await sleep(2s)
+  }
+}
+
+task draw {
+  run while @has_gpu == true and @screen is some(canvas)
+
+  var picture = Picture(session.world)
+  var last_frame = await Window.next_frame()
+  loop {
+    now = await Window.next_frame()
+    seconds = min((now - last_frame) / 1000.0, session.longest_frame_seconds)
+    last_frame = now
+    graphics.resize_to_display(canvas)
+    picture.follow(session.world, F32(seconds))
+    if session.turn is some(progress) {
+      picture.draw_turning(canvas, F32(progress))
+    } else {
+      picture.draw(canvas, hand.marks(), hand.lens)
+    }
+  }
+}
+
+pub view Stage() {
+  <div class="stage" style.--aspect={camera.size.x / camera.size.y}>
+    <div class="tank">
+      <canvas
+        role="img"
+        aria-label="A tank of numbers, which settle in strata that are colored by their prime factors"
+        on.mount={@screen = element}
+        on.pointerdown={hand.press(event)}
+        on.pointermove={hand.move(event)}
+        on.pointerup={hand.lift(event)}
+        on.pointerleave={hand.leave(event)}
+        on.pointercancel={hand.leave(event)}
+      ></canvas>
+      if @has_gpu == true and session.turn is none {
+        <Labels/>
+        <Goals/>
+      }
+      if @has_gpu == false { <p class="notice">"This page needs WebGPU."</p> }
+    </div>
+  </div>
+}

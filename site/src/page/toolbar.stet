@@ -1,0 +1,67 @@
+// The bar along the top, which chooses the scene and runs the clock.
+import icons { Icon }
+import ../world/scenes { Scene }
+import ./commands { run }
+import ./labels
+import ./session { Speed }
+import ./tour
+
+pub view Toolbar() {
+  <header class="toolbar">
+    <h1>"Sediment " <span>"of prime factors"</span></h1>
+    <div class="row">
+      <select aria-label="Scene" value={session.scene} on.change={run(:open(value))}>
+        for (group, are_puzzles) in [("Tanks", false), ("Puzzles", true)] key group {
+          <optgroup label={group}>
+            for scene in Scene.all if scene.is_puzzle == are_puzzles {
+              <option value={scene.name}>{scene.title}</option>
+            }
+          </optgroup>
+        }
+      </select>
+      <IconButton label="Start again" icon={icons.skip_back} on.click={run(:start_again)}/>
+      <IconButton
+        label="Tour the scenes"
+        icon={icons.clapperboard}
+        aria-pressed={tour.is_on}
+        on.click={run(:toggle_tour)}
+      />
+      <IconButton
+        label="Label the strata"
+        icon={icons.tag}
+        aria-pressed={labels.are_on}
+        on.click={run(:toggle_labels)}
+      />
+      <IconButton label="How it works" icon={icons.circle_question_mark} on.click={run(:help)}/>
+    </div>
+    <Transport/>
+  </header>
+}
+
+view Transport() {
+  <div class="row transport">
+    <button disabled={not commands.is_allowed(:turn_over)} on.click={run(:turn_over)}>
+      <Icon name={icons.rotate_cw}/>"Turn over"
+    </button>
+    <button class.primary={not session.world.are_taps_open} on.click={run(:toggle_taps)}>
+      if session.world.are_taps_open { "Shut the taps" } else { "Open the taps" }
+    </button>
+    <IconButton
+      label={if session.is_paused { "Play" } else { "Pause" }}
+      icon={if session.is_paused { icons.play } else { icons.pause }}
+      on.click={run(:pause)}
+    />
+    <IconButton label="One step" icon={icons.step_forward} on.click={run(:step)}/>
+    <div class="segmented" role="group" aria-label="Speed">
+      for speed in Speed.all {
+        <button aria-pressed={speed == session.speed} on.click={session.set_speed(speed)}>
+          {speed.label}
+        </button>
+      }
+    </div>
+  </div>
+}
+
+view IconButton(label: Str, icon: icons.Drawing, ...button) {
+  <button class="icon ghost" aria-label={label} data-tip={label} ...><Icon name={icon}/></button>
+}

@@ -1,68 +1,0 @@
-// Helpers for the tests that open the page in a tab with a GPU, and look at its picture.
-import shading { Vec2, vec2 }
-import test_tabs { BrowserTab, TestColor, css, open_blank_tab, wait }
-import ./geometry { camera, center_of }
-import ./honeycomb { Column, Row, spot }
-
-// Drawing in software is slow, so it's off except in `look`.
-pub fn open_page(width: Int = 1000, height: Int = 640) -> BrowserTab {
-  tab = open_blank_tab()
-  tab.add_gpu()
-  tab.resize(width, height)
-  tab.set_frame_rate(10)
-  tab.visit("/")
-  tab.set_gpu_drawing(false)
-  wait(200ms)
-  tab
-}
-
-// Brings the picture up to date.
-pub fn look(tab: BrowserTab) {
-  tab.set_gpu_drawing(true)
-  wait(200ms)
-  tab.set_gpu_drawing(false)
-}
-
-pub fn place(column: Column, row: Row) -> Vec2 { center_of(spot(column, row)) }
-
-pub fn pixel_of(tab: BrowserTab, at: Vec2) -> (F64, F64) {
-  box = tab.bounding_box(css("canvas"))
-  share = (at - camera.top_left) / camera.size
-  (F64(share.x) * box.width, F64(share.y) * box.height)
-}
-
-// A rough name for the color at a place in the tank.
-pub fn seen_at(tab: BrowserTab, at: Vec2) -> Text {
-  (x, y) = pixel_of(tab, at)
-  color = tab.color_at(css("canvas"), x, y)
-  (r, g, b) = (Int(color.r), Int(color.g), Int(color.b))
-  if max(r, max(g, b)) < 100 { return "dark" }
-  if min(r, min(g, b)) > 200 { return "white" }
-  if max(r, max(g, b)) - min(r, min(g, b)) < 50 { return "gray" }
-  if r > b and g > b and g * 10 > r * 7 {
-    return if g > r { "green" } else { "yellow" }
-  }
-
-  if r > g and r > b {
-    return if g > b { "orange" } else { "red" }
-  }
-
-  if g > b { "green" } else if r > g { "purple" } else { "blue" }
-}
-
-pub fn point_at(tab: BrowserTab, at: Vec2) {
-  (x, y) = pixel_of(tab, at)
-  tab.point_at(css("canvas"), x, y)
-}
-
-pub fn drag(tab: BrowserTab, from: Vec2, to: Vec2) {
-  point_at(tab, from)
-  tab.pointer_down()
-  point_at(tab, to)
-  tab.pointer_up()
-}
-
-pub fn touch(tab: BrowserTab, at: Vec2) { drag(tab, at, at) }
-
-// A chip's text runs into its power's, so 2 to the power of 14 reads "214".
-pub fn ledger(tab: BrowserTab) -> List<Text> { tab.texts(css(".ledger .power")) }

@@ -1,73 +1,0 @@
-// What a person's strokes do to the world.
-import shading { Vec2, saturate }
-import ./geometry { center_of, spot_at }
-import ./honeycomb { Spot, cell_count, column_of, row_of, spot }
-import ./number { Number }
-import ./primes { PrimeSet, all_primes, no_primes }
-import ./taps { Tap }
-import ./world { World }
-
-// No radius is under 0.58, which is from a cell's center to its corner. So a stroke takes in every
-// cell that it crosses, and a sieve has no gaps.
-pub table Tool | label: Str | radius: F32 | hint: Str {
-  pour         | "Pour"     | 1.2         | "Hold to pour your number into clear water."
-  tap          | "Tap"      | 0.6         | "Click to hang a tap that pours by itself."
-  sieve        | "Sieve"    | 0.8         | "Draw a sieve that passes only the primes you choose."
-  wall         | "Wall"     | 0.8         | "Draw a wall, which passes nothing."
-  erase        | "Erase"    | 2.2         | "Rub out sieves, walls and taps. The numbers stay."
-  scoop        | "Scoop"    | 3.2         | "Take numbers out of the tank."
-  read         | "Read"     | 0.6         | "Touch any cell to see what has gathered there."
-}
-
-const tap_supply = 600
-const most_taps = 12
-
-// A tap needs room above it for its funnel and its number.
-const highest_tap_row = 5
-
-// What a person is holding. `number` is none while what they've typed can't be poured.
-pub data Brush { tool: Tool, number: Number?, passes: PrimeSet }
-
-pub fn Brush.press(self, edit world: World, place: Vec2) {
-  if @tool == :tap { @hang_tap(edit world, place) }
-  @stroke(edit world, place, place)
-}
-
-// A new tap replaces any that it would overlap, and the oldest one if there are too many.
-fn Brush.hang_tap(self, edit world: World, place: Vec2) {
-  (some(touched), some(number)) = (spot_at(place), @number) else return
-  at = spot(column_of(touched), max(row_of(touched), highest_tap_row))
-  world.taps.retain(tap => (center_of(tap.at) - center_of(at)).length() > 4)
-  if world.taps.size >= most_taps { _ = world.taps.remove(0) }
-  world.taps.push(Tap(at, [number], tap_supply))
-}
-
-pub fn Brush.stroke(self, edit world: World, from: Vec2, to: Vec2) {
-  claim if @tool is not :pour | :scoop { world.tank.numbers == old world.tank.numbers }
-
-  for at in cells_along(from, to, @tool.radius) {
-    match @tool {
-      :pour => if @number is some(number) { world.tank.pour(at, number) }
-      :sieve => world.tank.set_sieve(at, @passes)
-      :wall => world.tank.set_sieve(at, no_primes)
-      :erase => {
-        world.tank.set_sieve(at, all_primes)
-        world.taps.retain(tap => tap.at != at)
-      }
-      :scoop => world.tank.scoop(at)
-      :tap | :read => {}
-    }
-  }
-}
-
-fn cells_along(from: Vec2, to: Vec2, radius: F32) -> List<Spot> {
-  span = to - from
-  var cells = List<Spot>()
-  for at in 0..cell_count {
-    offset = center_of(at) - from
-    along = saturate(offset.dot(span) / max(span.length_squared(), 0.0001))
-    if (offset - span * along).length_squared() <= radius * radius { cells.push(at) }
-  }
-
-  cells
-}

@@ -1,35 +1,0 @@
-// Until somebody takes over, the page shows itself: each scene settles, is turned over, settles
-// again, and makes way for the next.
-import ./scenes { Scene }
-import ./session
-
-const stops: List<Scene> = [:springs, :sorter, :hourglass, :mountains, :shelves]
-const time_to_look = 4s
-
-pub var is_on = true
-
-task lead {
-  run while @is_on and not session.is_paused
-
-  loop {
-    if stops.has(session.scene) {
-      await watch_it_settle()
-      session.turn_over()
-      await sleep(time_to_look)
-      await watch_it_settle()
-    }
-
-    session.open(stop_after(session.scene))
-  }
-}
-
-fn watch_it_settle() {
-  while not session.world.is_still { await sleep(250ms) }
-  await sleep(time_to_look)
-}
-
-fn stop_after(scene: Scene) -> Scene { stops[((stops.find(scene) else -1) + 1) % stops.size] }
-
-pub fn toggle() { @is_on = not @is_on }
-
-pub fn stop() { @is_on = false }

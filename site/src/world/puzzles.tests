@@ -1,0 +1,59 @@
+import ../rules/primes { PrimeSet }
+import ./geometry { center_of }
+import ./scenes { Scene }
+import ./tools { Brush }
+
+// Draws as a person would, from one column and row to another.
+fn draw(edit world: World, passes: [Int], from: (Int, Int), to: (Int, Int)) {
+  brush = Brush { tool: :sieve, number: none, passes: PrimeSet.of(passes) }
+  brush.stroke(edit world, center_of(spot(from.0, from.1)), center_of(spot(to.0, to.1)))
+}
+
+fn is_solved_by_pouring(edit world: World) -> Bool {
+  world.are_taps_open = true
+  while not world.is_solved {
+    world.step()
+    if world.is_still { return false }
+  }
+
+  true
+}
+
+test "no puzzle solves itself" {
+  set_time_limit(120s)
+  var world = each(Scene.all.filter(scene => scene.is_puzzle)).build()
+  expect not is_solved_by_pouring(edit world)
+}
+
+test "a sieve for 3s fills the first jar" {
+  var world = Scene.threes.build()
+  draw(edit world, [3], (50, 14), (80, 29))
+  expect is_solved_by_pouring(edit world)
+}
+
+test "a sieve for two primes parts 210" {
+  var world = Scene.two_jars.build()
+  draw(edit world, [2, 5], (32, 12), (70, 31))
+  expect is_solved_by_pouring(edit world)
+}
+
+test "two ramps that drop the 2s make 15" {
+  var world = Scene.fifteen.build()
+  draw(edit world, [2], (18, 12), (36, 21))
+  draw(edit world, [], (36, 21), (52, 29))
+  draw(edit world, [2], (94, 12), (76, 21))
+  draw(edit world, [], (76, 21), (60, 29))
+  expect is_solved_by_pouring(edit world)
+}
+
+test "36 is made from a 4 and a 9, with the 8s kept out" {
+  var world = Scene.square.build()
+  draw(edit world, [], (46, 0), (46, 14))
+  draw(edit world, [], (46, 14), (66, 14))
+  draw(edit world, [], (66, 0), (66, 14))
+  draw(edit world, [5], (18, 12), (36, 21))
+  draw(edit world, [], (36, 21), (52, 29))
+  draw(edit world, [7], (94, 12), (76, 21))
+  draw(edit world, [], (76, 21), (60, 29))
+  expect is_solved_by_pouring(edit world)
+}
