@@ -42,7 +42,7 @@ task keep_time {
 
 pub fn open(scene: Scene) {
   turn_over.stop()
-  (@scene, @world, @turn) = (scene, scene.build(), none)
+  (@scene, @world, @turn) = (scene, scene.build(seed: Random.below(1_000_000)), none)
   @upsets += 1
 }
 

@@ -4,23 +4,34 @@ import ./screen { ledger }
 with test_tabs
 
 test "the ledger grows while the taps run, and holds still while the tank settles" {
+  set_time_limit(5m)
   tab = open_tab("/")
   tab.click("Pause")
   tab.type("Scene", "Shelves")
-  expect ledger(tab) == ["21,100", "3840", "5600", "7500"]
+  expect ledger(tab) == ["2180", "3140", "5100", "7100"]
 
-  // The taps are on 60, 360, 90, 120 and 30.
+  // The taps are on 420, 210, 840, 630 and 1260.
   tab.click("One step")
-  expect ledger(tab) == ["21,110", "3847", "5605", "7500"]
+  expect ledger(tab) == ["2189", "3147", "5105", "7105"]
 
   tab.click("Shut the taps")
   tab.click("Play")
   wait(2s)
-  expect ledger(tab) == ["21,110", "3847", "5605", "7500"]
+  expect ledger(tab) == ["2189", "3147", "5105", "7105"]
 
   tab.click("Open the taps")
-  wait(3s)
+  wait(5s)
   expect ledger(tab) == ["21,900", "31,400", "51,000", "7500"]
+}
+
+test "each surprise is a new one" {
+  set_time_limit(5m)
+  tab = open_tab("/")
+  tab.click("Pause")
+  tab.type("Scene", "Surprise me")
+  first = ledger(tab)
+  tab.click("Start again")
+  expect ledger(tab) != first
 }
 
 test "an empty tank multiplies to 1" {

@@ -3,7 +3,7 @@
 import ../world/scenes { Scene }
 import ./session
 
-const stops: List<Scene> = [:springs, :sorter, :hourglass, :mountains, :shelves]
+const stops: List<Scene> = [:springs, :sorter, :hourglass, :mountains, :shelves, :surprise]
 const time_to_look = 4s
 
 pub var is_on = true
@@ -28,7 +28,10 @@ fn watch_it_settle() {
   await sleep(time_to_look)
 }
 
-fn stop_after(scene: Scene) -> Scene { stops[((stops.find(scene) else -1) + 1) % stops.size] }
+// It stays at its last stop, which is different each time.
+fn stop_after(scene: Scene) -> Scene { stops[min((stops.find(scene) else -1) + 1, stops.size - 1)] }
+
+expect stop_after(:shelves) == :surprise and stop_after(:surprise) == :surprise
 
 pub fn toggle() { @is_on = not @is_on }
 

@@ -17,8 +17,8 @@ pub fn mesh_over(behind: Rgb, passes: PrimeSet, offset: Vec2, blur: F32) -> Rgb 
   }
 
   wire = color_of(prime_at(passes, turn_of(offset))) * (0.95 - offset.y * 0.5) + gray(0.08)
-  socket = (behind * 0.1).mix(behind, coverage(radius - 0.23, blur))
-  socket.mix(wire, coverage((radius - 0.385).abs() - 0.075, blur))
+  socket = (behind * 0.03).mix(behind * 0.55, coverage(radius - 0.2, blur))
+  socket.mix(wire, coverage((radius - 0.37).abs() - 0.065, blur))
 }
 
 // The ring is shared evenly among the primes.

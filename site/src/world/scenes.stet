@@ -2,6 +2,7 @@
 import ../rules/honeycomb { Spot, Way, columns, rows, spot }
 import ./building { factored, hang_tap, lay, lay_shelf }
 import ./puzzles { set_puzzle }
+import ./surprise { build_surprise }
 import ./world { World }
 
 // A scene runs for its `head_start` of steps before it's shown, so that there's something to see.
@@ -10,7 +11,8 @@ pub table Scene | title: Str         | head_start: Int | is_puzzle: Bool {
   sorter        | "The sorting roof" | 60              | false
   hourglass     | "Hourglass"        | 0               | false
   mountains     | "Mountains"        | 200             | false
-  shelves       | "Shelves"          | 120             | false
+  shelves       | "Shelves"          | 20              | false
+  surprise      | "Surprise me"      | 120             | false
   empty         | "Empty tank"       | 0               | false
   threes        | "A jar of 3s"      | 0               | true
   two_jars      | "Two jars"         | 0               | true
@@ -24,6 +26,7 @@ pub table about(scene: Scene) -> Str {
   :hourglass => "The 2s leak out on one side, and the 3s on the other. Turn it over to join them."
   :mountains => "With no sieves in the way, every number comes to rest on its own multiples."
   :shelves   => "Each shelf keeps back one more prime, until only the 2s are left."
+  :surprise  => "These taps and sieves were picked at random. Start again for some others."
   :empty     => "Pour some numbers, and draw some sieves."
   :threes    => "The tap pours 6s. Can you let just the 3s into the jar?"
   :two_jars  => "Split 210 between the two jars."
@@ -31,7 +34,8 @@ pub table about(scene: Scene) -> Str {
   :square    => "Which of these numbers have the parts of 36? And which would spoil it?"
 }
 
-pub fn Scene.build(self) -> World {
+// Only the surprise depends on the seed.
+pub fn Scene.build(self, seed: Int = 0) -> World {
   var world = World()
   match self {
     :springs => build_springs(edit world)
@@ -39,6 +43,7 @@ pub fn Scene.build(self) -> World {
     :shelves => build_shelves(edit world)
     :mountains => build_mountains(edit world)
     :hourglass => build_hourglass(edit world)
+    :surprise => build_surprise(edit world, seed)
     :empty => {}
     :threes => set_puzzle(edit world, [(56, 6)], [(56, 3)])
     :two_jars => set_puzzle(edit world, [(38, 210)], [(38, 10), (74, 21)])
