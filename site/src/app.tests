@@ -1,6 +1,8 @@
 import shading { vec2 }
 import test_tabs { css, wait }
-import ./page/screen { drag, ledger, look, open_page, pixel_of, place, point_at, seen_at, touch }
+import ./page/screen {
+  color_at, drag, ledger, look, open_page, pixel_of, place, point_at, seen_at, touch,
+}
 import ./picture/lens { Lens }
 
 with test_tabs
@@ -216,4 +218,21 @@ test "the tank is drawn again, as it was, after the GPU is lost" {
   wait(3s)
   look(tab)
   expect seen_at(tab, place(16, 18)) == "red" and ledger(tab) == before
+}
+
+test "a cell has a bead of its factors' colors and lights the water, and the brush has a ring" {
+  set_time_limit(5m)
+  tab = open_page(1920, 1200)  // A bead is only a few pixels across.
+  tab.type("Scene", "Empty tank")
+  tab.click("Pause")
+  tab.click("6")
+  touch(tab, place(50, 50))
+  tab.click("Scoop")
+  point_at(tab, place(20, 30))
+  look(tab)
+  expect seen_at(tab, place(50, 50) + vec2(0.1, 0)) == "yellow"
+  expect seen_at(tab, place(50, 50) + vec2(-0.1, 0)) == "red"
+  expect seen_at(tab, place(50, 50) + vec2(0, 0.32)) == "orange"
+  expect color_at(tab, place(50, 52)).r > color_at(tab, place(80, 52)).r + 15
+  expect seen_at(tab, place(20, 30) + vec2(3.7, 0)) == "gray"
 }

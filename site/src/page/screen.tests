@@ -31,10 +31,14 @@ pub fn pixel_of(tab: BrowserTab, at: Vec2) -> (F64, F64) {
   (F64(share.x) * box.width, F64(share.y) * box.height)
 }
 
+pub fn color_at(tab: BrowserTab, at: Vec2) -> TestColor {
+  (x, y) = pixel_of(tab, at)
+  tab.color_at(css("canvas"), x, y)
+}
+
 // A rough name for the color at a place in the tank.
 pub fn seen_at(tab: BrowserTab, at: Vec2) -> Text {
-  (x, y) = pixel_of(tab, at)
-  color = tab.color_at(css("canvas"), x, y)
+  color = color_at(tab, at)
   (r, g, b) = (Int(color.r), Int(color.g), Int(color.b))
   if max(r, max(g, b)) < 100 { return "dark" }
   if min(r, min(g, b)) > 200 { return "white" }
