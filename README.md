@@ -25,7 +25,7 @@ These are proved, for every state that the tank can be in:
 - **Two equal numbers never change each other** when they trade.
 - **The count of every prime factor is exact.** The tank's ledger always matches its cells. Settling
   changes no count, and leaves the product of all the cells as it was. Turning the tank over changes
-  no count either, and of the tools, only Pour and Scoop change a cell's number directly.
+  no count either, and no stroke but Pour's or Scoop's changes a number.
 - **A sieve passes only its chosen primes.** If sieves shut a region to some prime, then whatever
   its shape, no step changes how many of that prime are inside.
 - **The tank stops just when it has settled:** when no cell has more of a prime than a lower
@@ -33,6 +33,7 @@ These are proved, for every state that the tank can be in:
 
 These are only tested:
 
+- A step is made of those trades alone, each between a cell and a lower neighbor.
 - A typed number is factored correctly, and a cell's factors are multiplied out correctly to be read.
 - A stroke leaves no gap in its sieve, and a tap pours all of its supply and no more.
 - Each scene comes to rest, the sorting scenes sort, and each puzzle can be solved but doesn't solve

@@ -122,8 +122,12 @@ test "the lens shows a cell's number, in a ring of its factors" {
   expect seen_at(tab, middle + vec2(-1.2, -1.9)) == "blue"
 
   // A line across the middle crosses the 1's stroke, and the two sides of the 0.
-  across = List.filled_by(17, k => seen_at(tab, middle + vec2(F32(k - 8) * 0.15, 0)) == "dark")
-  expect List.filled_by(16, k => across[k] and not across[k + 1]).count(starts => starts) == 3
+  for (start, strokes) in [(F32(-1.4), 1), (F32(0), 2)] {
+    is_dark =
+      List.filled_by(15, k => seen_at(tab, middle + vec2(start + F32(k) * 0.1, 0)) == "dark")
+    expect List.filled_by(14, k => is_dark[k] and not is_dark[k + 1]).count(begins => begins)
+      == strokes
+  }
 }
 
 test "a tap is drawn and labeled, and so is the heap that it leaves" {
@@ -229,6 +233,7 @@ test "a cell has a bead of its factors' colors and lights the water, and the bru
   touch(tab, place(50, 50))
   tab.click("Scoop")
   point_at(tab, place(20, 30))
+  wait(1s)  // The first scene's glow has to fade.
   look(tab)
   expect seen_at(tab, place(50, 50) + vec2(0.1, 0)) == "yellow"
   expect seen_at(tab, place(50, 50) + vec2(-0.1, 0)) == "red"

@@ -46,7 +46,7 @@ task draw {
 
 pub view Stage() {
   <div class="stage" style.--aspect={camera.size.x / camera.size.y}>
-    <div class="tank">
+    <div class="tank" aria-busy={session.turn is not none}>
       <canvas
         role="img"
         aria-label="A tank of numbers, which settle in strata that are colored by their prime factors"

@@ -1,4 +1,4 @@
-import test_tabs { BrowserTab, becomes_true, open_tab, wait }
+import test_tabs { BrowserTab, becomes_true, css, open_tab, wait }
 
 with test_tabs
 
@@ -9,10 +9,12 @@ fn open_quickly() -> BrowserTab {
   tab
 }
 
-test "left alone, the page moves on to the next scene" {
+test "left alone, the page turns the tank over, and then moves on to the next scene" {
   set_time_limit(5m)
   tab = open_quickly()
-  expect becomes_true(30s, () => tab.value("Scene") == "sorter")
+  expect becomes_true(20s, () => tab.attribute(css(".tank"), "aria-busy") == "true")
+  expect tab.value("Scene") == "springs"
+  expect becomes_true(20s, () => tab.value("Scene") == "sorter")
 }
 
 test "once somebody picks up a tool, their tank is left as it is" {
