@@ -219,7 +219,7 @@ canvas { position: absolute; inset: 0; width: 100%; height: 100%; touch-action: 
 /* How it works */
 
 .help { width: min(38rem, 92vw); background: var(--panel); }
-.help h2 { font-size: 1.2rem; font-weight: 700; color: white; }
+.help h2 { margin-bottom: 1rem; font-size: 1.2rem; font-weight: 700; color: white; }
 .help dl.shortcuts { display: grid; grid-template-columns: 1fr 1fr; gap: 0 2rem; font-size: 0.85rem; }
 .example { display: flex; align-items: center; justify-content: center; gap: 1rem; }
 .example p { margin: 2px 0; padding: 0.4rem 0.8rem; border-radius: 8px; background: var(--room); white-space: nowrap; }
