@@ -108,6 +108,28 @@ test "a touched cell is read out and outlined, and stays so when the pointer lea
   expect seen_at(tab, place(20, 21) + vec2(0, 0.53)) == "white"
 }
 
+test "the card of a number on a dab of wall says that it will slide, and it does" {
+  set_time_limit(5m)
+  tab = open_page()
+  tab.type("Scene", "Empty tank")
+  tab.click("Pause")
+  tab.click("Tap")
+  tab.click("6")
+  touch(tab, place(20, 20))
+  tab.click("One step")
+  tab.click("Shut the taps")
+  tab.click("Wall")
+  touch(tab, place(20, 21))
+  tab.click("Read")
+  touch(tab, place(20, 20))
+  expect tab.texts(css(".outlook")) == ["Sliding left, 6 over 1 trades to 1 over 6."]
+
+  tab.click("One step")
+  expect tab.texts(css(".outlook")) == ["Clear water has no prime factors."]
+  touch(tab, place(19, 20))
+  expect tab.texts(css(".outlook")) == ["6 over 1 trades to 1 over 6."]
+}
+
 test "the lens shows a cell's number, in a ring of its factors" {
   set_time_limit(5m)
   tab = open_page(1440, 860)  // In a smaller window, the hole in a 0 is too fine to find.

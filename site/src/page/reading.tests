@@ -1,5 +1,6 @@
-import ../rules/honeycomb { rows, spot }
-import ../world/helpers { number }
+import ../rules/honeycomb { cell_count, rows, spot }
+import ../world/helpers { number, run_until_still }
+import ../world/scenes { Scene }
 
 fn outlook_for(above: Int, under: Int, passes: PrimeSet = all_primes) -> Text {
   var tank = Tank()
@@ -22,4 +23,65 @@ test "a cell on the floor has nothing below it" {
   var tank = Tank()
   tank.pour(spot(5, rows - 1), number(6))
   expect outlook(tank, spot(5, rows - 1)) == "It's on the floor of the tank."
+}
+
+// A cell in the middle of the tank, and its three lower neighbors.
+const middle = spot(4, 7)
+const straight_below = spot(4, 8)
+const lower_left = spot(3, 7)
+const lower_right = spot(5, 7)
+
+fn tank_with(values: [(Spot, Int)], walls: [Spot] = []) -> Tank {
+  var tank = Tank()
+  for (at, value) in values { tank.pour(at, number(value)) }
+  for at in walls { tank.set_sieve(at, no_primes) }
+  tank
+}
+
+test "a number on a wall slides left, or else right, and is held up only by three walls" {
+  var tank = tank_with([(middle, 6)], walls: [straight_below])
+  expect outlook(tank, middle) == "Sliding left, 6 over 1 trades to 1 over 6."
+  tank.set_sieve(lower_left, no_primes)
+  expect outlook(tank, middle) == "Sliding right, 6 over 1 trades to 1 over 6."
+  tank.set_sieve(lower_right, no_primes)
+  expect outlook(tank, middle) == "A sieve or a wall holds it up."
+}
+
+test "a number slides past the neighbors that it divides" {
+  tank = tank_with([(middle, 12), (straight_below, 12), (lower_left, 24), (lower_right, 18)])
+  expect outlook(tank, middle) == "Sliding right, 12 over 18 trades to 6 over 36."
+}
+
+test "only what a sieve passes slides into it" {
+  var tank = tank_with([(middle, 30)], walls: [straight_below])
+  tank.set_sieve(lower_left, PrimeSet.of([5]))
+  expect outlook(tank, middle) == "Sliding left, 30 over 1 trades to 6 over 5."
+}
+
+test "only what a sieve passes slides out of it" {
+  var tank = tank_with([(middle, 6)], walls: [straight_below])
+  tank.set_sieve(middle, PrimeSet.of([2]))
+  expect outlook(tank, middle) == "Sliding left, 6 over 1 trades to 3 over 2."
+}
+
+test "a number at the foot of a high column slides into the low one, unless that's taken" {
+  (high, low) = (spot(0, rows - 1), spot(1, rows - 1))
+  expect outlook(tank_with([(high, 6)]), high) == "Sliding right, 6 over 1 trades to 1 over 6."
+  expect outlook(tank_with([(high, 6), (low, 6)]), high) == "It's on the floor of the tank."
+}
+
+fn trades_shown(tank: Tank) -> Int {
+  List.filled_by(cell_count, at => outlook(tank, at)).count(text => text.contains(" trades to "))
+}
+
+test "when Springs opens, all 289 cells that have a trade show it" {
+  set_time_limit(120s)
+  expect trades_shown(Scene.springs.build().tank) == 289
+}
+
+test "once Shelves has come to rest, no cell shows a trade" {
+  set_time_limit(120s)
+  var world = Scene.shelves.build()
+  run_until_still(edit world)
+  expect trades_shown(world.tank) == 0
 }
