@@ -41,24 +41,25 @@ view Mesh(passes: PrimeSet) {
   </p>
 }
 
-// Tries a trade on copies of a cell and the one straight below it, and says how it went.
+// Gives a cell's next trade, or the reason that it has none.
 fn outlook(tank: Tank, at: Spot) -> Text {
   (upper, is_in_mesh) = (tank.numbers[at], tank.passes[at] != all_primes)
+  if tank.next_trade(at) is some(due) {
+    before = "{written(upper)} over {written(tank.numbers[due.lower])}"
+    return "{before} trades to {written(due.kept)} over {written(due.taken)}."
+  }
+
   if upper.is_one() {
     return if is_in_mesh { "" } else { "Clear water has no prime factors." }
   }
 
   under = below(at, :down) else return "It's on the floor of the tank."
   lower = tank.numbers[under]
-  var kept = copy upper, taken = copy lower
-  if trade(edit kept, edit taken, tank.passes[at].shared_with(tank.passes[under])) {
-    return "{written(upper)} over {written(lower)} trades to {written(kept)} over {written(taken)}."
-  }
-
   if upper == lower {
     return "The cell below is equal, so they have nothing to trade."
   }
 
+  var kept = copy upper, taken = copy lower
   if trade(edit kept, edit taken, all_primes) { return "A sieve or a wall holds it up." }
   "It divides the {written(lower)} below, so they have nothing to trade."
 }

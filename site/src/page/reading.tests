@@ -1,4 +1,4 @@
-import ../rules/honeycomb { cell_count, rows, spot }
+import ../rules/honeycomb { Way, cell_count, columns, rows, spot }
 import ../world/helpers { number, run_until_still }
 import ../world/scenes { Scene }
 
@@ -84,4 +84,88 @@ test "once Shelves has come to rest, no cell shows a trade" {
   var world = Scene.shelves.build()
   run_until_still(edit world)
   expect trades_shown(world.tank) == 0
+}
+
+// ## The card against plain arithmetic
+
+// The drawn numbers all divide 180, so they're often equal, or divide each other.
+type Power = Int where 0 <= it <= 2
+type Filling = water | wall | sieve(passes_2: Bool, passes_3: Bool, passes_5: Bool)
+data Drawn { twos: Power, threes: Power, has_five: Bool, filling: Filling }
+
+fn Drawn.value(self) -> Int {
+  2.pow(@twos) * 3.pow(@threes) * (if @has_five { 5 } else { 1 })
+}
+
+fn Drawn.passes(self) -> List<Int> {
+  match @filling {
+    :water => [2, 3, 5]
+    :wall => []
+    :sieve(two, three, five) =>
+      [(2, two), (3, three), (5, five)].filter(pair => pair.1).map(pair => pair.0)
+  }
+}
+
+fn place_drawn(edit tank: Tank, at: Spot, cell: Drawn) {
+  tank.pour(at, number(cell.value()))
+  if cell.filling != :water { tank.set_sieve(at, PrimeSet.of(cell.passes())) }
+}
+
+// The product of the factors that would move: those that the upper number has beyond the greatest
+// common divisor, and that both cells pass.
+fn moving_part(upper: Drawn, lower: Drawn) -> Int {
+  var common = upper.value()
+  while upper.value() % common != 0 or lower.value() % common != 0 { common -= 1 }
+
+  var part = upper.value() / common
+  for prime in [2, 3, 5] {
+    if upper.passes().has(prime) and lower.passes().has(prime) { continue }
+    while part % prime == 0 { part /= prime }
+  }
+
+  part
+}
+
+// `lower` has the cells straight below, at the lower left and at the lower right.
+fn expected_card(cell: Drawn, lower: [Drawn?]) -> Text {
+  a = cell.value()
+  for k, opening in ["", "Sliding left, ", "Sliding right, "] {
+    neighbor = lower[k] else continue
+    (b, part) = (neighbor.value(), moving_part(cell, neighbor))
+    if part > 1 {
+      return "{opening}{a} over {b} trades to {a / part} over {b * part}."
+    }
+  }
+
+  if a == 1 {
+    return if cell.filling == :water { "Clear water has no prime factors." } else { "" }
+  }
+
+  b = lower[0].map(under => under.value()) else return "It's on the floor of the tank."
+  if a == b {
+    return "The cell below is equal, so they have nothing to trade."
+  }
+
+  if b % a == 0 {
+    return "It divides the {b} below, so they have nothing to trade."
+  }
+
+  "A sieve or a wall holds it up."
+}
+
+test "any cell's card agrees with plain arithmetic" (cell: Drawn, around: [Drawn; 3]) {
+  set_time_limit(120s)
+  for column in [0, 4, 5, columns - 1] {
+    for row in [7, rows - 1] {
+      at = spot(column, row)
+      var tank = Tank(), lower = List<Drawn?>()
+      place_drawn(edit tank, at, cell)
+      for k, way in [Way.down, :left, :right] {
+        if below(at, way) is some(next) { place_drawn(edit tank, next, around[k]) }
+        lower.push(below(at, way).map(_ => around[k]))
+      }
+
+      expect outlook(tank, at) == expected_card(cell, lower)
+    }
+  }
 }

@@ -160,6 +160,11 @@ fn Tank.meet(edit self, upper: Spot, way: Way) -> Bool {
   claim result == has_spare(upper, way, old @numbers, @passes)
   claim result or @numbers == old @numbers
 
+  // A meeting makes the trade that was foretold.
+  claim if (old self).trade_toward(upper, way) is some(due) {
+    @numbers[upper] == due.kept and @numbers[due.lower] == due.taken
+  }
+
   lower = below(upper, way) else return false
   open = @passes[upper].shared_with(@passes[lower])
   has_moved = @numbers.edit_two(upper, lower, (edit a, edit b) => trade(edit a, edit b, open))
@@ -170,4 +175,34 @@ fn Tank.meet(edit self, upper: Spot, way: Way) -> Bool {
     @numbers[lower],
   )
   has_moved
+}
+
+// A trade that's yet to be made with the neighbor at `lower`. It would leave `kept` in the upper
+// cell, and `taken` in the lower.
+pub data Trade { way: Way, lower: Spot, kept: Number, taken: Number }
+
+// A trade that a cell could make as the tank stands. A step may make another, since it moves the
+// lower cells first, and tries the ways in a random order.
+pub fn Tank.next_trade(self, at: Spot) -> Trade? {
+  claim (result is none) == is_settled(at, @numbers, @passes)
+  claim if result is some(due) { result == @trade_toward(at, due.way) }
+
+  // Straight down comes first, and then the left.
+  claim if result is some(due) {
+    (due.way == :down or not has_spare(at, :down, @numbers, @passes))
+      and (due.way != :right or not has_spare(at, :left, @numbers, @passes))
+  }
+
+  @trade_toward(at, :down)
+}
+
+// What `meet` would do, tried on copies of the two cells.
+fn Tank.trade_toward(self, upper: Spot, way: Way) -> Trade? {
+  claim (result is not none) == has_spare(upper, way, @numbers, @passes)
+  claim if result is some(due) { due.way == way and below(upper, way) == due.lower }
+
+  lower = try below(upper, way)
+  var kept = copy @numbers[upper], taken = copy @numbers[lower]
+  if not trade(edit kept, edit taken, @passes[upper].shared_with(@passes[lower])) { return none }
+  Trade { way, lower, kept, taken }
 }
