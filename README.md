@@ -30,11 +30,14 @@ These are proved, for every state that the tank can be in:
   its shape, no step changes how many of that prime are inside.
 - **The tank stops just when it has settled:** when no cell has more of a prime than a lower
   neighbor does, unless a sieve is in the way.
+- **A cell has a next trade just when it has one to make** with a lower neighbor, so none has one in
+  a settled tank. It's the trade that those two cells would make if they met now, sieves and all.
 
 These are only tested:
 
 - A step is made of those trades alone, each between a cell and a lower neighbor.
 - A typed number is factored correctly, and a cell's factors are multiplied out correctly to be read.
+- The reading card words a cell's next trade correctly, or else the reason that it has none.
 - A stroke leaves no gap in its sieve, and a tap pours all of its supply and no more.
 - Each scene comes to rest, the sorting scenes sort, and each puzzle can be solved but doesn't solve
   itself.
@@ -51,6 +54,11 @@ These are only tested:
   starting a scene afresh.
 - A sieve that's drawn over a number holds the factors that it doesn't pass, until it's erased. One
   that passes all 25 primes is just water.
+- A cell's next trade is with the cell straight below if they can trade, or else with its lower left
+  neighbor ("Sliding left, …"), or else with its lower right. Only a cell that can trade with none
+  of the three is said to be held up, on the floor, or to have nothing to trade.
+- The reading card speaks of the cells as they stand. Lower cells move first in a step, and a cell
+  may try its sides in either order or before the cell below, so the step may make another trade.
 - There can be 12 taps, and a 13th replaces the oldest. They stay put when the tank turns over.
 
 ## The code

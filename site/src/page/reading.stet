@@ -1,5 +1,5 @@
-// The card that reads out one cell: what it holds, and what it will do with the cell below.
-import ../rules/honeycomb { Spot, below }
+// The card that reads out one cell: what it holds, and what it will do with its lower neighbors.
+import ../rules/honeycomb { Spot, Way, below }
 import ../rules/number { trade }
 import ../rules/primes { PrimeSet, all_primes, no_primes }
 import ../rules/tank { Tank }
@@ -41,12 +41,18 @@ view Mesh(passes: PrimeSet) {
   </p>
 }
 
+table opening(way: Way) -> Str {
+  :down  => ""
+  :left  => "Sliding left, "
+  :right => "Sliding right, "
+}
+
 // Gives a cell's next trade, or the reason that it has none.
 fn outlook(tank: Tank, at: Spot) -> Text {
   (upper, is_in_mesh) = (tank.numbers[at], tank.passes[at] != all_primes)
   if tank.next_trade(at) is some(due) {
     before = "{written(upper)} over {written(tank.numbers[due.lower])}"
-    return "{before} trades to {written(due.kept)} over {written(due.taken)}."
+    return "{opening(due.way)}{before} trades to {written(due.kept)} over {written(due.taken)}."
   }
 
   if upper.is_one() {

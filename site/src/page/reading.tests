@@ -1,13 +1,25 @@
-import ../rules/honeycomb { Way, cell_count, columns, rows, spot }
+import ../rules/honeycomb { cell_count, columns, rows, spot }
 import ../world/helpers { number, run_until_still }
 import ../world/scenes { Scene }
 
-fn outlook_for(above: Int, under: Int, passes: PrimeSet = all_primes) -> Text {
+// A cell in the middle of the tank, and its three lower neighbors.
+const middle = spot(4, 7)
+const straight_below = spot(4, 8)
+const lower_left = spot(3, 7)
+const lower_right = spot(5, 7)
+
+fn tank_with(values: [(Spot, Int)], walls: [Spot] = []) -> Tank {
   var tank = Tank()
-  tank.pour(spot(5, 5), number(above))
-  tank.pour(spot(5, 6), number(under))
-  tank.set_sieve(spot(5, 6), passes)
-  outlook(tank, spot(5, 5))
+  for (at, value) in values { tank.pour(at, number(value)) }
+  for at in walls { tank.set_sieve(at, no_primes) }
+  tank
+}
+
+// Walls at both sides leave only the way straight down.
+fn outlook_for(above: Int, under: Int, passes: PrimeSet = all_primes) -> Text {
+  var tank = tank_with([(middle, above), (straight_below, under)], walls: [lower_left, lower_right])
+  tank.set_sieve(straight_below, passes)
+  outlook(tank, middle)
 }
 
 test "the outlook gives the trade that's due, or the reason that there's none" {
@@ -25,17 +37,13 @@ test "a cell on the floor has nothing below it" {
   expect outlook(tank, spot(5, rows - 1)) == "It's on the floor of the tank."
 }
 
-// A cell in the middle of the tank, and its three lower neighbors.
-const middle = spot(4, 7)
-const straight_below = spot(4, 8)
-const lower_left = spot(3, 7)
-const lower_right = spot(5, 7)
+test "a trade straight down comes before a slide" {
+  expect outlook(tank_with([(middle, 12), (straight_below, 18)]), middle)
+    == "12 over 18 trades to 6 over 36."
 
-fn tank_with(values: [(Spot, Int)], walls: [Spot] = []) -> Tank {
-  var tank = Tank()
-  for (at, value) in values { tank.pour(at, number(value)) }
-  for at in walls { tank.set_sieve(at, no_primes) }
-  tank
+  var tank = tank_with([(middle, 30)])
+  tank.set_sieve(straight_below, PrimeSet.of([5]))
+  expect outlook(tank, middle) == "30 over 1 trades to 6 over 5."
 }
 
 test "a number on a wall slides left, or else right, and is held up only by three walls" {
@@ -129,11 +137,11 @@ fn moving_part(upper: Drawn, lower: Drawn) -> Int {
 // `lower` has the cells straight below, at the lower left and at the lower right.
 fn expected_card(cell: Drawn, lower: [Drawn?]) -> Text {
   a = cell.value()
-  for k, opening in ["", "Sliding left, ", "Sliding right, "] {
+  for k, start in ["", "Sliding left, ", "Sliding right, "] {
     neighbor = lower[k] else continue
     (b, part) = (neighbor.value(), moving_part(cell, neighbor))
     if part > 1 {
-      return "{opening}{a} over {b} trades to {a / part} over {b * part}."
+      return "{start}{a} over {b} trades to {a / part} over {b * part}."
     }
   }
 

@@ -193,7 +193,7 @@ pub fn Tank.next_trade(self, at: Spot) -> Trade? {
       and (due.way != :right or not has_spare(at, :left, @numbers, @passes))
   }
 
-  @trade_toward(at, :down)
+  @trade_toward(at, :down) else @trade_toward(at, :left) else @trade_toward(at, :right)
 }
 
 // What `meet` would do, tried on copies of the two cells.
