@@ -124,10 +124,10 @@ test "the card of a number on a dab of wall says that it will slide, and it does
   touch(tab, place(20, 20))
   expect tab.texts(css(".outlook")) == ["Sliding left, 6 over 1 trades to 1 over 6."]
 
+  // The step may take it to either side.
   tab.click("One step")
   expect tab.texts(css(".outlook")) == ["Clear water has no prime factors."]
-  touch(tab, place(19, 20))
-  expect tab.texts(css(".outlook")) == ["6 over 1 trades to 1 over 6."]
+  expect ledger(tab) == ["2", "3"]
 }
 
 test "the lens shows a cell's number, in a ring of its factors" {

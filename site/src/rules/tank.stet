@@ -160,7 +160,7 @@ fn Tank.meet(edit self, upper: Spot, way: Way) -> Bool {
   claim result == has_spare(upper, way, old @numbers, @passes)
   claim result or @numbers == old @numbers
 
-  // A meeting makes the trade that was foretold.
+  // It makes the trade that `next_trade` would give for these two cells.
   claim if (old self).trade_toward(upper, way) is some(due) {
     @numbers[upper] == due.kept and @numbers[due.lower] == due.taken
   }
