@@ -1,7 +1,7 @@
 // The dialog that explains the tank.
 import widgets/dialog { Dialog }
 import widgets/shortcuts
-import ../rules/number { Number, trade }
+import ../rules/number { Number, traded }
 import ../rules/primes { all_primes }
 import ../world/building { factored }
 import ./commands
@@ -23,18 +23,13 @@ pub view Help() {
 }
 
 view Example(upper: Number, lower: Number) {
-  live after = traded(upper, lower)
+  live after = traded(upper, lower, all_primes)
 
   <div class="example">
     <Pair upper={upper} lower={lower}/>
     "→"
     <Pair upper={@after.0} lower={@after.1}/>
   </div>
-}
-
-fn traded(take upper: Number, take lower: Number) -> (Number, Number) {
-  _ = trade(edit upper, edit lower, all_primes)
-  (upper, lower)
 }
 
 view Pair(upper: Number, lower: Number) {

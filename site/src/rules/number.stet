@@ -79,3 +79,9 @@ pub fn trade(edit upper: Number, edit lower: Number, open: PrimeSet) -> Bool {
 
   has_moved
 }
+
+// What a trade would leave in the upper cell and in the lower.
+pub fn traded(take upper: Number, take lower: Number, open: PrimeSet) -> (Number, Number) {
+  _ = trade(edit upper, edit lower, open)
+  (upper, lower)
+}

@@ -7,6 +7,7 @@ import ./honeycomb {
   spot_in_layer,
 }
 import ./laws { are_sieves_tight, has_spare, is_settled }
+import ./meetings { Meeting, after_meeting, is_by_trades }
 import ./number { Number, one, trade }
 import ./primes { Prime, PrimeSet, all_primes, prime_count }
 
@@ -83,6 +84,7 @@ pub fn Tank.step(edit self, edit rng: Rng) -> Bool {
   }
 
   claim @counts == old @counts and @passes == old @passes
+  claim is_by_trades(old @numbers, @numbers, @passes)
   claim are_sieves_tight(old @numbers, @numbers, @passes)
   claim result == not every at: Spot { is_settled(at, old @numbers, @passes) }
   claim result or @numbers == old @numbers
@@ -103,6 +105,7 @@ pub fn Tank.step(edit self, edit rng: Rng) -> Bool {
 // The cells at one depth go in a random direction, so that heaps don't lean.
 fn Tank.sink_layer(edit self, depth: Depth, edit rng: Rng) -> Bool {
   claim @counts == old @counts and @passes == old @passes
+  claim is_by_trades(old @numbers, @numbers, @passes)
   claim are_sieves_tight(old @numbers, @numbers, @passes)
   claim result == not every at: Spot {
     depth_of(at) != depth or is_settled(at, old @numbers, @passes)
@@ -134,6 +137,7 @@ fn place_in_turn(k: Int, is_leftward: Bool) -> Int {
 
 fn Tank.sink(edit self, at: Spot, edit rng: Rng) -> Bool {
   claim @counts == old @counts and @passes == old @passes
+  claim is_by_trades(old @numbers, @numbers, @passes)
   claim are_sieves_tight(old @numbers, @numbers, @passes)
   claim result == not is_settled(at, old @numbers, @passes)
   claim result or @numbers == old @numbers
@@ -156,15 +160,19 @@ fn ways_to_try(edit rng: Rng) -> [Way; 3] {
 
 fn Tank.meet(edit self, upper: Spot, way: Way) -> Bool {
   claim @counts == old @counts and @passes == old @passes
+  claim is_by_trades(old @numbers, @numbers, @passes)
   claim are_sieves_tight(old @numbers, @numbers, @passes)
   claim result == has_spare(upper, way, old @numbers, @passes)
   claim result or @numbers == old @numbers
+
+  claim @numbers == after_meeting(Meeting { upper, way }, old @numbers, @passes)
 
   // It makes the trade that `next_trade` would give for these two cells.
   claim if (old self).trade_toward(upper, way) is some(due) {
     @numbers[upper] == due.kept and @numbers[due.lower] == due.taken
   }
 
+  proof meetings.one_trade(Meeting { upper, way }, @numbers, @passes)
   lower = below(upper, way) else return false
   open = @passes[upper].shared_with(@passes[lower])
   has_moved = @numbers.edit_two(upper, lower, (edit a, edit b) => trade(edit a, edit b, open))
