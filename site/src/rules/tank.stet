@@ -10,6 +10,7 @@ import ./laws { are_sieves_tight, has_spare, is_settled }
 import ./meetings { Meeting, after_meeting, is_by_trades }
 import ./number { Number, one, trade }
 import ./primes { Prime, PrimeSet, all_primes, prime_count }
+import ./sinking { has_nothing_risen, total_height }
 
 // One time in this many, a cell tries the sides before it tries straight down, so streams fan out.
 const wander_odds = 12
@@ -86,8 +87,10 @@ pub fn Tank.step(edit self, edit rng: Rng) -> Bool {
   claim @counts == old @counts and @passes == old @passes
   claim is_by_trades(old @numbers, @numbers, @passes)
   claim are_sieves_tight(old @numbers, @numbers, @passes)
+  claim has_nothing_risen(old @numbers, @numbers)
   claim result == not every at: Spot { is_settled(at, old @numbers, @passes) }
-  claim result or @numbers == old @numbers
+  claim result == (@numbers != old @numbers)
+  claim if result { total_height(@numbers) < total_height(old @numbers) }
 
   // The lowest cells go first, so that a factor moves only one cell in each step.
   var has_moved = false
@@ -102,16 +105,23 @@ pub fn Tank.step(edit self, edit rng: Rng) -> Bool {
   has_moved
 }
 
+// What holds of each part of a step, and so of the whole.
+spec fn is_lawful(before: [Number], after: [Number], passes: [PrimeSet]) -> Bool {
+  is_by_trades(before, after, passes)
+    and are_sieves_tight(before, after, passes)
+    and has_nothing_risen(before, after)
+    and (after == before or total_height(after) < total_height(before))
+}
+
 // The cells at one depth go in a random direction, so that heaps don't lean.
 fn Tank.sink_layer(edit self, depth: Depth, edit rng: Rng) -> Bool {
   claim @counts == old @counts and @passes == old @passes
-  claim is_by_trades(old @numbers, @numbers, @passes)
-  claim are_sieves_tight(old @numbers, @numbers, @passes)
+  claim is_lawful(old @numbers, @numbers, @passes)
   claim result == not every at: Spot {
     depth_of(at) != depth or is_settled(at, old @numbers, @passes)
   }
 
-  claim result or @numbers == old @numbers
+  claim result == (@numbers != old @numbers)
 
   is_leftward = rng.below(2) == 0
   var has_moved = false
@@ -137,10 +147,9 @@ fn place_in_turn(k: Int, is_leftward: Bool) -> Int {
 
 fn Tank.sink(edit self, at: Spot, edit rng: Rng) -> Bool {
   claim @counts == old @counts and @passes == old @passes
-  claim is_by_trades(old @numbers, @numbers, @passes)
-  claim are_sieves_tight(old @numbers, @numbers, @passes)
+  claim is_lawful(old @numbers, @numbers, @passes)
   claim result == not is_settled(at, old @numbers, @passes)
-  claim result or @numbers == old @numbers
+  claim result == (@numbers != old @numbers)
 
   if @numbers[at].is_one() { return false }
   [first, second, third] = ways_to_try(edit rng)
@@ -160,10 +169,9 @@ fn ways_to_try(edit rng: Rng) -> [Way; 3] {
 
 fn Tank.meet(edit self, upper: Spot, way: Way) -> Bool {
   claim @counts == old @counts and @passes == old @passes
-  claim is_by_trades(old @numbers, @numbers, @passes)
-  claim are_sieves_tight(old @numbers, @numbers, @passes)
+  claim is_lawful(old @numbers, @numbers, @passes)
   claim result == has_spare(upper, way, old @numbers, @passes)
-  claim result or @numbers == old @numbers
+  claim result == (@numbers != old @numbers)
 
   claim @numbers == after_meeting(Meeting { upper, way }, old @numbers, @passes)
 
@@ -173,6 +181,8 @@ fn Tank.meet(edit self, upper: Spot, way: Way) -> Bool {
   }
 
   proof meetings.one_trade(Meeting { upper, way }, @numbers, @passes)
+  proof sinking.meetings_lift_nothing(Meeting { upper, way }, @numbers, @passes)
+  proof sinking.meetings_use_up_height(Meeting { upper, way }, @numbers, @passes)
   lower = below(upper, way) else return false
   open = @passes[upper].shared_with(@passes[lower])
   has_moved = @numbers.edit_two(upper, lower, (edit a, edit b) => trade(edit a, edit b, open))
