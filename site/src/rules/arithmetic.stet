@@ -56,7 +56,7 @@ pub proof fn counts_give_product(counts: [Int], numbers: [Number]) {
   }
 }
 
-proof fn no_powers_give_one(powers: [Int]) {
+pub proof fn no_powers_give_one(powers: [Int]) {
   require every power in powers { power == 0 }
   claim multiplied_out(powers) == 1
 }
@@ -108,7 +108,7 @@ pub proof fn sorted_powers_give_gcd_and_lcm(low: Number, high: Number, a: Number
   common_factor_is_gcd(value_of(low), multiplied_out(spare_a), multiplied_out(spare_b))
 }
 
-proof fn coprime_to_each_prime(powers: [Int], other: Int) {
+pub proof fn coprime_to_each_prime(powers: [Int], other: Int) {
   require powers.size <= prime_count
   require every k in 0..powers.size {
     if powers[k] > 0 { are_coprime(primes[k], other) }

@@ -54,9 +54,15 @@ pub proof fn are_coprime_to_power(base: Int, power: Int, other: Int) {
   }
 }
 
-// For each pair of primes, the build finds a multiple of one that's 1 more than a multiple of the
-// other.
-const inverses: List<List<Int>> = primes.map(a => primes.map(b => inverse(a, b)))
+pub proof fn multiples_are_not_coprime(times: Int, divisor: Int) {
+  require divisor > 1
+  claim not are_coprime(times * divisor, divisor)
+}
+
+// For each prime and each remainder, the build finds a multiple of the remainder that's 1 more than
+// a multiple of the prime.
+const inverses: List<List<Int>> =
+  primes.map(prime => List.filled_by(prime, remainder => inverse(remainder, prime)))
 
 fn inverse(a: Int, modulus: Int) -> Int {
   for k in 1..modulus {
@@ -66,11 +72,20 @@ fn inverse(a: Int, modulus: Int) -> Int {
   0
 }
 
+pub proof fn coprime_unless_multiple(prime: Prime, other: Int) {
+  require other >= 0 and other % primes[prime] != 0
+  claim are_coprime(primes[prime], other)
+
+  (modulus, remainder) = (primes[prime], other % primes[prime])
+  k = inverses[prime][remainder]
+  prove k * remainder % modulus == 1
+  first = -(k * remainder / modulus) - k * (other / modulus)
+  shown_by(Weights { first, second: k }, modulus, other)
+}
+
 pub proof fn primes_are_coprime(a: Prime, b: Prime) {
   require a != b
   claim are_coprime(primes[a], primes[b])
 
-  k = inverses[a][b]
-  prove k * primes[a] % primes[b] == 1
-  shown_by(Weights { first: k, second: -(k * primes[a] / primes[b]) }, primes[a], primes[b])
+  coprime_unless_multiple(a, primes[b])
 }

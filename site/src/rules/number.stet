@@ -1,6 +1,7 @@
 // Whole numbers, kept as their prime factors, and the trade that two of them make when they meet.
 import big
-import ./arithmetic { are_gcd_and_lcm }
+import ./arithmetic { are_gcd_and_lcm, multiplied_out, powers_of, value_of }
+import ./factoring
 import ./primes { Prime, PrimeSet, prime_count, primes }
 
 // `powers` says how many times each prime divides the number. Kept this way, a least common
@@ -12,16 +13,37 @@ pub const one = Number { powers: [0; prime_count] }
 
 // It's none if the value is below 1, or has a prime factor over 100.
 pub fn Number.of(value: Int) -> Number? {
+  claim terminates
+  claim if result is some(number) { value_of(number) == value }
+  claim if result is none {
+    every number: Number { value_of(number) != value }
+  }
+
   if value < 1 { return none }
   var number = one, rest = value
+  proof arithmetic.no_powers_give_one(powers_of(one))
   for prime in 0..prime_count {
+    invariant rest >= 1 and value_of(number) * rest == value
+    invariant every done in 0..prime { rest % primes[done] != 0 }
+
     while rest % primes[prime] == 0 {
+      invariant rest >= 1 and value_of(number) * rest == value
+      invariant every done in 0..prime { rest % primes[done] != 0 }
+
+      prove every done in 0..prime { rest / primes[prime] % primes[done] != 0 } by {
+        factoring.quotient_has_no_new_factor(rest, primes[prime], primes[done])
+      }
+
+      spec before = number
       rest /= primes[prime]
       number.powers[prime] += 1
+      proof factoring.one_more_factor(before, number, prime)
     }
   }
 
-  if rest == 1 { number } else { none }
+  if rest == 1 { return number }
+  proof factoring.leftover_rules_out(value, value_of(number), rest)
+  none
 }
 
 // This is much quicker in a browser than `== one`, and each step asks it of every cell.
@@ -36,9 +58,14 @@ pub fn Number.is_one(self) -> Bool {
 }
 
 pub fn Number.value(self) -> big.Nat {
+  claim result.value() == value_of(self)
+
   var product = big.Nat.from_u64(1)
   for prime in 0..prime_count {
+    invariant product.value() == multiplied_out(powers_of(self)[..prime])
+
     if @powers[prime] == 0 { continue }
+    proof factoring.big_power_is_power(primes[prime], @powers[prime])
     product = product.mul(big.Nat.from_u64(u64(primes[prime])).pow(@powers[prime]))
   }
 

@@ -41,3 +41,8 @@ test "a number with a prime factor over 100 is refused, and so is one below 1" {
 test "a value can be far too large for 64 bits" {
   expect "{Number { powers: [1; prime_count] }.value()}" == "2305567963945518424753102147331756070"
 }
+
+test "the largest values are factored, with the highest powers that there can be" {
+  expect Number.of(1 << 62)?.powers[0] == 62 and Number.of(3.pow(39))?.powers[1] == 39
+  expect Number.of(97.pow(9))?.powers[24] == 9 and Number.of(Int.max_value()) is none
+}
