@@ -72,6 +72,28 @@ test "a typed number is poured, and one that the tank can't hold is refused" {
   expect tab.is_visible("1 digit")
 }
 
+test "the largest pour reads back, and a multiple that outgrows 64 bits is read in full" {
+  set_time_limit(5m)
+  tab = open_page()
+  tab.type("Scene", "Empty tank")
+  tab.click("Pause")
+
+  // Factors of different primes don't get in each other's way, so all four land in one heap.
+  for typed in ["1,000,000", "531,441", "823,543", "912,673"] {
+    tab.click("Pour")
+    tab.type("Number to pour", typed)
+    touch(tab, place(19, 52))
+    expect tab.texts(css(".reading strong")) == [typed]
+    tab.click("Play")
+    wait(1s)
+    tab.click("Pause")
+  }
+
+  tab.click("Read")
+  touch(tab, place(19, 61))
+  expect tab.texts(css(".reading strong")) == ["399,444,586,321,162,599,000,000"]
+}
+
 test "a second finger doesn't disturb the first one's stroke" {
   set_time_limit(5m)
   tab = open_page()

@@ -10,21 +10,6 @@ pub fn css_channels(color: Rgb) -> [Int; 3] {
   [levels.r.to_int_clamped(), levels.g.to_int_clamped(), levels.b.to_int_clamped()]
 }
 
-// A number in full, with commas, however long it is.
-pub fn written(number: Number) -> Text {
-  digits = number.value().decimal()
-  var text = ""
-  for place, digit in digits.bytes {
-    if place > 0 and (digits.size - place) % 3 == 0 { text.add(",") }
-    text.push(digit)
-  }
-
-  text
-}
-
-expect written(Number { powers: [1; prime_count] })
-  == "2,305,567,963,945,518,424,753,102,147,331,756,070"
-
 pub view Chip(prime: Prime) {
   [r, g, b] = css_channels(color_of(prime))
 

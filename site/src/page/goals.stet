@@ -1,11 +1,11 @@
 // What the page shows of a puzzle: each jar's goal, and how it's going.
 import shading { vec2 }
+import ../rules/digits { written }
 import ../rules/honeycomb { spot }
 import ../world/geometry { center_of }
 import ../world/jars { Jar, cells_needed }
 import ../world/scenes { Scene }
 import ./commands
-import ./factors { written }
 import ./labels { Tag }
 import ./session
 

@@ -2,15 +2,13 @@
 import shading { Vec2, vec2 }
 import ../picture/cursor { Cursor, nowhere }
 import ../picture/lens { Lens }
+import ../rules/digits { pourable }
 import ../rules/honeycomb { Spot }
-import ../rules/number { Number }
 import ../rules/primes { Prime, PrimeSet }
 import ../world/geometry { camera, center_of, spot_at }
 import ../world/tools { Brush, Tool }
 import ./session
 import ./tour
-
-pub const largest_pour = 1_000_000
 
 pub var tool = Tool.pour
 pub var typed = "60"
@@ -41,11 +39,6 @@ pub live lens = if @tool == :read and @probe is some(at) {
 // The lens follows the pointer smoothly while that's in the tank.
 fn focus_near(at: Spot) -> Vec2 {
   if @place is some(place) and spot_at(place) == at { place } else { center_of(at) }
-}
-
-fn pourable(text: Str) -> Number? {
-  value = try text.trim().replace(",", "").to_int()
-  if 2 <= value <= largest_pour { Number.of(value) } else { none }
 }
 
 pub fn pick_up(tool: Tool) { @tool = tool }

@@ -1,11 +1,12 @@
 // The dialog that explains the tank.
 import widgets/dialog { Dialog }
 import widgets/shortcuts
+import ../rules/digits { written }
 import ../rules/number { Number, traded }
 import ../rules/primes { all_primes }
 import ../world/building { factored }
 import ./commands
-import ./factors { Factors, written }
+import ./factors { Factors }
 
 pub view Help() {
   <Dialog class="help" aria-label="How it works" on.close={commands.run(:help)}>

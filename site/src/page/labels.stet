@@ -1,9 +1,9 @@
 // The numbers that are written over the strata and the taps.
 import shading { Vec2 }
 import ../picture/funnels
+import ../rules/digits { written }
 import ../world/geometry { camera, center_of }
 import ../world/strata { strata_of }
-import ./factors { written }
 import ./hand
 import ./session
 

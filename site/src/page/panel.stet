@@ -1,5 +1,6 @@
 // The panel beside the tank, for choosing a tool, a number to pour and a sieve's primes.
 import icons { Icon }
+import ../rules/digits { largest_pour }
 import ../rules/number { Number }
 import ../rules/primes { prime_count, primes }
 import ../world/tools { Tool }
@@ -56,7 +57,7 @@ view NumberPicker() {
         <output>"= " <Factors number={number}/></output>
       } else {
         <output class="danger">
-          "Try 2 to {hand.largest_pour.with_commas()}, with no prime factor over 100."
+          "Try 2 to {largest_pour.with_commas()}, with no prime factor over 100."
         </output>
       }
     </div>

@@ -1,9 +1,10 @@
 // The card that reads out one cell: what it holds, and what it will do with its lower neighbors.
+import ../rules/digits { written }
 import ../rules/honeycomb { Spot, Way, below }
 import ../rules/number { trade }
 import ../rules/primes { PrimeSet, all_primes, no_primes }
 import ../rules/tank { Tank }
-import ./factors { Chip, Factors, written }
+import ./factors { Chip, Factors }
 import ./hand
 import ./session
 

@@ -2,6 +2,7 @@
 import browser
 import graphics { Sampler, Texture }
 import shading { Vec2, floor, vec2 }
+import ../rules/arithmetic { multiplied_out, powers_of, value_of }
 import ../rules/number { Number }
 import ../rules/primes { prime_count, primes }
 
@@ -47,9 +48,18 @@ pub fn Numerals.ink_at(self, number: Number, offset: Vec2, blur: F32) -> F32 {
 }
 
 fn short_value(number: Number) -> i32? {
+  claim (result is none) == (value_of(number) > 999_999)
+  claim if result is some(short) { short == value_of(number) }
+
   var value: i32 = 1
   for prime in 0..prime_count {
-    for _ in 0..number.powers[prime] {
+    invariant 1 <= value <= largest and value == multiplied_out(powers_of(number)[..prime])
+
+    for power in 0..number.powers[prime] {
+      invariant 1 <= value <= largest
+      invariant value == multiplied_out(powers_of(number)[..prime]) * primes[prime].power(power)
+
+      proof arithmetic.part_is_no_larger(powers_of(number), prime, power + 1)
       value *%= i32.wrap(primes[prime])
       if value > largest { return none }
     }

@@ -29,6 +29,19 @@ proof fn powers_add(a: [Int], b: [Int], sum: [Int]) {
   power_of_sum(primes[last], a[last], b[last])
 }
 
+// Multiplying out only some of the factors gives no more than the whole.
+pub proof fn part_is_no_larger(powers: [Int], prime: Prime, power: Int) {
+  require prime < powers.size <= prime_count and 0 <= power <= powers[prime]
+  claim multiplied_out(powers[..prime]) * primes[prime].power(power) <= multiplied_out(powers)
+
+  last = powers.size - 1
+  if prime < last {
+    part_is_no_larger(powers[..last], prime, power)
+  } else {
+    power_grows_with_exponent(primes[prime], power, powers[prime])
+  }
+}
+
 // ## The tank's product
 
 pub spec fn product_of(numbers: [Number]) -> Int {

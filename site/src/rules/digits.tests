@@ -1,0 +1,58 @@
+import ./primes { primes }
+
+// What's left of each number up to the limit, once every divisor up to 100 has been taken out.
+fn leftovers(limit: Int) -> List<Int> {
+  var left = List.filled_by(limit + 1, value => value)
+  for divisor in 2..=100 {
+    for value in divisor..=limit by divisor {
+      while left[value] % divisor == 0 { left[value] /= divisor }
+    }
+  }
+
+  left
+}
+
+test "all that can be poured reads back as it was typed, and all else is refused" {
+  set_time_limit(120s)
+  for value, left in leftovers(1_001_000) {
+    typed = value.with_commas()
+    can_pour = 2 <= value <= 1_000_000 and left == 1
+    expect pourable(typed).map(written) == if can_pour { some(typed) } else { none }
+  }
+}
+
+test "commas and the spaces around a number are ignored, and nothing else is" {
+  for typed in ["1164", " 1,164 ", "+1164", "001164"] {
+    expect pourable(typed).map(written) == "1,164"
+  }
+
+  for typed in [
+    "", ",", "1 164", "1.164", "1164.0", "1e3", "0x10", "-1164", "18446744073709551622",
+  ] {
+    expect pourable(typed) is none
+  }
+}
+
+// Long multiplication, on groups of three digits with the lowest first.
+fn written_by_hand(number: Number) -> Text {
+  var groups: List<Int> = [1]
+  for prime, power in number.powers {
+    for _ in 0..power {
+      var carry = 0
+      for edit group in groups {
+        product = group * primes[prime] + carry
+        (group, carry) = (product % 1000, product / 1000)
+      }
+
+      if carry > 0 { groups.push(carry) }
+    }
+  }
+
+  highest = groups.pop() else panic("there's always a group")
+  "{highest}" + groups.reversed().map(group => ",{group.zero_pad(3)}").join("")
+}
+
+test "a number of any length is written in groups of three" (number: Number) {
+  set_time_limit(120s)
+  expect written(number) == written_by_hand(number)
+}
