@@ -1,6 +1,8 @@
 // A tap pours a list of numbers into one cell, a batch of each in turn, until it runs dry.
-import ../rules/honeycomb { Spot }
-import ../rules/number { Number }
+import ../rules/arithmetic { count_of }
+import ../rules/honeycomb { Spot, cell_count }
+import ../rules/number { Number, one }
+import ../rules/primes { Prime, PrimeSet, all_primes }
 import ../rules/tank { Tank }
 
 pub type Tap { pub readonly at: Spot, numbers: List<Number>, batch: Size, poured: Size = 0 }
@@ -9,21 +11,124 @@ pub type Tap { pub readonly at: Spot, numbers: List<Number>, batch: Size, poured
 // `batch` is how many cells it fills with each number.
 pub fn Tap.new(at: Spot, take numbers: List<Number>, batch: Size) -> Tap {
   require batch >= 1
+  claim result.at == at
+  claim result.supply().size == numbers.size * batch
+  claim every k, number in result.supply() { number == numbers[k / batch] }
 
   Tap { at, numbers, batch }
 }
 
+// All that it has yet to pour, with a number for each cell.
+pub spec fn Tap.supply(self) -> [Number] {
+  range_list(@poured, @numbers.size * @batch).map(k => @numbers[k / @batch])
+}
+
 // The number that comes next, which is none once it's dry.
-pub fn Tap.number(self) -> Number? { @numbers.get(@poured / @batch) }
+pub fn Tap.number(self) -> Number? {
+  claim result == @supply().first()
+
+  @numbers.get(@poured / @batch)
+}
 
 // The share of its supply that's left, from 0.0 to 1.0.
 pub fn Tap.fullness(self) -> F32 { 1 - F32(@poured) / F32(max(@numbers.size * @batch, 1)) }
 
+pub spec fn Tap.can_pour(self, tank: Tank) -> Bool {
+  not @supply().is_empty() and tank.is_clear(@at)
+}
+
 // A tap that's buried waits, and loses nothing. Returns whether it poured.
 pub fn Tap.drip(edit self, edit tank: Tank) -> Bool {
+  claim result == (old self).can_pour(old tank)
+  claim @at == old @at and tank.passes == old tank.passes
+  claim if result {
+    old @supply() == [tank.numbers[@at]] + @supply()
+      and tank.numbers == (old tank.numbers).with_item_at(@at, tank.numbers[@at])
+  } else {
+    identical(self, old self) and identical(tank, old tank)
+  }
+
+  claim every prime: Prime {
+    tank.counts[prime] + count_of(prime, @supply())
+      == old tank.counts[prime] + count_of(prime, old @supply())
+  }
+
   number = @number() else return false
   if not tank.is_clear(@at) { return false }
   tank.pour(@at, number)
   @poured += 1
   true
+}
+
+// ## All the taps together
+
+// Each drips in turn, and those that are dry are taken down. Returns whether any of them poured.
+pub fn run_taps(edit taps: List<Tap>, edit tank: Tank) -> Bool {
+  claim result == any tap in old taps { tap.can_pour(old tank) }
+  claim is_topped_up(old tank.numbers, tank.numbers, old tank.passes, old taps)
+  claim tank.passes == old tank.passes
+  claim every prime: Prime {
+    tank.counts[prime] >= old tank.counts[prime]
+      and tank.counts[prime] + count_in_taps(prime, taps)
+        == old tank.counts[prime] + count_in_taps(prime, old taps)
+  }
+
+  claim if result {
+    pours_left(taps) < pours_left(old taps)
+  } else {
+    pours_left(taps) == pours_left(old taps) and identical(tank, old tank)
+  }
+
+  var has_poured = false
+  for k, edit tap in taps {
+    invariant has_poured == any done in (old taps)[..k] { done.can_pour(old tank) }
+    invariant is_topped_up(old tank.numbers, tank.numbers, old tank.passes, (old taps)[..k])
+    invariant every prime: Prime {
+      tank.counts[prime] >= old tank.counts[prime]
+        and tank.counts[prime] + count_in_taps(prime, taps)
+          == old tank.counts[prime] + count_in_taps(prime, old taps)
+    }
+
+    invariant if has_poured {
+      pours_left(taps) < pours_left(old taps)
+    } else {
+      taps == old taps and identical(tank, old tank)
+    }
+
+    if tap.drip(edit tank) { has_poured = true }
+  }
+
+  taps.retain(tap => tap.number() is not none)
+  has_poured
+}
+
+// Each clear cell that has a tap with something left now holds such a tap's next number, and no
+// other cell has changed.
+pub spec fn is_topped_up(
+  before: [Number],
+  after: [Number],
+  passes: [PrimeSet],
+  taps: [Tap],
+) -> Bool {
+  before.size == cell_count
+    and after.size == cell_count
+    and passes.size == cell_count
+    and every at: Spot {
+      is_clear = before[at] == one and passes[at] == all_primes
+      if is_clear and any tap in taps { tap.at == at and not tap.supply().is_empty() } {
+        any tap in taps { tap.at == at and tap.supply().first() == after[at] }
+      } else {
+        after[at] == before[at]
+      }
+    }
+}
+
+pub spec fn count_in_taps(prime: Prime, taps: [Tap]) -> Int {
+  taps.sum(tap => count_of(prime, tap.supply()))
+}
+
+pub spec fn pours_left(taps: [Tap]) -> Int {
+  claim result >= 0
+
+  taps.sum(tap => tap.supply().size)
 }

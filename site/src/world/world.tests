@@ -32,3 +32,14 @@ test "a tap that's shut or blocked keeps its supply" {
   run_until_still(edit world)
   expect world.tank.counts[..4] == [40, 20, 20, 20]
 }
+
+test "taps that share a cell, or pour into each other's, still pour all that they have" {
+  var world = world_with_tap()
+  world.taps.push(Tap(spot(50, 5), [number(11)], 7))
+  world.taps.push(Tap(spot(50, 6), [number(13), number(26)], 3))
+  world.step()
+  expect world.tank.counts[..6] == [2, 1, 0, 0, 0, 1]
+
+  run_until_still(edit world)
+  expect world.tank.counts[..6] == [43, 20, 20, 20, 7, 6] and world.taps.is_empty()
+}
