@@ -50,6 +50,18 @@ test "a drawn sieve holds back the 3s of poured 15s, and a wall catches the 5s" 
   expect ledger(tab) == before
 }
 
+test "a wall that's dragged in one move past the tank's floor reaches it" {
+  set_time_limit(5m)
+  tab = open_page()
+  tab.type("Scene", "Empty tank")
+  tab.click("Wall")
+  drag(tab, place(40, 20), place(40, 61) + vec2(0, 5))
+  for row in [20, 41, 61] {
+    point_at(tab, place(40, row))
+    expect tab.texts(css(".reading .mesh")) == ["It's a wall."]
+  }
+}
+
 test "a typed number is poured, and one that the tank can't hold is refused" {
   set_time_limit(5m)
   tab = open_page()
