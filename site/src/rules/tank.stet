@@ -24,6 +24,8 @@ pub type Tank {
 } where numbers.size == cell_count and passes.size == cell_count
   // The ledger is exact: `counts` has how many of each prime factor there are in all the cells.
   claim every prime: Prime { @counts[prime] == count_of(prime, @numbers) }
+  // Only pouring and scooping change a count. That goes for any method that's added later, too.
+  claim every method except [pour, scoop, replace] { @counts == old @counts }
 
 pub fn Tank.new() -> Tank {
   Tank {

@@ -1,8 +1,9 @@
 // What a person's strokes do to the world.
 import shading { Vec2, saturate }
 import ../rules/honeycomb { Spot, cell_count, column_of, row_of, spot }
-import ../rules/number { Number }
+import ../rules/number { Number, one }
 import ../rules/primes { PrimeSet, all_primes, no_primes }
+import ../rules/tank { Tank }
 import ./geometry { center_of, spot_at }
 import ./taps { Tap }
 import ./world { World }
@@ -29,6 +30,8 @@ const highest_tap_row = 5
 pub data Brush { tool: Tool, number: Number?, passes: PrimeSet }
 
 pub fn Brush.press(self, edit world: World, place: Vec2) {
+  claim @has_marked(old world.tank, world.tank, cells_along(place, place, @tool.radius))
+
   if @tool == :tap { @hang_tap(edit world, place) }
   @stroke(edit world, place, place)
 }
@@ -44,8 +47,12 @@ fn Brush.hang_tap(self, edit world: World, place: Vec2) {
 
 pub fn Brush.stroke(self, edit world: World, from: Vec2, to: Vec2) {
   claim if @tool is not :pour | :scoop { world.tank.numbers == old world.tank.numbers }
+  claim @has_marked(old world.tank, world.tank, cells_along(from, to, @tool.radius))
 
-  for at in cells_along(from, to, @tool.radius) {
+  cells = cells_along(from, to, @tool.radius)
+  for k, at in cells {
+    invariant @has_marked(old world.tank, world.tank, cells[..k])
+
     match @tool {
       :pour => if @number is some(number) { world.tank.pour(at, number) }
       :sieve => world.tank.set_sieve(at, @passes)
@@ -56,6 +63,22 @@ pub fn Brush.stroke(self, edit world: World, from: Vec2, to: Vec2) {
       }
       :scoop => world.tank.scoop(at)
       :tap | :read => {}
+    }
+  }
+}
+
+// The tool has done its job on each of these cells, and no other cell has changed.
+spec fn Brush.has_marked(self, before: Tank, after: Tank, cells: [Spot]) -> Bool {
+  every at: Spot {
+    (number, passes) = (before.numbers[at], before.passes[at])
+    (after.numbers[at], after.passes[at]) == match @tool {
+      _ if not cells.has(at) => (number, passes)
+      :pour => (if before.is_clear(at) { @number else one } else { number }, passes)
+      :scoop => (one, passes)
+      :sieve => (number, @passes)
+      :wall => (number, no_primes)
+      :erase => (number, all_primes)
+      :tap | :read => (number, passes)
     }
   }
 }
