@@ -1,8 +1,9 @@
 // Numbers as a person types and reads them.
+import big
 import ./arithmetic { value_of }
 import ./factoring
 import ./number { Number }
-import ./primes { prime_count }
+import ./primes { prime_count, primes }
 
 pub const largest_pour = 1_000_000
 
@@ -38,3 +39,24 @@ pub fn written(number: Number) -> Text {
 
 expect written(Number { powers: [1; prime_count] })
   == "2,305,567,963,945,518,424,753,102,147,331,756,070"
+
+// How long the product is that has these counts of the primes. Multiplying it out is too slow to do
+// for each frame, so that's kept for when a rounded logarithm is too near a whole number to tell.
+pub fn digits_in_product(counts: [Int; prime_count]) -> Int {
+  // Each 2 that pairs with a 5 just adds a zero.
+  zeros = min(counts[0], counts[2])
+  var rest = counts, logarithm = 0.0
+  rest[0] -= zeros
+  rest[2] -= zeros
+  for prime, count in rest { logarithm += F64(count) * F64(primes[prime]).log10() }
+  if (logarithm - logarithm.round()).abs() > 1e-6 {
+    return zeros + logarithm.floor().to_int_clamped() + 1
+  }
+
+  var product = big.Nat.from_u64(1)
+  for prime, count in rest {
+    product = product.mul(big.Nat.from_u64(u64(primes[prime])).pow(Size(count)))
+  }
+
+  zeros + product.decimal().size
+}

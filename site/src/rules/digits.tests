@@ -56,3 +56,24 @@ test "a number of any length is written in groups of three" (number: Number) {
   set_time_limit(120s)
   expect written(number) == written_by_hand(number)
 }
+
+// The counts of the larger primes are left out.
+fn digits_for(first_counts: [Int]) -> Int {
+  var counts = [0; prime_count]
+  for prime, count in first_counts { counts[prime] = count }
+  digits_in_product(counts)
+}
+
+test digits_for {
+  [0, 0, 0]                            => 1
+  [0, 3, 0, 0, 0, 0, 0, 0, 0, 0, 0, 1] => 3  // This is 999.
+  [5000, 0, 5000]                      => 5001
+  [10, 0, 0, 6, 3, 2, 8, 0, 2]         => 26  // This is 99,999,999,971,235,826,828,061,696.
+  [5010, 0, 5000, 6, 3, 2, 8, 0, 2]    => 5026
+}
+
+test "a product has as many digits as it's written with" (number: Number) {
+  set_time_limit(120s)
+  expect digits_for(number.powers.map(power => Int(power)))
+    == written_by_hand(number).replace(",", "").size
+}
