@@ -1,5 +1,6 @@
 import ../rules/primes { PrimeSet }
 import ./geometry { center_of }
+import ./helpers { number }
 import ./scenes { Scene }
 import ./tools { Brush }
 
@@ -56,4 +57,29 @@ test "36 is made from a 4 and a 9, with the 8s kept out" {
   draw(edit world, [7], (94, 12), (76, 21))
   draw(edit world, [], (76, 21), (60, 29))
   expect is_solved_by_pouring(edit world)
+}
+
+// Fills a jar from its rim down, and holds each number in place with a wall.
+fn fill_jar(edit world: World, jar: Jar, value: Int, cells: Int) {
+  for k in 0..cells {
+    at = spot(jar.left + 1 + k % 15, jar.top + k / 15)
+    world.tank.pour(at, number(value))
+    world.tank.set_sieve(at, PrimeSet.of([]))
+  }
+}
+
+fn is_solved_with(first: (Int, Int), second: (Int, Int)) -> Bool {
+  var world = Scene.two_jars.build()
+  for k, (value, cells) in [first, second] {
+    fill_jar(edit world, copy world.jars[k], value, cells)
+  }
+
+  world.step()
+  world.is_solved
+}
+
+test "a puzzle is solved just when every jar has 150 cells of exactly its own number" {
+  expect is_solved_with((10, 150), (21, 150))
+  expect not is_solved_with((10, 149), (21, 150)) and not is_solved_with((10, 150), (21, 149))
+  expect not is_solved_with((20, 150), (21, 150)) and not is_solved_with((21, 150), (10, 150))
 }
