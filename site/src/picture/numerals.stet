@@ -56,7 +56,6 @@ fn short_value(number: Number) -> i32? {
     invariant 1 <= value <= largest and value == multiplied_out(powers_of(number)[..prime])
 
     for power in 0..number.powers[prime] {
-      invariant 1 <= value <= largest
       invariant value == multiplied_out(powers_of(number)[..prime]) * primes[prime].power(power)
 
       proof arithmetic.part_is_no_larger(powers_of(number), prime, power + 1)

@@ -69,7 +69,7 @@ pub proof fn counts_give_product(counts: [Int], numbers: [Number]) {
   }
 }
 
-pub proof fn no_powers_give_one(powers: [Int]) {
+proof fn no_powers_give_one(powers: [Int]) {
   require every power in powers { power == 0 }
   claim multiplied_out(powers) == 1
 }

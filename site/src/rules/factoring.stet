@@ -32,17 +32,6 @@ proof fn one_more_power(before: [Int], after: [Int], raised: Prime) {
   }
 }
 
-// Dividing by one prime doesn't make a number a multiple of another.
-pub proof fn quotient_has_no_new_factor(value: Int, divisor: Int, other: Int) {
-  require value >= 1 and divisor >= 1 and other >= 1
-  require value % divisor == 0 and value % other != 0
-  claim value / divisor % other != 0
-
-  if value / divisor % other == 0 {
-    division_is_unique(value, other, value / divisor / other * divisor, 0)
-  }
-}
-
 // If trial division leaves something over, then no powers of the primes give that value.
 pub proof fn leftover_rules_out(value: Int, found: Int, rest: Int) {
   require rest > 1 and value == found * rest

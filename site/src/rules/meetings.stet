@@ -82,6 +82,8 @@ pub proof fn trades_join(first: [Number], second: [Number], third: [Number], pas
     }
   } by {
     histories_join(early.meetings, late.meetings, first, passes)
+
+    // The history that's needed is the one followed by the other.
     shown_by(History { meetings: early.meetings + late.meetings }, first, passes)
   }
 }

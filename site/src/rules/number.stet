@@ -21,18 +21,12 @@ pub fn Number.of(value: Int) -> Number? {
 
   if value < 1 { return none }
   var number = one, rest = value
-  proof arithmetic.no_powers_give_one(powers_of(one))
   for prime in 0..prime_count {
     invariant rest >= 1 and value_of(number) * rest == value
-    invariant every done in 0..prime { rest % primes[done] != 0 }
 
     while rest % primes[prime] == 0 {
       invariant rest >= 1 and value_of(number) * rest == value
       invariant every done in 0..prime { rest % primes[done] != 0 }
-
-      prove every done in 0..prime { rest / primes[prime] % primes[done] != 0 } by {
-        factoring.quotient_has_no_new_factor(rest, primes[prime], primes[done])
-      }
 
       spec before = number
       rest /= primes[prime]
@@ -62,6 +56,7 @@ pub fn Number.value(self) -> big.Nat {
 
   var product = big.Nat.from_u64(1)
   for prime in 0..prime_count {
+    // So far it has multiplied out the smaller primes.
     invariant product.value() == multiplied_out(powers_of(self)[..prime])
 
     if @powers[prime] == 0 { continue }

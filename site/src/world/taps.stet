@@ -81,7 +81,6 @@ pub fn run_taps(edit taps: List<Tap>, edit tank: Tank) -> Bool {
 
   var has_poured = false
   for k, edit tap in taps {
-    invariant has_poured == any done in (old taps)[..k] { done.can_pour(old tank) }
     invariant is_topped_up(old tank.numbers, tank.numbers, old tank.passes, (old taps)[..k])
     invariant every prime: Prime {
       tank.counts[prime] >= old tank.counts[prime]
