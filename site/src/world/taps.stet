@@ -7,10 +7,12 @@ import ../rules/tank { Tank }
 
 pub type Tap { pub readonly at: Spot, numbers: List<Number>, batch: Size, poured: Size = 0 }
   where batch >= 1
+  // `poured` has room to count its whole supply.
+  claim @numbers.size * @batch <= Size.largest()
 
 // `batch` is how many cells it fills with each number.
 pub fn Tap.new(at: Spot, take numbers: List<Number>, batch: Size) -> Tap {
-  require batch >= 1
+  require batch >= 1 and numbers.size * batch <= Size.largest()
   claim result.at == at
   claim result.supply().size == numbers.size * batch
   claim every k, number in result.supply() { number == numbers[k / batch] }

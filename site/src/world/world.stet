@@ -84,6 +84,7 @@ spec fn World.work_left(self) -> (Int, Int) { (pours_left(@taps), total_height(@
 // one at a time.
 pub fn worlds_come_to_rest(edit world: World) {
   claim terminates
+  claim never panics
   claim world.is_still and every at: Spot { is_settled(at, world.tank.numbers, world.tank.passes) }
 
   loop {
