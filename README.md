@@ -18,29 +18,49 @@ Spare factors sink and slide into heaps, and each stratum comes to rest on its o
 
 ## The rules that it keeps
 
-These are proved, for every state that the tank can be in:
+These are proved, for every state that the tank can be in, and however the dice fall:
 
 - **A trade gives the gcd and the lcm.** That's in ordinary arithmetic, for numbers of any size.
   Where a sieve is in the way, the primes that it passes trade as usual, and the rest stay put.
 - **Two equal numbers never change each other** when they trade.
+- **A step is made of those trades alone,** one after another, each between a cell and a lower
+  neighbor.
+- **Factors only go down.** At every level of the tank, no trading leaves more of a prime above
+  that level than there was.
 - **The count of every prime factor is exact.** The tank's ledger always matches its cells. Settling
   changes no count, and leaves the product of all the cells as it was. Turning the tank over changes
-  no count either, and no stroke but Pour's or Scoop's changes a number.
+  no count either: only pouring and scooping do.
+- **The tank gains just what its taps lose,** and gains nothing while they're shut. After a step's
+  trades, each clear cell that has an open tap with something left gets that tap's next number, and
+  no other cell changes. A tap's supply is a batch of each of its numbers in turn, and it's taken
+  down only when that's all been poured.
 - **A sieve passes only its chosen primes.** If sieves shut a region to some prime, then whatever
-  its shape, no step changes how many of that prime are inside.
+  its shape, no trading changes how many of that prime are inside.
 - **The tank stops just when it has settled:** when no cell has more of a prime than a lower
   neighbor does, unless a sieve is in the way.
+- **Left alone, any tank does settle,** with any taps open or shut. The proof doesn't say how soon.
 - **A cell has a next trade just when it has one to make** with a lower neighbor, so none has one in
   a settled tank. It's the trade that those two cells would make if they met now, sieves and all.
+- **The number that's typed is the number to pour.** It's accepted just when it's from 2 to
+  1,000,000 and made of the tank's primes, and its factors then multiply out to it. No two lists of
+  factors give the same number.
+- **A number is written with the right digits,** however long it is. The lens works out the right
+  value too, or gives up just when that has over six digits.
+- **Each tool does its own job on the cells that a stroke covers, and changes no others.** So a
+  sieve gets just the chosen primes, and no stroke but Pour's or Scoop's changes a number.
 
-These are only tested:
+The proofs are about the functions in rules and world, and the lens's value. They stop at the page's
+handlers and views, and at anything that's worked out in floats. Apart from the proof of settling,
+they speak of calls that return, and don't rule out a panic. These are only tested:
 
-- A step is made of those trades alone, each between a cell and a lower neighbor.
-- A typed number is factored correctly, and a cell's factors are multiplied out correctly to be read.
+- The tank's list has exactly the primes below 100.
+- The order of a step's trades, which is compared with a plain model in ordinary numbers.
+- Which cells a stroke covers. It leaves no gap in its sieve or wall, at any angle, upright too.
+- The page hands the typed text to those functions, and shows the number of the cell that's touched.
+- Where a number's commas go, and how many digits the ledger says that the product has.
 - The reading card words a cell's next trade correctly, or else the reason that it has none.
-- A stroke leaves no gap in its sieve, and a tap pours all of its supply and no more.
-- Each scene comes to rest, the sorting scenes sort, and each puzzle can be solved but doesn't solve
-  itself.
+- Each scene comes to rest within 10,000 steps, and the sorting scenes sort. Each puzzle can be
+  solved but doesn't solve itself, and counts as solved just when all its jars are full.
 - The picture and the page's text show what's in the tank. Those tests run the shaders on a software
   GPU, and look at the pixels. The page hasn't been tried on a real GPU.
 
@@ -49,7 +69,8 @@ These are only tested:
 - Cells are hexagons that stand in columns. So of any two neighbors one is the upper, heaps slope at
   30° as sand does, and a sieve has no corners to leak through.
 - The tank knows the 25 primes below 100. You can pour any number from 2 to 1,000,000 that's made of
-  them, and others are refused. What gathers in a cell can be far larger, and is read out in full.
+  them, and others are refused. Commas in it are ignored, wherever they are. What gathers in a cell
+  can be far larger, and is read out in full.
 - Pouring fills only clear water. Pouring, taps and scooping are what change the product, apart from
   starting a scene afresh.
 - A sieve that's drawn over a number holds the factors that it doesn't pass, until it's erased. One
@@ -68,7 +89,7 @@ It's written in Stet, in site/src. The tank is simulated on the CPU, and drawn o
 | Folder | What's in it |
 |-|-|
 | rules | Numbers, the honeycomb and the tank, with their proofs. Start with number.stet and tank.stet. |
-| world | Taps, tools, scenes and puzzles, which use the tank and have no page or GPU. |
+| world | Taps and tools, with their proofs, and scenes and puzzles. They have no page or GPU. |
 | picture | The shaders. picture.stet puts them together. |
 | page | The page's state and its views. app.stet, beside these folders, lays them out. |
 
