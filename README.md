@@ -32,8 +32,8 @@ These are proved, for every state that the tank can be in, and however the dice 
   no count either: only pouring and scooping do.
 - **The tank gains just what its taps lose,** and gains nothing while they're shut. After a step's
   trades, each clear cell that has an open tap with something left gets that tap's next number, and
-  no other cell changes. A tap's supply is a batch of each of its numbers in turn, and it's taken
-  down only when that's all been poured.
+  no other cell changes. A tap's supply is a batch of each of its numbers in turn, and no step loses
+  a factor of it.
 - **A sieve passes only its chosen primes.** If sieves shut a region to some prime, then whatever
   its shape, no trading changes how many of that prime are inside.
 - **The tank stops just when it has settled:** when no cell has more of a prime than a lower
