@@ -1,5 +1,4 @@
 // The page.
-import widgets/shortcuts { Listener }
 import widgets/tooltips { Tooltips }
 import ./page/commands
 import ./page/help { Help }
@@ -11,14 +10,7 @@ import ./page/toolbar { Toolbar }
 import ./world/scenes
 
 view Page() {
-  var listener = Listener()
-
-  <main
-    class="dark"
-    on.keydown={
-      if @listener.press(event, commands.shortcut_list) is some(chosen) { commands.run(chosen) }
-    }
-  >
+  <main class="dark" on.keydown={commands.run_shortcut(event)}>
     <Toolbar/>
     <Panel/>
     <p class="about">{scenes.about(session.scene)}</p>

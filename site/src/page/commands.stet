@@ -1,5 +1,5 @@
 // What the toolbar's buttons and the keyboard can ask for.
-import widgets/shortcuts { Command }
+import widgets/shortcuts { Command, Listener }
 import ../world/scenes { Scene }
 import ../world/tools { Tool }
 import ./hand
@@ -21,6 +21,7 @@ pub type Action =
   | help
 
 pub var is_help_open = false
+var listener = Listener()
 
 pub const shortcut_list: List<Command<Action>> = [
   Command { id: :pick_up(:pour), label: "Pour", keys: "p" },
@@ -36,6 +37,10 @@ pub const shortcut_list: List<Command<Action>> = [
   Command { id: :toggle_taps, label: "Open or shut the taps", keys: "o" },
   Command { id: :toggle_labels, label: "Label the strata", keys: "l" },
 ]
+
+pub fn run_shortcut(key: KeyEvent) {
+  if @listener.press(key, shortcut_list) is some(chosen) { run(chosen) }
+}
 
 // A puzzle has to be solved with its own numbers, and with its jars on the floor.
 pub fn is_allowed(chosen: Action) -> Bool {

@@ -10,7 +10,13 @@ pub view Toolbar() {
   <header class="toolbar">
     <h1>"Sediment " <span>"of prime factors"</span></h1>
     <div class="row">
-      <select aria-label="Scene" value={session.scene} on.change={run(:open(value))}>
+      // A select counts as a text field, in which S would open Springs and not pick up the sieve.
+      <select
+        aria-label="Scene"
+        value={session.scene}
+        on.change={run(:open(value))}
+        on.keydown={commands.run_shortcut(KeyEvent { ..event, in_text_field: false })}
+      >
         for (group, are_puzzles) in [("Tanks", false), ("Puzzles", true)] key group {
           <optgroup label={group}>
             for scene in Scene.all if scene.is_puzzle == are_puzzles {
