@@ -1,5 +1,5 @@
 import test_tabs { BrowserTab, css, open_tab }
-import ./screen { drag, place, point_at }
+import ./screen { drag, ledger, place, point_at, touch }
 
 with test_tabs
 
@@ -30,4 +30,56 @@ test "a drawing that the tour replaced can be brought back" {
   tab.click("Bring back my last tank")
   expect tab.value("Scene") == "empty" and has_wall(tab)
   expect tab.attribute("Tour the scenes", "aria-pressed") == "false"
+}
+
+test "whatever replaces a tank, and however many scenes follow, it comes back as it was" {
+  set_time_limit(5m)
+  tab = open_scene("Empty tank")
+  tab.click("Pause")
+  touch(tab, place(60, 10))
+  draw_wall(tab)
+  for way in ["Start again", "Shelves", "Make 15", "up", "h"] {
+    match way {
+      "Start again" => tab.click(way)
+      "up" | "h" => tab.press_in("Scene", way)
+      else => tab.type("Scene", way)
+    }
+
+    expect not has_wall(tab)
+    tab.type("Scene", "Two jars")
+    tab.click("Drain, and keep my drawing")
+    tab.click("Bring back my last tank")
+    expect tab.value("Scene") == "empty" and has_wall(tab) and ledger(tab) == ["214", "37", "57"]
+  }
+}
+
+test "a tank is set aside just when a tool has been used on it, other than Read" {
+  set_time_limit(5m)
+  tab = open_scene("Empty tank")
+  for tool in ["Read", "Pour", "Tap", "Sieve", "Wall", "Erase", "Scoop"] {
+    expect tab.is_disabled("Bring back my last tank")
+    tab.click(tool)
+    touch(tab, place(20, 10))
+    tab.click("Start again")
+    expect tab.is_disabled("Bring back my last tank") == (tool == "Read")
+    if tool != "Read" { tab.reload() }
+  }
+}
+
+test "two tanks that were both worked on change places, and a puzzle still can't be poured into" {
+  set_time_limit(5m)
+  tab = open_scene("A jar of 3s")
+  draw_wall(tab)
+  tab.click("Drain, and keep my drawing")
+  tab.type("Scene", "Empty tank")
+  tab.click("Pause")
+  tab.click("Pour")
+  touch(tab, place(60, 10))
+
+  tab.click("Bring back my last tank")
+  touch(tab, place(70, 10))
+  expect tab.value("Scene") == "threes" and has_wall(tab) and ledger(tab) == []
+
+  tab.click("Bring back my last tank")
+  expect tab.value("Scene") == "empty" and ledger(tab) == ["214", "37", "57"]
 }
