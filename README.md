@@ -15,6 +15,8 @@ Spare factors sink and slide into heaps, and each stratum comes to rest on its o
 - **Turn the tank over**, slow it down or step it, and watch the product of all the cells hold still.
 - Try the ready-made tanks, or the four **puzzles**, in which you fill jars by drawing sieves. Left
   alone, the page tours the tanks until you take over.
+- If you replace a tank that you've used a tool on, you can **bring it back**. Only the last such
+  tank is kept, and nothing outlasts a reload.
 
 ## The rules that it keeps
 
@@ -95,4 +97,5 @@ It's written in Stet, in site/src. The tank is simulated on the CPU, and drawn o
 
 The page uses Stet's look, icons, dialog, tooltips and shortcuts. It leaves out extra/data_table,
 since the ledger is one product and the hundred chart is a grid of buttons. It leaves out
-extra/zoomable and extra/gestures, since a drag has to draw, and the lens does the magnifying.
+extra/zoomable and extra/gestures, since a drag has to draw, and the lens does the magnifying. It
+leaves out extra/undo and toasts, since just one tank is set aside, and the offer mustn't time out.

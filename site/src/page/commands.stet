@@ -11,6 +11,7 @@ pub type Action =
   | pick_up(Tool)
   | open(Scene)
   | start_again
+  | bring_back
   | try_again
   | pause
   | step
@@ -53,10 +54,8 @@ pub fn run(chosen: Action) {
   if chosen is not :toggle_tour | :toggle_labels { tour.stop() }
   match chosen {
     :pick_up(tool) => hand.pick_up(tool)
-    :open(scene) => {
-      session.open(scene)
-      if scene.is_puzzle { hand.pick_up(:sieve) }
-    }
+    :open(scene) => session.open(scene)
+    :bring_back => session.bring_back()
     :try_again => session.try_again()
     :start_again => session.open(session.scene)
     :pause => session.toggle_pause()
@@ -67,4 +66,6 @@ pub fn run(chosen: Action) {
     :toggle_tour => tour.toggle()
     :help => @is_help_open = not @is_help_open
   }
+
+  if chosen is :open(_) | :bring_back and session.scene.is_puzzle { hand.pick_up(:sieve) }
 }

@@ -2,6 +2,7 @@
 import shading { Vec2 }
 import ../world/scenes { Scene }
 import ../world/tools { Brush }
+import ../world/world { World }
 
 pub table Speed | label: Str | steps_a_second: F64 {
   slow          | "Slow"     | 5.0
@@ -14,10 +15,18 @@ pub const longest_frame_seconds = 0.1
 
 const turn_milliseconds = 1600.0
 
+data Work { scene: Scene, world: World }
+
 pub var scene = Scene.springs
 pub var world = Scene.springs.build()
 pub var speed = Speed.normal
 pub var is_paused = false
+
+// A tank that a person has used a tool on is set aside when another takes its place.
+var is_worked_on = false
+var set_aside: Work? = none
+
+pub live can_bring_back = @set_aside is not none
 
 // This counts the times that the whole tank has changed at once.
 pub var upsets = 0
@@ -41,16 +50,28 @@ task keep_time {
 }
 
 pub fn open(scene: Scene) {
+  replace_tank(scene, scene.build(seed: Random.below(1_000_000)))
+}
+
+pub fn bring_back() {
+  work = @set_aside.take() else return
+  replace_tank(work.scene, work.world)
+  @is_worked_on = true
+}
+
+fn replace_tank(scene: Scene, take world: World) {
   turn_over.stop()
-  (@scene, @world, @turn) = (scene, scene.build(seed: Random.below(1_000_000)), none)
+  if @is_worked_on { @set_aside = Work { scene: @scene, world: @world } }
+  (@scene, @world, @turn, @is_worked_on) = (scene, world, none, false)
   @upsets += 1
 }
 
-// Starts the scene afresh, but with the sieves and walls that are in the tank now.
+// Starts a puzzle afresh, but with the sieves and walls that are in the tank now.
 pub fn try_again() {
-  drawing = copy @world.tank.passes
-  open(@scene)
-  for at, passes in drawing { @world.tank.set_sieve(at, passes) }
+  var drained = @scene.build()
+  for at, passes in @world.tank.passes { drained.tank.set_sieve(at, passes) }
+  @world = drained
+  @upsets += 1
 }
 
 pub action turn_over() {
@@ -79,9 +100,13 @@ pub fn step_once() {
 pub fn toggle_taps() { @world.are_taps_open = not @world.are_taps_open }
 
 pub fn press(brush: Brush, place: Vec2) {
-  if @turn is none { brush.press(edit @world, place) }
+  if @turn is not none { return }
+  brush.press(edit @world, place)
+  if brush.tool != :read { @is_worked_on = true }
 }
 
 pub fn stroke(brush: Brush, from: Vec2, to: Vec2) {
-  if @turn is none { brush.stroke(edit @world, from, to) }
+  if @turn is not none { return }
+  brush.stroke(edit @world, from, to)
+  if brush.tool != :read { @is_worked_on = true }
 }

@@ -27,6 +27,12 @@ pub view Toolbar() {
       </select>
       <IconButton label="Start again" icon={icons.skip_back} on.click={run(:start_again)}/>
       <IconButton
+        label="Bring back my last tank"
+        icon={icons.undo_2}
+        disabled={not session.can_bring_back}
+        on.click={run(:bring_back)}
+      />
+      <IconButton
         label="Tour the scenes"
         icon={icons.clapperboard}
         aria-pressed={tour.is_on}
