@@ -33,6 +33,12 @@ test "commas and the spaces around a number are ignored, and nothing else is" {
   }
 }
 
+test "a decimal comma or a list isn't taken for another number" {
+  for typed in ["1,5", "2,3", "2,3,5", "12,18", "0,012", ",500", "6,"] {
+    expect pourable(typed) is none
+  }
+}
+
 // Long multiplication, on groups of three digits with the lowest first.
 fn written_by_hand(number: Number) -> Text {
   var groups: List<Int> = [1]
