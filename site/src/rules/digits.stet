@@ -9,6 +9,9 @@ pub const largest_pour = 1_000_000
 
 // The number that's been typed, if it can be poured. Commas, and spaces around it, are ignored.
 pub fn pourable(text: Str) -> Number? {
+  // A comma is never taken for anything but the page's own way of grouping digits.
+  claim if result is some(number) and text.trim().has(',') { text.trim() == written(number) }
+
   claim every number: Number {
     (result == number)
       == (parsed_int(text.trim().replace(",", "")) == value_of(number)
