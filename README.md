@@ -44,8 +44,8 @@ These are proved, for every state that the tank can be in, and however the dice 
 - **A cell has a next trade just when it has one to make** with a lower neighbor, so none has one in
   a settled tank. It's the trade that those two cells would make if they met now, sieves and all.
 - **The number that's typed is the number to pour.** It's accepted just when it's from 2 to
-  1,000,000 and made of the tank's primes, and its factors then multiply out to it. No two lists of
-  factors give the same number.
+  1,000,000, is made of the tank's primes, and has either no commas or those that the page would
+  write. Its factors then multiply out to it, and no two lists of factors give the same number.
 - **A number is written with the right digits,** however long it is. The lens works out the right
   value too, or gives up just when that has over six digits.
 - **Each tool does its own job on the cells that a stroke covers, and changes no others.** So a
@@ -71,8 +71,8 @@ they speak of calls that return, and don't rule out a panic. These are only test
 - Cells are hexagons that stand in columns. So of any two neighbors one is the upper, heaps slope at
   30° as sand does, and a sieve has no corners to leak through.
 - The tank knows the 25 primes below 100. You can pour any number from 2 to 1,000,000 that's made of
-  them, and others are refused. Commas in it are ignored, wherever they are. What gathers in a cell
-  can be far larger, and is read out in full.
+  them, and others are refused. Commas may only part the thousands, so "1,5" is refused too. What
+  gathers in a cell can be far larger, and is read out in full.
 - Pouring fills only clear water. Pouring, taps and scooping are what change the product, apart from
   starting a scene afresh.
 - A sieve that's drawn over a number holds the factors that it doesn't pass, until it's erased. One

@@ -7,7 +7,7 @@ import ./primes { prime_count, primes }
 
 pub const largest_pour = 1_000_000
 
-// The number that's been typed, if it can be poured. Commas, and spaces around it, are ignored.
+// The number that's been typed, if it can be poured. Spaces around it are ignored.
 pub fn pourable(text: Str) -> Number? {
   // A comma is never taken for anything but the page's own way of grouping digits.
   claim if result is some(number) and text.trim().has(',') { text.trim() == written(number) }
@@ -15,15 +15,19 @@ pub fn pourable(text: Str) -> Number? {
   claim every number: Number {
     (result == number)
       == (parsed_int(text.trim().replace(",", "")) == value_of(number)
-        and 2 <= value_of(number) <= 1_000_000)
-  } by {
-    if result is some(found) and value_of(found) == value_of(number) {
-      factoring.factors_are_unique(found, number)
-    }
+        and 2 <= value_of(number) <= 1_000_000
+        and (not text.trim().has(',') or text.trim() == written(number)))
   }
 
-  value = try text.trim().replace(",", "").to_int()
-  if 2 <= value <= largest_pour { Number.of(value) } else { none }
+  typed = text.trim()
+  value = try typed.replace(",", "").to_int()
+  if not (2 <= value <= largest_pour) { return none }
+  found = try Number.of(value)
+  prove every number: Number { value_of(number) != value or number == found } by {
+    if value_of(number) == value { factoring.factors_are_unique(found, number) }
+  }
+
+  if typed.has(',') and typed != written(found) { none } else { found }
 }
 
 // A number in full, with commas, however long it is.

@@ -21,7 +21,7 @@ test "all that can be poured reads back as it was typed, and all else is refused
   }
 }
 
-test "commas and the spaces around a number are ignored, and nothing else is" {
+test "a number may have spaces around it and commas between its thousands, but nothing else" {
   for typed in ["1164", " 1,164 ", "+1164", "001164"] {
     expect pourable(typed).map(written) == "1,164"
   }
