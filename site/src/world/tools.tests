@@ -130,6 +130,13 @@ test "erasing takes away a wall and a tap" {
   expect world.tank.passes.all(passes => passes == all_primes) and world.taps.is_empty()
 }
 
+test "a click of the eraser in a tap's bowl takes it away" {
+  var world = World()
+  brush(:tap).press(edit world, center_of(spot(50, 20)))
+  brush(:erase).press(edit world, center_of(spot(50, 20)) - vec2(0, 2.5))
+  expect world.taps.is_empty()
+}
+
 test "taps don't overlap or pile up, and can't hang outside the tank" {
   var world = World()
   for place in [vec2(-1, 5), vec2(20, 5), vec2(21, 1)] { brush(:tap).press(edit world, place) }
