@@ -1,6 +1,6 @@
 // A tap pours a list of numbers into one cell, a batch of each in turn, until it runs dry.
 import ../rules/arithmetic { count_of }
-import ../rules/honeycomb { Spot, cell_count }
+import ../rules/honeycomb { Spot, cell_count, column_of, row_of }
 import ../rules/number { Number, one }
 import ../rules/primes { Prime, PrimeSet, all_primes }
 import ../rules/tank { Tank }
@@ -34,6 +34,11 @@ pub fn Tap.number(self) -> Number? {
 
 // The share of its supply that's left, from 0.0 to 1.0.
 pub fn Tap.fullness(self) -> F32 { 1 - F32(@poured) / F32(max(@numbers.size * @batch, 1)) }
+
+// Whether a cell is up the middle of its funnel, which rises three cells above its mouth.
+pub fn Tap.covers(self, cell: Spot) -> Bool {
+  column_of(cell) == column_of(@at) and 0 <= row_of(@at) - row_of(cell) <= 3
+}
 
 pub spec fn Tap.can_pour(self, tank: Tank) -> Bool {
   not @supply().is_empty() and tank.is_clear(@at)

@@ -26,6 +26,9 @@ const most_taps = 12
 // A tap needs room above it for its funnel and its number.
 const highest_tap_row = 5
 
+// No part of a funnel is farther than this from the cells up its middle.
+const funnel_reach: F32 = 2.3
+
 // What a person is holding. `number` is none while what they've typed can't be poured.
 pub data Brush { tool: Tool, number: Number?, passes: PrimeSet }
 
@@ -49,6 +52,10 @@ pub fn Brush.stroke(self, edit world: World, from: Vec2, to: Vec2) {
   claim if @tool is not :pour | :scoop { world.tank.numbers == old world.tank.numbers }
   claim @has_marked(old world.tank, world.tank, cells_along(from, to, @tool.radius))
 
+  // Only the eraser takes taps away, and it takes just those that it touches.
+  spec untouched = (old world.taps).filter(tap => not is_rubbed(tap, from, to))
+  claim world.taps == if @tool == :erase { untouched } else { old world.taps }
+
   cells = cells_along(from, to, @tool.radius)
   for k, at in cells {
     invariant @has_marked(old world.tank, world.tank, cells[..k])
@@ -57,14 +64,17 @@ pub fn Brush.stroke(self, edit world: World, from: Vec2, to: Vec2) {
       :pour => if @number is some(number) { world.tank.pour(at, number) }
       :sieve => world.tank.set_sieve(at, @passes)
       :wall => world.tank.set_sieve(at, no_primes)
-      :erase => {
-        world.tank.set_sieve(at, all_primes)
-        world.taps.retain(tap => tap.at != at)
-      }
+      :erase => world.tank.set_sieve(at, all_primes)
       :scoop => world.tank.scoop(at)
       :tap | :read => {}
     }
   }
+
+  if @tool == :erase { world.taps.retain(tap => not is_rubbed(tap, from, to)) }
+}
+
+fn is_rubbed(tap: Tap, from: Vec2, to: Vec2) -> Bool {
+  cells_along(from, to, funnel_reach).any(at => tap.covers(at))
 }
 
 // The tool has done its job on each of these cells, and no other cell has changed.
