@@ -1,5 +1,5 @@
-import test_tabs { BrowserTab, css, open_tab }
-import ./screen { ledger }
+import test_tabs { BrowserTab, css, open_tab, wait }
+import ./screen { drag, ledger, place, point_at }
 
 with test_tabs
 
@@ -17,4 +17,75 @@ test "with only a keyboard, a person can reach the tank, pour a number and read 
   expect tab.is_focused(css("canvas"))
   tab.press("space")
   expect ledger(tab) == ["214", "37", "57"] and tab.texts(css(".reading strong")) == ["60"]
+}
+
+fn press_times(tab: BrowserTab, key: Str, times: Int) {
+  for _ in 0..times { tab.press(key) }
+}
+
+// The ledger, and the readings down a column, after a tool is drawn down part of it in Hourglass.
+fn marks_of(tool_in_hand: Tool, by_keys: Bool) -> List<Text> {
+  tab = open_empty_tank()
+  tab.type("Scene", "Hourglass")
+  tab.click(tool_in_hand.label)
+  if by_keys {
+    // The keys start from the cell at column 56 and row 30.
+    tab.focus(css("canvas"))
+    for key in ["shift+left", "shift+up"] { press_times(tab, key, 4) }
+    tab.press("down")
+    tab.key_down("space")
+    press_times(tab, "shift+down", 3)
+    tab.key_up("space")
+    tab.press("shift+down")
+  } else {
+    drag(tab, place(36, 11), place(36, 26))
+  }
+
+  var marks = ledger(tab)
+  tab.click("One step")
+  for row in [9, 11, 20, 26, 33] {
+    point_at(tab, place(36, row))
+    marks += tab.texts(css(".reading"))
+  }
+
+  marks += ledger(tab)
+  tab.close()
+  marks
+}
+
+test "each tool does by the keys just what it does by the mouse" {
+  set_time_limit(5m)
+  for chosen in Tool.all {
+    expect marks_of(chosen, by_keys: true) == marks_of(chosen, by_keys: false)
+  }
+}
+
+test "the keys reach the tank's corners, and stop there" {
+  set_time_limit(5m)
+  tab = open_empty_tank()
+  tab.click("Wall")
+  tab.focus(css("canvas"))
+  for keys in [["shift+left", "shift+up"], ["shift+right", "shift+down"]] {
+    for key in keys { press_times(tab, key, 24) }
+    tab.press("enter")
+  }
+
+  for corner in [place(0, 0), place(111, 61)] {
+    point_at(tab, corner)
+    expect tab.texts(css(".reading .mesh")) == ["It's a wall."]
+  }
+}
+
+test "a held key pours until the focus leaves, and the cell is still read out then" {
+  set_time_limit(5m)
+  tab = open_empty_tank()
+  tab.click("Play")
+  tab.focus(css("canvas"))
+  tab.key_down("space")
+  wait(1s)
+  tab.focus("Slow")
+  poured = ledger(tab)
+  expect poured.size == 3 and poured != ["214", "37", "57"]
+  wait(1s)
+  expect ledger(tab) == poured and tab.is_visible("This cell holds")
 }
