@@ -12,6 +12,8 @@ Spare factors sink and slide into heaps, and each stratum comes to rest on its o
   has a bead with a slice of color for each one. Clear water is 1.
 - Draw a **sieve** that passes only the primes you choose, or a **wall** that passes none.
 - Touch any cell to **read** its number, its factors and its next trade. The Read tool adds a lens.
+- Without a mouse, Tab to the tank. The **arrow keys** move the tool, faster with Shift, and holding
+  Space or Enter uses it.
 - **Turn the tank over**, slow it down or step it, and watch the product of all the cells hold still.
 - Try the ready-made tanks, or the four **puzzles**, in which you fill jars by drawing sieves. Left
   alone, the page tours the tanks until you take over.

@@ -3,20 +3,25 @@ import shading { Vec2, vec2 }
 import ../picture/cursor { Cursor, nowhere }
 import ../picture/lens { Lens }
 import ../rules/digits { pourable }
-import ../rules/honeycomb { Spot }
+import ../rules/honeycomb { Spot, column_of, columns, row_of, rows, spot }
 import ../rules/primes { Prime, PrimeSet }
 import ../world/geometry { camera, center_of, spot_at }
 import ../world/tools { Brush, Tool }
 import ./session
 import ./tour
 
+// Shift and an arrow key move this many cells.
+const long_stride = 5
+
+type Presser = pointer(id: Int) | keyboard
+
 pub var tool = Tool.pour
 pub var typed = "60"
 pub var passes = PrimeSet.of([2])
 
-// Where the pointer is over the tank, and which pointer is pressed, if any.
+// Where the pointer or the arrow keys have put the tool, and what's pressing it down, if anything.
 pub var place: Vec2? = none
-var pressed: Int? = none
+var pressed: Presser? = none
 
 // The cell that's read is the one under the pointer, or else the last one that was touched.
 var touched: Spot? = none
@@ -61,29 +66,70 @@ fn place_of(event: PointerEvent) -> Vec2 {
   camera.top_left + share * camera.size
 }
 
-// Only one finger draws at a time, or a stroke would jump between them.
 pub fn press(event: PointerEvent) {
-  if event.button != 0 or is_other_finger(event) { return }
-  (@pressed, @place) = (event.id, place_of(event))
+  if event.button == 0 { press_at(:pointer(event.id), place_of(event)) }
+}
+
+pub fn move(event: PointerEvent) { move_to(:pointer(event.id), place_of(event)) }
+
+pub fn lift(event: PointerEvent) { lift_at(:pointer(event.id), spot_at(place_of(event))) }
+
+pub fn leave(event: PointerEvent) { put_down(:pointer(event.id)) }
+
+// The arrow keys move the tool, and Space or Enter is its button.
+pub fn press_key(event: KeyEvent) {
+  if event.ctrl or event.alt or event.meta { return }
+  at = @probe else spot(columns / 2, rows / 2 - 1)
+  stride = if event.shift { long_stride } else { 1 }
+  match event.key {
+    "ArrowLeft" => walk(at, -stride, 0)
+    "ArrowRight" => walk(at, stride, 0)
+    "ArrowUp" => walk(at, 0, -stride)
+    "ArrowDown" => walk(at, 0, stride)
+    " " | "Enter" => if not event.repeat { press_at(:keyboard, center_of(at)) }
+    else => return
+  }
+
+  @touched = @probe
+  event.prevent_default()
+}
+
+pub fn lift_key(event: KeyEvent) {
+  if event.key is " " | "Enter" { lift_at(:keyboard, @probe) }
+}
+
+// A key that's let go somewhere else is never reported.
+pub fn lose_focus() { put_down(:keyboard) }
+
+fn walk(from: Spot, across: Int, down: Int) {
+  column = (column_of(from) + across).clamp(0, columns - 1)
+  row = (row_of(from) + down).clamp(0, rows - 1)
+  move_to(:keyboard, center_of(spot(column, row)))
+}
+
+fn press_at(presser: Presser, at: Vec2) {
+  if is_shut_out(presser) { return }
+  (@pressed, @place) = (presser, at)
   tour.stop()
-  session.press(@brush, place_of(event))
+  session.press(@brush, at)
 }
 
-pub fn move(event: PointerEvent) {
-  if is_other_finger(event) { return }
-  if @pressed is not none and @place is some(from) { session.stroke(@brush, from, place_of(event)) }
-  @place = place_of(event)
+fn move_to(presser: Presser, to: Vec2) {
+  if is_shut_out(presser) { return }
+  if @pressed is not none and @place is some(from) { session.stroke(@brush, from, to) }
+  @place = to
 }
 
-pub fn lift(event: PointerEvent) {
-  if @pressed == event.id { (@pressed, @touched) = (none, spot_at(place_of(event))) }
+fn lift_at(presser: Presser, at: Spot?) {
+  if @pressed == presser { (@pressed, @touched) = (none, at) }
 }
 
-pub fn leave(event: PointerEvent) {
-  if not is_other_finger(event) { (@pressed, @place) = (none, none) }
+fn put_down(presser: Presser) {
+  if not is_shut_out(presser) { (@pressed, @place) = (none, none) }
 }
 
-fn is_other_finger(event: PointerEvent) -> Bool { @pressed is some(id) and id != event.id }
+// Only one finger, mouse or key draws at a time, or a stroke would jump between them.
+fn is_shut_out(presser: Presser) -> Bool { @pressed is some(other) and other != presser }
 
 // Pouring and scooping go on while the pointer is held still.
 task keep_working {

@@ -18,6 +18,9 @@ pub view Help() {
     <p>
       "So a spare factor sinks, and none is ever made or lost: 12 × 18 and 6 × 36 are both 216. Equal numbers have nothing to trade, and a sieve lets only its own primes through."
     </p>
+    <p>
+      "Without a mouse, Tab to the tank. The arrow keys move your tool, faster with Shift, and holding Space or Enter uses it."
+    </p>
     <shortcuts.Sheet commands={commands.shortcut_list}/>
     <footer><button class="primary" on.click={commands.run(:help)}>"Close"</button></footer>
   </Dialog>

@@ -48,7 +48,8 @@ pub view Stage() {
   <div class="stage" style.--aspect={camera.size.x / camera.size.y}>
     <div class="tank" aria-busy={session.turn is not none}>
       <canvas
-        role="img"
+        role="application"
+        tabindex="0"
         aria-label="A tank of numbers, which settle in strata that are colored by their prime factors"
         on.mount={@screen = element}
         on.pointerdown={hand.press(event)}
@@ -56,6 +57,9 @@ pub view Stage() {
         on.pointerup={hand.lift(event)}
         on.pointerleave={hand.leave(event)}
         on.pointercancel={hand.leave(event)}
+        on.keydown={hand.press_key(event)}
+        on.keyup={hand.lift_key(event)}
+        on.blur={hand.lose_focus()}
       ></canvas>
       if @has_gpu == true and session.turn is none {
         <Labels/>
