@@ -33,3 +33,11 @@ test "the tour can be started from a tank that isn't on it" {
   tab.click("Tour the scenes")
   expect tab.value("Scene") == "springs"
 }
+
+test "the tour can be started while the tank is paused" {
+  tab = open_quickly()
+  tab.type("Scene", "Empty tank")
+  tab.click("Pause")
+  tab.click("Tour the scenes")
+  expect tab.value("Scene") == "springs" and tab.is_visible("Pause")
+}
