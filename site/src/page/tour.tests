@@ -1,4 +1,5 @@
 import test_tabs { BrowserTab, becomes_true, css, open_tab, wait }
+import ./screen { ledger }
 
 with test_tabs
 
@@ -40,4 +41,16 @@ test "the tour can be started while the tank is paused" {
   tab.click("Pause")
   tab.click("Tour the scenes")
   expect tab.value("Scene") == "springs" and tab.is_visible("Pause")
+}
+
+test "whatever was pressed before, the tour is running whenever its button is lit" {
+  set_time_limit(5m)
+  tab = open_quickly()
+  tab.type("Scene", "Empty tank")
+  tab.click(each("One step", "Pause", "Shut the taps", "Turn over", "Start again", "Read"))
+  tab.click("Tour the scenes")
+  before = ledger(tab)
+  wait(500ms)
+  expect tab.attribute("Tour the scenes", "aria-pressed") == "true"
+  expect tab.value("Scene") == "springs" and ledger(tab) != before
 }
