@@ -9,7 +9,7 @@ const time_to_look = 4s
 pub var is_on = true
 
 task lead {
-  run while @is_on and not session.is_paused
+  run while @is_on
 
   loop {
     if stops.has(session.scene) {
@@ -33,6 +33,9 @@ fn stop_after(scene: Scene) -> Scene { stops[min((stops.find(scene) else -1) + 1
 
 expect stop_after(:shelves) == :surprise and stop_after(:surprise) == :surprise
 
-pub fn toggle() { @is_on = not @is_on }
+pub fn toggle() {
+  @is_on = not @is_on
+  if @is_on and session.is_paused { session.toggle_pause() }
+}
 
 pub fn stop() { @is_on = false }
