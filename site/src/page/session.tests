@@ -1,4 +1,4 @@
-import test_tabs { BrowserTab, css, open_tab }
+import test_tabs { BrowserTab, css, open_tab, wait }
 import ./screen { drag, ledger, place, point_at, touch }
 
 with test_tabs
@@ -82,4 +82,29 @@ test "two tanks that were both worked on change places, and a puzzle still can't
 
   tab.click("Bring back my last tank")
   expect tab.value("Scene") == "empty" and ledger(tab) == ["214", "37", "57"]
+}
+
+// ## While the tank is being turned over
+
+fn open_half_turned() -> BrowserTab {
+  tab = open_scene("Shelves")
+  tab.click("Pause")
+  tab.click("Turn over")
+  wait(800ms)
+  tab
+}
+
+test "a tank that stands on end isn't read as if it were upright" {
+  set_time_limit(5m)
+  tab = open_half_turned()
+  point_at(tab, place(12, 16))
+  expect not tab.is_visible("This cell holds")
+  wait(1s)
+  expect tab.is_visible("This cell holds")
+}
+
+test "a tank that stands on end takes no step" {
+  tab = open_half_turned()
+  tab.click("One step")
+  expect ledger(tab) == ["2180", "3140", "5100", "7100"]
 }
