@@ -1,4 +1,5 @@
 import test_tabs { BrowserTab, css, open_tab, wait }
+import ./commands { shortcut_list }
 import ./screen { drag, ledger, place, point_at, touch }
 
 with test_tabs
@@ -107,4 +108,15 @@ test "a tank that stands on end takes no step" {
   tab = open_half_turned()
   tab.click("One step")
   expect ledger(tab) == ["2180", "3140", "5100", "7100"]
+}
+
+test "no key or tool changes a tank while it turns" {
+  set_time_limit(5m)
+  tab = open_half_turned()
+  before = ledger(tab)
+  for shortcut in shortcut_list {
+    tab.press_in(css("canvas"), shortcut.keys)
+    for key in ["space", "shift+up"] { tab.press(key) }
+    expect ledger(tab) == before and tab.attribute(css(".tank"), "aria-busy") == "true"
+  }
 }
