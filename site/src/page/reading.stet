@@ -10,7 +10,7 @@ import ./session
 
 pub view Reading() {
   <section class="reading" aria-label="Reading">
-    if hand.probe is some(at) {
+    if session.turn is none and hand.probe is some(at) {
       <Cell at={at}/>
     } else {
       <h2>"Touch any cell to read it."</h2>

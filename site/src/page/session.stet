@@ -94,7 +94,7 @@ pub fn toggle_pause() { @is_paused = not @is_paused }
 
 pub fn step_once() {
   @is_paused = true
-  @world.step()
+  if @turn is none { @world.step() }
 }
 
 pub fn toggle_taps() { @world.are_taps_open = not @world.are_taps_open }
