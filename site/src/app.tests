@@ -1,5 +1,5 @@
 import shading { vec2 }
-import test_tabs { css, wait }
+import test_tabs { BoundingBox, css, open_tab, wait }
 import ./page/screen {
   color_at, drag, ledger, look, open_page, pixel_of, place, point_at, seen_at, touch,
 }
@@ -296,4 +296,37 @@ test "a cell has a bead of its factors' colors and lights the water, and the bru
   expect seen_at(tab, place(50, 50) + vec2(0, 0.32)) == "orange"
   expect color_at(tab, place(50, 52)).r > color_at(tab, place(80, 52)).r + 15
   expect seen_at(tab, place(20, 30) + vec2(3.7, 0)) == "gray"
+}
+
+// ## Numbers that have to be in sight
+
+fn is_in_window(box: BoundingBox, width: Int, height: Int) -> Bool {
+  0 <= box.x
+    and box.x + box.width <= F64(width)
+    and 0 <= box.y
+    and box.y + box.height <= F64(height)
+}
+
+test "on a phone, the number of a tap at the tank's side isn't cut off" {
+  set_time_limit(5m)
+  tab = open_page(390, 800)
+  tab.type("Scene", "Empty tank")
+  tab.click("Tap")
+  tab.type("Number to pour", "1,000,000")
+  touch(tab, place(0, 20))
+  expect is_in_window(tab.bounding_box(css(".tag.tap")), 390, 800)
+}
+
+test "the largest pour fits in its field" {
+  tab = open_tab("/")
+  tab.type("Number to pour", "1,000,000")
+  expect not tab.overflows_horizontally("Number to pour")
+}
+
+test "in a laptop's short window, a touched cell's reading is in sight" {
+  set_time_limit(5m)
+  tab = open_tab("/")
+  tab.resize(1280, 560)
+  touch(tab, place(50, 60))
+  expect is_in_window(tab.bounding_box(css(".reading")), 1280, 560)
 }
