@@ -330,3 +330,28 @@ test "in a laptop's short window, a touched cell's reading is in sight" {
   touch(tab, place(50, 60))
   expect is_in_window(tab.bounding_box(css(".reading")), 1280, 560)
 }
+
+test "in any window, the taps' numbers, the typed number and the reading are all in sight" {
+  set_time_limit(5m)
+  tab = open_page()
+  tab.type("Scene", "Empty tank")
+  tab.click("Pause")
+  tab.click("Tap")
+  tab.type("Number to pour", "1,000,000")
+  for corner in [place(0, 0), place(111, 0), place(0, 61), place(111, 61)] { touch(tab, corner) }
+  tab.click("One step")
+  for (width, height) in [
+    (360, 740), (760, 1000), (780, 500), (1280, 560), (1366, 650), (1920, 1080),
+  ] {
+    tab.resize(width, height)
+    touch(tab, place(111, 61))
+    for k in 1..=4 {
+      expect is_in_window(tab.bounding_box(css(".tag.tap:nth-of-type({k})")), width, height)
+    }
+
+    expect is_in_window(tab.bounding_box(css(".reading")), width, height)
+    for target in [css("html"), css(".tank"), css(".panel"), "Number to pour"] {
+      expect not tab.overflows_horizontally(target)
+    }
+  }
+}
