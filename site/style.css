@@ -85,7 +85,7 @@ h1 span { font-style: italic; font-weight: 400; color: var(--faint); }
 .hint { margin: 0; font-size: 0.85rem; color: var(--faint); }
 
 .chosen { display: flex; align-items: center; gap: 0.6rem; min-height: 2.6rem; margin-bottom: 0.6rem; }
-.chosen input { flex: none; width: 5.6rem; font-size: 1.1rem; font-weight: 700; text-align: center; }
+.chosen input { flex: none; width: 6.4rem; padding-inline: 0; font-size: 1.1rem; font-weight: 700; text-align: center; }
 .chosen .danger { font-size: 0.8rem; line-height: 1.3; }
 
 .hundred { display: grid; grid-template-columns: repeat(10, 1fr); gap: 2px; }
@@ -146,6 +146,7 @@ h1 span { font-style: italic; font-weight: 400; color: var(--faint); }
 }
 
 canvas { position: absolute; inset: 0; width: 100%; height: 100%; touch-action: none; }
+canvas:focus-visible { outline-offset: -3px; }
 .notice { position: absolute; inset: 45% 0 auto; text-align: center; }
 
 .tag {
@@ -225,6 +226,16 @@ canvas { position: absolute; inset: 0; width: 100%; height: 100%; touch-action: 
 .example p { margin: 2px 0; padding: 0.4rem 0.8rem; border-radius: 8px; background: var(--room); white-space: nowrap; }
 .example strong { display: inline-block; width: 2rem; font-size: 1.2rem; }
 
+/* A short window, in which the pickers give up room so that the reading stays in sight */
+
+@media (min-width: 761px) and (481px <= height <= 700px) {
+  .panel section:has(.hundred) { display: flex; flex-direction: column; min-height: 6rem; }
+  .hundred { grid-auto-rows: max-content; overflow-y: auto; }
+  .prime-picker { grid-template-columns: repeat(9, 1fr); gap: 0.3rem; }
+  .prime-picker .prime { line-height: 1.7rem; }
+  .reading { min-height: 0; }
+}
+
 /* A narrow window, which has the panel below the tank, and scrolls */
 
 @media (max-width: 760px), (max-height: 480px) {
@@ -233,7 +244,7 @@ canvas { position: absolute; inset: 0; width: 100%; height: 100%; touch-action: 
   .toolbar .row { --gap: 0.2rem; }
   .toolbar .transport { margin-left: 0; font-size: 0.85rem; }
   .toolbar .transport button:not(.icon) { padding-inline: 0.4rem; font-size: 0.78rem; }
-  .toolbar .transport .icon { width: 1.7rem; min-width: 0; }
+  .toolbar .icon { width: 1.7rem; min-width: 0; }
   .toolbar .transport button:not(.icon) svg { display: none; }
   .about { font-size: 0.85rem; }
   .stage { height: min(100vw / var(--aspect), 92dvh); }

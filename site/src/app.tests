@@ -329,6 +329,10 @@ test "in a laptop's short window, a touched cell's reading is in sight" {
   tab.resize(1280, 560)
   touch(tab, place(50, 60))
   expect is_in_window(tab.bounding_box(css(".reading")), 1280, 560)
+
+  tab.type("Scene", "Two jars")
+  (puzzle, reading) = (tab.bounding_box(css(".puzzle")), tab.bounding_box(css(".reading")))
+  expect is_in_window(reading, 1280, 560) and not reading.overlaps(puzzle)
 }
 
 test "in any window, the taps' numbers, the typed number and the reading are all in sight" {

@@ -60,11 +60,12 @@ pub view Labels() {
   }
 }
 
-// Text that's centered on a place in the tank. It keeps out of the lens's way.
+// Text that's centered on a place in the tank. It stays within the tank's sides, and
+// keeps out of the lens's way.
 pub view Tag(place: Vec2, children: view(), ...span) {
   live percent = (place - camera.top_left) / camera.size.x * 100
 
   if hand.lens?.covers(place, margin: 1.5) != true {
-    <span class="tag" style.translate="{@percent.x}cqw {@percent.y}cqw" ...>children()</span>
+    <span class="tag" style.translate="clamp(50%, {@percent.x}cqw, 100cqw - 50%) {@percent.y}cqw" ...>children()</span>
   }
 }
