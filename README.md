@@ -51,7 +51,8 @@ These are proved, for every state that the tank can be in, and however the dice 
 - **A number is written with the right digits,** however long it is. The lens works out the right
   value too, or gives up just when that has over six digits.
 - **Each tool does its own job on the cells that a stroke covers, and changes no others.** So a
-  sieve gets just the chosen primes, and no stroke but Pour's or Scoop's changes a number.
+  sieve gets just the chosen primes, and no stroke but Pour's or Scoop's changes a number. Only
+  Erase rubs out taps.
 
 The proofs are about the functions in rules and world, and the lens's value. They stop at the page's
 handlers and views, and at anything that's worked out in floats. Apart from the proof of settling,
@@ -59,12 +60,15 @@ they speak of calls that return, and don't rule out a panic. These are only test
 
 - The tank's list has exactly the primes below 100.
 - The order of a step's trades, which is compared with a plain model in ordinary numbers.
-- Which cells a stroke covers. It leaves no gap in its sieve or wall, at any angle, upright too.
+- Which cells and taps a stroke covers. It leaves no gap in its sieve or wall, at any angle, upright
+  too, and Erase takes a tap from anywhere on its funnel.
+- Where a new tap hangs, what it pours, and which taps it replaces.
 - The page hands the typed text to those functions, and shows the number of the cell that's touched.
+- The keys do what the mouse does, and a tank that was replaced comes back as it was.
 - Where a number's commas go, and how many digits the ledger says that the product has.
 - The reading card words a cell's next trade correctly, or else the reason that it has none.
 - Each scene comes to rest within 10,000 steps, and the sorting scenes sort. Each puzzle can be
-  solved but doesn't solve itself, and counts as solved just when all its jars are full.
+  solved but doesn't solve itself, and is solved once every jar has 150 cells of its own number.
 - The picture and the page's text show what's in the tank. Those tests run the shaders on a software
   GPU, and look at the pixels. The page hasn't been tried on a real GPU.
 
@@ -78,13 +82,16 @@ they speak of calls that return, and don't rule out a panic. These are only test
 - Pouring fills only clear water. Pouring, taps and scooping are what change the product, apart from
   starting a scene afresh.
 - A sieve that's drawn over a number holds the factors that it doesn't pass, until it's erased. One
-  that passes all 25 primes is just water.
+  that passes all 25 primes is just water. Where strokes cross, the later one replaces the earlier,
+  so a sieve that's drawn across a wall makes a way through it.
 - A cell's next trade is with the cell straight below if they can trade, or else with its lower left
   neighbor ("Sliding left, …"), or else with its lower right. Only a cell that can trade with none
   of the three is said to be held up, on the floor, or to have nothing to trade.
 - The reading card speaks of the cells as they stand. Lower cells move first in a step, and a cell
   may try its sides in either order or before the cell below, so the step may make another trade.
-- There can be 12 taps, and a 13th replaces the oldest. They stay put when the tank turns over.
+- There can be 12 taps, and a 13th replaces the oldest. A new tap also replaces any within four
+  cells of it, and never hangs in the top five rows. They stay put when the tank turns over.
+- A puzzle's jar may hold other numbers beside its own, and a solved puzzle stays solved.
 
 ## The code
 
