@@ -66,6 +66,12 @@ pub view Tag(place: Vec2, children: view(), ...span) {
   live percent = (place - camera.top_left) / camera.size.x * 100
 
   if hand.lens?.covers(place, margin: 1.5) != true {
-    <span class="tag" style.translate="clamp(50%, {@percent.x}cqw, 100cqw - 50%) {@percent.y}cqw" ...>children()</span>
+    <span
+      class="tag"
+      style.translate="clamp(50%, {@percent.x}cqw, 100cqw - 50%) {@percent.y}cqw"
+      ...
+    >
+      children()
+    </span>
   }
 }
