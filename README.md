@@ -17,8 +17,11 @@ Spare factors sink and slide into heaps, and each stratum comes to rest on its o
 - **Turn the tank over**, slow it down or step it, and watch the product of all the cells hold still.
 - Try the ready-made tanks, or the four **puzzles**, in which you fill jars by drawing sieves. Left
   alone, the page tours the tanks until you take over.
+- Stand a **jar** on the floor, to be filled with a number of your choosing.
+- **Share** the tank as a link, with a question of your own, or as a puzzle if it has a jar. The link
+  holds the whole tank, so nothing is sent to a server or stored on the computer.
 - If you replace a tank that you've used a tool on, you can **bring it back**. Only the last such
-  tank is kept, and nothing outlasts a reload.
+  tank is kept, and nothing but the link in the address outlasts a reload.
 
 ## The rules that it keeps
 
@@ -92,6 +95,35 @@ they speak of calls that return, and don't rule out a panic. These are only test
 - There can be 12 taps, and a 13th replaces the oldest. A new tap also replaces any within four
   cells of it, and never hangs in the top five rows. They stay put when the tank turns over.
 - A puzzle's jar may hold other numbers beside its own, and a solved puzzle stays solved.
+- A power of a prime has that prime's hue, and is told from its other powers by being darker or paler.
+- A long number on the reading card breaks only after a comma.
+
+## Jars and links
+
+- A jar is 17 columns wide with its walls, which rise to row 46 and replace any sieves. One that
+  would stick out of the tank, or share a column with another, is refused with the reason.
+- Touching between a jar's walls with the Jar tool removes it and its walls. A sieve that was drawn
+  over a wall since then stays. Erase rubs out a jar's walls, but not the jar.
+- A tank with a jar isn't turned over, even by the tour. Outside a puzzle, a jar only shows its
+  progress, and in one the Jar tool is unavailable.
+- Share ends the tour, and time stands still while its dialog is open. It's unavailable while the
+  tank turns. The link isn't put in the address, so it stays out of the browser's history.
+- A question has up to 200 characters, counted as a reader would, so an emoji or a letter with its
+  accents is one. A longer one isn't cut: there's no link until it has been shortened.
+- A link opens paused, as "Shared tank", and a puzzle opens running with its taps shut. So they do
+  after "Start again", or when they're chosen from the list. A link made from a puzzle is a puzzle.
+- Everyone who takes the same steps from a link sees the same tank. Time at rest doesn't count.
+- A puzzle whose jars are already full is solved at its first step, and Share warns of that.
+- "Shared tank" and a reload give the last link that was opened or brought back, even after another
+  scene has been chosen. A tank that's brought back in place of a shared one, or is itself a shared
+  one, is paused or running as it was.
+- Anything after the address's `#` that isn't a whole, unchanged link is refused as damaged, and the
+  tank stays. So is a link with something that the page couldn't have made:
+  - over 12 taps, or one that's dry, in the top five rows, within four cells of another, or larger
+    than any scene's, which is 2,400 pours;
+  - a tap or a jar for a number that can't be poured, or a cell with more of a prime than any such
+    number has, as with 2^20;
+  - jars that stick out or share a column, a puzzle with no jar, or a question that's too long.
 
 ## The code
 
