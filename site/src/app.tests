@@ -298,6 +298,23 @@ test "a cell has a bead of its factors' colors and lights the water, and the bru
   expect seen_at(tab, place(20, 30) + vec2(3.7, 0)) == "gray"
 }
 
+test "8 and 16 are drawn in 2's yellow, and 12 isn't" {
+  set_time_limit(5m)
+  tab = open_page(1440, 860)
+  tab.type("Scene", "Empty tank")
+  tab.click("Pause")
+  for value in [8, 12, 16] {
+    tab.click("{value}")
+    touch(tab, place(4 * value, 50))
+  }
+
+  tab.hover("Read")
+  wait(1s)
+  look(tab)
+  expect [8, 12, 16].map(value => seen_at(tab, place(4 * value, 50) + vec2(0.32, 0)))
+    == ["yellow", "orange", "yellow"]
+}
+
 // ## Numbers that have to be in sight
 
 fn is_in_window(box: BoundingBox, width: Int, height: Int) -> Bool {

@@ -1,6 +1,7 @@
 // Each prime's color, and the tint that a number gets from its factors.
 import shading {
-  Rgb, Vec2, Vec3, black, direction, exp, fract, rgb, saturate, sign, smoothstep, srgb, vec2, vec3,
+  Rgb, Vec2, Vec3, black, direction, exp, floor, fract, rgb, saturate, sign, smoothstep, srgb, vec2,
+  vec3,
 }
 import ../rules/number { Number }
 import ../rules/primes { Prime, prime_count }
@@ -26,21 +27,32 @@ pub fn color_of(prime: Prime) -> Rgb { colors[prime] }
 // factors it sinks toward a dark violet, and an even count is darker than an odd one, which sets
 // each stratum off from the next.
 pub fn tint_of(number: Number) -> Rgb {
-  var sum = Vec3.zero(), chroma: F32 = 0, count: F32 = 0
+  var sum = Vec3.zero(), chroma: F32 = 0, count: F32 = 0, highest: F32 = 0
   for prime in 0..prime_count {
     (pigment, power) = (pigments[prime], F32(number.powers[prime]))
     sum += pigment * power
     chroma += vec2(pigment.y, pigment.z).length() * power
     count += power
+    highest = max(highest, power)
   }
 
   if count == 0 { return black }
+  if count > 1 and count == highest { return tint_of_power(sum / count, count) }
   is_even = fract(count / 2) == 0
   shade = 0.47 + 0.53 * exp((1 - count) * 0.21) - (if is_even { 0.035 } else { 0 })
   mixed = vec2(sum.y, sum.z) + violet * max(count - 2, 0).pow(1.3) * 0.075
   hue = away_from_yellow(mixed.normalize_or_zero(), min((1 - shade) * 4.5, 1.1))
   color = hue * (chroma / count * (0.45 + 0.6 * shade))
   from_oklab(vec3(sum.x / count * shade, color.x, color.y)).map(saturate)
+}
+
+// A prime's powers keep its hue, since any other would suggest a second prime. They darken through
+// five shades, and then go through them again, paler each time.
+fn tint_of_power(pigment: Vec3, power: F32) -> Rgb {
+  round = floor((power - 0.5) / 5)
+  shade = 1 - 0.08 * (power - 1 - 5 * round)
+  color = vec2(pigment.y, pigment.z) * (shade * (1 - 0.2 * round))
+  from_oklab(vec3(pigment.x * shade, color.x, color.y)).map(saturate)
 }
 
 // A dark yellow looks like mud, so it's turned toward red or green, as a painter would turn it.
