@@ -125,7 +125,7 @@ h1 span { font-style: italic; font-weight: 400; color: var(--faint); }
   margin-top: auto;
   padding: 0.8rem 0.9rem;
   border-radius: 10px;
-  overflow-wrap: anywhere;
+  overflow-wrap: normal;
   background: var(--room);
 }
 

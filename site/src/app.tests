@@ -376,3 +376,36 @@ test "in any window, the taps' numbers, the typed number and the reading are all
     }
   }
 }
+
+test "a long number on the card breaks only after its commas, in its sentence too" {
+  set_time_limit(5m)
+  tab = open_tab("/")
+  tab.set_frame_rate(10)
+  tab.type("Scene", "Empty tank")
+  for typed in ["1,000,000", "531,441", "823,543", "912,673", "704,969", "571,787", "493,039"] {
+    tab.type("Number to pour", typed)
+    touch(tab, place(19, 60))
+    wait(500ms)
+  }
+
+  tab.click("Pause")
+  tab.click("Turn over")
+  wait(2s)
+  tab.click("Read")
+  for (width, height) in [(1280, 800), (320, 740)] {
+    tab.resize(width, height)
+    touch(tab, place(92, 0))
+    expect tab.texts(css(".reading strong"))
+      == ["79,385,669,263,537,487,082,532,387,932,310,683,000,000"]
+    expect not tab.overflows_horizontally(css(".reading"))
+
+    // A group of digits that was split would be two lines high.
+    for groups in [".reading strong span", ".outlook span:not(:first-of-type)"] {
+      boxes = tab.bounding_boxes(css(groups))[..12]
+      expect boxes.all(box => (box.height - boxes[0].height).abs() < 1)
+    }
+
+    boxes = tab.bounding_boxes(css(".reading strong span"))
+    expect boxes[boxes.size - 1].y > boxes[0].y
+  }
+}

@@ -26,10 +26,20 @@ view Cell(at: Spot) {
   live passes = session.world.tank.passes[at]
 
   <h2>"This cell holds"</h2>
-  <strong class.long={written(@number).size > 15}>{written(@number)}</strong>
+  <strong class.long={written(@number).size > 15}><Wrapped text={written(@number)}/></strong>
   if not @number.is_one() { <Factors number={@number}/> }
   if @passes != all_primes { <Mesh passes={@passes}/> }
-  <p class="outlook">{outlook(session.world.tank, at)}</p>
+  <p class="outlook"><Wrapped text={outlook(session.world.tank, at)}/></p>
+}
+
+// A browser won't break a line after a number's comma unless it's told that it may.
+view Wrapped(text: Str) {
+  live pieces = text.split(',').list().map(piece => copy piece)
+
+  for k, piece in @pieces key k {
+    <span>if k + 1 < @pieces.size { "{piece}," } else { {piece} }</span>
+    <wbr/>
+  }
 }
 
 view Mesh(passes: PrimeSet) {
