@@ -1,6 +1,7 @@
 import ../rules/primes { PrimeSet }
 import ./geometry { center_of }
 import ./helpers { number }
+import ./jars { Jar }
 import ./scenes { Scene }
 import ./tools { Brush }
 
