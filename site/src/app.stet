@@ -1,4 +1,5 @@
 // The page.
+import widgets/toasts { ToastList }
 import widgets/tooltips { Tooltips }
 import ./page/commands
 import ./page/help { Help }
@@ -17,6 +18,7 @@ view Page() {
     <Stage/>
     <Ledger/>
     if commands.is_help_open { <Help/> }
+    <ToastList/>
     <Tooltips/>
   </main>
 }

@@ -234,7 +234,7 @@ test "a puzzle can be drained and tried again, and then solved" {
   set_time_limit(5m)
   tab = open_page()
   tab.type("Scene", "A jar of 3s")
-  expect ["Pour", "Tap", "Turn over"].all(button => tab.is_disabled(button))
+  expect ["Pour", "Tap", "Jar", "Turn over"].all(button => tab.is_disabled(button))
   tab.press("p")
   expect tab.attribute("Sieve", "aria-pressed") == "true"
   expect tab.texts(css(".goal strong")) == ["3"]

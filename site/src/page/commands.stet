@@ -29,6 +29,7 @@ pub const shortcut_list: List<Command<Action>> = [
   Command { id: :pick_up(:tap), label: "Tap", keys: "t" },
   Command { id: :pick_up(:sieve), label: "Sieve", keys: "s" },
   Command { id: :pick_up(:wall), label: "Wall", keys: "w" },
+  Command { id: :pick_up(:jar), label: "Jar", keys: "j" },
   Command { id: :pick_up(:erase), label: "Erase", keys: "e" },
   Command { id: :pick_up(:scoop), label: "Scoop", keys: "c" },
   Command { id: :pick_up(:read), label: "Read", keys: "r" },
@@ -43,9 +44,13 @@ pub fn run_shortcut(key: KeyEvent) {
   if @listener.press(key, shortcut_list) is some(chosen) { run(chosen) }
 }
 
-// A puzzle has to be solved with its own numbers, and with its jars on the floor.
 pub fn is_allowed(chosen: Action) -> Bool {
-  not (session.scene.is_puzzle and chosen is :turn_over | :pick_up(:pour | :tap))
+  match chosen {
+    // A puzzle has to be solved with its own numbers and jars.
+    :pick_up(:pour | :tap | :jar) => not session.scene.is_puzzle
+    :turn_over => session.world.can_turn_over()
+    else => true
+  }
 }
 
 // The tour would turn over or throw away a person's work, so it ends as soon as they act.

@@ -1,4 +1,4 @@
-// What the page shows of a puzzle: each jar's goal, and how it's going.
+// What the page shows of each jar's goal, and of how a puzzle is going.
 import shading { vec2 }
 import ../rules/digits { written }
 import ../rules/honeycomb { spot }

@@ -16,6 +16,7 @@ table icon_of(tool: Tool) -> icons.Drawing {
   :tap   => icons.funnel
   :sieve => icons.hexagon
   :wall  => icons.brick_wall
+  :jar   => icons.beaker
   :erase => icons.eraser
   :scoop => icons.shovel
   :read  => icons.search
@@ -36,7 +37,7 @@ pub view Panel() {
       }
     </div>
     <p class="hint">{hand.tool.hint}</p>
-    if hand.tool is :pour | :tap { <NumberPicker/> }
+    if hand.tool is :pour | :tap | :jar { <NumberPicker/> }
     if hand.tool == :sieve { <PrimePicker/> }
     if session.scene.is_puzzle { <PuzzleCard/> }
     <Reading/>

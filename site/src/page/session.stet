@@ -3,6 +3,7 @@ import shading { Vec2 }
 import ../world/scenes { Scene }
 import ../world/tools { Brush }
 import ../world/world { World }
+import ./notice
 
 pub table Speed | label: Str | steps_a_second: F64 {
   slow          | "Slow"     | 5.0
@@ -77,6 +78,7 @@ pub fn try_again() {
 pub action turn_over() {
   skip if running
 
+  if not @world.can_turn_over() { return }
   @turn = 0.0
   start = await Window.next_frame()
   while @turn is some(progress) and progress < 1 {
@@ -101,7 +103,8 @@ pub fn toggle_taps() { @world.are_taps_open = not @world.are_taps_open }
 
 pub fn press(brush: Brush, place: Vec2) {
   if @turn is not none { return }
-  brush.press(edit @world, place)
+  if brush.tool == :jar { notice.clear() }
+  if brush.press(edit @world, place) is some(refusal) { notice.show(refusal.reason, 6s) }
   if brush.tool != :read { @is_worked_on = true }
 }
 

@@ -15,6 +15,7 @@ pub data Jar { left: Column, right: Column, top: Row, wanted: Number }
 
 pub table JarRefusal | reason: Str {
   no_number          | "Choose a number for the jar first."
+  outside            | "Touch a cell of the tank to stand a jar below it."
   sticks_out         | "A jar there would stick out of the tank."
   overlaps           | "A jar there would share a column with another."
 }

@@ -5,6 +5,7 @@ import ../rules/number { Number, one }
 import ../rules/primes { PrimeSet, all_primes, no_primes }
 import ../rules/tank { Tank }
 import ./geometry { center_of, spot_at }
+import ./jars { JarRefusal, remove_jar, stand_jar }
 import ./taps { Tap }
 import ./world { World }
 
@@ -15,6 +16,7 @@ pub table Tool | label: Str | radius: F32 | hint: Str {
   tap          | "Tap"      | 0.6         | "Click to hang a tap that pours by itself."
   sieve        | "Sieve"    | 0.8         | "Draw a sieve that passes only the primes you choose."
   wall         | "Wall"     | 0.8         | "Draw a wall, which passes nothing."
+  jar          | "Jar"      | 0.6         | "Click to stand a jar for your number, or inside one to remove it."
   erase        | "Erase"    | 2.2         | "Rub out sieves, walls and taps. The numbers stay."
   scoop        | "Scoop"    | 3.2         | "Take numbers out of the tank."
   read         | "Read"     | 0.6         | "Touch any cell to see what has gathered there."
@@ -32,11 +34,34 @@ const funnel_reach: F32 = 2.3
 // What a person is holding. `number` is none while what they've typed can't be poured.
 pub data Brush { tool: Tool, number: Number?, passes: PrimeSet }
 
-pub fn Brush.press(self, edit world: World, place: Vec2) {
-  claim @has_marked(old world.tank, world.tank, cells_along(place, place, @tool.radius))
+// If it refuses a jar, it returns the reason.
+pub fn Brush.press(self, edit world: World, place: Vec2) -> ignorable JarRefusal? {
+  claim if @tool == :jar {
+    world.tank.numbers == old world.tank.numbers and world.taps == old world.taps
+  } else {
+    @has_marked(old world.tank, world.tank, cells_along(place, place, @tool.radius))
+      and world.jars == old world.jars
+  }
 
+  claim if result is not none {
+    world.jars == old world.jars and world.tank.passes == old world.tank.passes
+  }
+
+  if @tool == :jar { return @stand_or_remove_jar(edit world, place) }
   if @tool == :tap { @hang_tap(edit world, place) }
   @stroke(edit world, place, place)
+  none
+}
+
+fn Brush.stand_or_remove_jar(self, edit world: World, place: Vec2) -> JarRefusal? {
+  touched = spot_at(place) else return :outside
+  if world.jars.find_where(jar => jar.holds(touched)) is some(found) {
+    remove_jar(edit world.jars, edit world.tank, found)
+    return none
+  }
+
+  wanted = @number else return :no_number
+  stand_jar(edit world.jars, edit world.tank, column_of(touched), wanted)
 }
 
 // A new tap replaces any that it would overlap, and the oldest one if there are too many.
@@ -51,6 +76,7 @@ fn Brush.hang_tap(self, edit world: World, place: Vec2) {
 pub fn Brush.stroke(self, edit world: World, from: Vec2, to: Vec2) {
   claim if @tool is not :pour | :scoop { world.tank.numbers == old world.tank.numbers }
   claim @has_marked(old world.tank, world.tank, cells_along(from, to, @tool.radius))
+  claim world.jars == old world.jars
 
   // Only the eraser takes taps away, and it takes just those that it touches.
   spec untouched = (old world.taps).filter(tap => not is_rubbed(tap, from, to))
@@ -66,7 +92,7 @@ pub fn Brush.stroke(self, edit world: World, from: Vec2, to: Vec2) {
       :wall => world.tank.set_sieve(at, no_primes)
       :erase => world.tank.set_sieve(at, all_primes)
       :scoop => world.tank.scoop(at)
-      :tap | :read => {}
+      :tap | :jar | :read => {}
     }
   }
 
@@ -88,7 +114,7 @@ spec fn Brush.has_marked(self, before: Tank, after: Tank, cells: [Spot]) -> Bool
       :sieve => (number, @passes)
       :wall => (number, no_primes)
       :erase => (number, all_primes)
-      :tap | :read => (number, passes)
+      :tap | :jar | :read => (number, passes)
     }
   }
 }

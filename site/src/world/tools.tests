@@ -145,3 +145,21 @@ test "taps don't overlap or pile up, and can't hang outside the tank" {
   for k in 1..18 { brush(:tap).press(edit world, vec2(F32(k) * 5, 20)) }
   expect world.taps.size == 12
 }
+
+test "the Jar tool removes a jar only from inside it, and needs a number only to stand one" {
+  var world = World()
+  (jar, blank) = (brush(:jar), Brush { ..brush(:jar), number: none })
+  expect blank.press(edit world, center_of(spot(56, 3))) == :no_number
+  expect jar.press(edit world, vec2(50, -1)) == :outside
+  for inside in [spot(49, 46), spot(63, 61)] {
+    expect jar.press(edit world, center_of(spot(56, 3))) is none
+    for outside in [spot(56, 45), spot(48, 50), spot(64, 50)] {
+      expect jar.press(edit world, center_of(outside)) == :overlaps
+    }
+
+    jar.stroke(edit world, center_of(spot(20, 50)), center_of(inside))
+    expect world.jars.map(stood => (stood.left, stood.wanted)) == [(48, number(6))]
+    expect blank.press(edit world, center_of(inside)) is none
+    expect world.jars.is_empty() and world.tank == Tank()
+  }
+}

@@ -1,4 +1,4 @@
-// The tank, the taps that hang in it, and the jars that a puzzle stands in it.
+// The tank, the taps that hang in it, and the jars that stand in it.
 import random { Rng }
 import ../rules/honeycomb { Spot }
 import ../rules/laws { is_settled }
@@ -24,8 +24,12 @@ pub type World {
 
 pub fn World.new() -> World { World { tank: Tank(), rng: random.new(1) } }
 
+// Jars stand on the floor.
+pub fn World.can_turn_over(self) -> Bool { @jars.is_empty() }
+
 // The taps stay where they hang.
 pub fn World.turn_over(edit self) {
+  require @can_turn_over()
   claim @tank.counts == old @tank.counts and @taps == old @taps
 
   @tank.turn_over()

@@ -1,0 +1,75 @@
+import test_tabs { BrowserTab, becomes_true, css, open_tab, wait }
+import ./screen { ledger, open_page, place, point_at, touch }
+
+with test_tabs
+
+fn is_wall(tab: BrowserTab, column: Int, row: Int) -> Bool {
+  point_at(tab, place(column, row))
+  tab.texts(css(".reading .mesh")) == ["It's a wall."]
+}
+
+test "jars are stood, refused and removed, and keep the tank from being turned over" {
+  set_time_limit(5m)
+  tab = open_page()
+  tab.type("Scene", "Empty tank")
+  tab.click("Pause")
+  tab.click("12")
+  touch(tab, place(48, 50))
+  tab.click("Jar")
+  tab.click("5")
+  touch(tab, place(56, 20))
+  expect is_wall(tab, 48, 46) and is_wall(tab, 64, 61) and not is_wall(tab, 64, 45)
+  expect tab.texts(css(".goal")) == ["Fill with 5"] and tab.is_disabled("Turn over")
+  tab.press("u")
+  expect tab.attribute(css(".tank"), "aria-busy") == "false"
+  expect is_wall(tab, 48, 50) and tab.texts(css(".reading strong")) == ["12"]
+
+  for (column, reason) in [
+    (7, "A jar there would stick out of the tank."),
+    (72, "A jar there would share a column with another."),
+    (104, "A jar there would stick out of the tank."),
+  ] {
+    touch(tab, place(column, 20))
+    expect tab.is_visible(reason) and tab.count(css(".goal")) == 1
+  }
+
+  for column in [8, 73, 103] { touch(tab, place(column, 20)) }
+  expect tab.count(css(".goal")) == 4 and becomes_true(1s, () => tab.count(css(".toast")) == 0)
+
+  for column in [8, 56, 73, 103] { touch(tab, place(column, 55)) }
+  expect tab.count(css(".goal")) == 0 and not is_wall(tab, 48, 46) and not is_wall(tab, 111, 61)
+  expect tab.is_enabled("Turn over") and ledger(tab) == ["214", "37"]
+}
+
+test "outside a puzzle, a full jar only shows its progress" {
+  set_time_limit(5m)
+  tab = open_page()
+  tab.type("Scene", "Empty tank")
+  tab.click("5")
+  for tool in ["Jar", "Tap"] {
+    tab.click(tool)
+    touch(tab, place(56, 40))
+  }
+
+  tab.click("Fast")
+  wait(2s)
+  expect tab.count(css(".goal.met")) == 1 and not tab.is_visible("Solved!")
+}
+
+test "the tour moves on from a tank with a jar without turning it over" {
+  set_time_limit(5m)
+  tab = open_tab("/")
+  tab.set_frame_rate(10)
+  tab.click("Fast")
+  tab.press_in(css("canvas"), "j")
+  tab.press("enter")
+  expect tab.is_disabled("Turn over")
+  tab.click("Tour the scenes")
+  for _ in 0..60 {
+    if tab.value("Scene") != "springs" { break }
+    expect tab.attribute(css(".tank"), "aria-busy") == "false"
+    wait(500ms)
+  }
+
+  expect tab.value("Scene") == "sorter"
+}
