@@ -74,7 +74,7 @@ h1 span { font-style: italic; font-weight: 400; color: var(--faint); }
   min-width: 0;
   padding: 0.5rem 0 0.4rem;
   border: 0;
-  font-size: 0.75rem;
+  font-size: 0.7rem;
   background: none;
   box-shadow: none;
 }
