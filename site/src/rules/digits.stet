@@ -30,6 +30,26 @@ pub fn pourable(text: Str) -> Number? {
   if typed.has(',') and typed != written(found) { none } else { found }
 }
 
+pub fn is_pourable(number: Number) -> Bool {
+  claim result == (2 <= value_of(number) <= 1_000_000)
+
+  number.value().to_u64() is some(value) and 2 <= value <= largest_pour
+}
+
+// For each prime, its highest power that can be poured.
+const highest_powers: [u8; prime_count] = [
+  19, 12, 8, 7, 5, 5, 4, 4, 4, 4, 4, 3, 3, 3, 3, 3, 3, 3, 3, 3, 3, 3, 3, 3, 3,
+]
+
+// A trade only swaps powers, so no cell comes to have more of a prime than was poured into one.
+pub fn could_gather(number: Number) -> Bool {
+  for prime in 0..prime_count {
+    if number.powers[prime] > highest_powers[prime] { return false }
+  }
+
+  true
+}
+
 // A number in full, with commas, however long it is.
 pub fn written(number: Number) -> Text {
   claim result.bytes.filter(byte => byte != ',') == decimal(value_of(number))

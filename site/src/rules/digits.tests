@@ -83,3 +83,14 @@ test "a product has as many digits as it's written with" (number: Number) {
   expect digits_for(number.powers.map(power => Int(power)))
     == written_by_hand(number).replace(",", "").size
 }
+
+test "a cell can gather just those powers of a prime that can be poured" {
+  for prime in 0..prime_count {
+    var number = Number { powers: [0; prime_count] }
+    for _ in 1..=25 {
+      number.powers[prime] += 1
+      expect could_gather(number) == (pourable(written(number)) is not none)
+      expect is_pourable(number) == could_gather(number)
+    }
+  }
+}

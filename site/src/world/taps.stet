@@ -1,9 +1,13 @@
 // A tap pours a list of numbers into one cell, a batch of each in turn, until it runs dry.
 import ../rules/arithmetic { count_of }
+import ../rules/digits { is_pourable }
 import ../rules/honeycomb { Spot, cell_count, column_of, row_of }
 import ../rules/number { Number, one }
 import ../rules/primes { Prime, PrimeSet, all_primes }
 import ../rules/tank { Tank }
+
+// No scene has a tap that fills more cells than this.
+const largest_supply = 2400
 
 pub type Tap { pub readonly at: Spot, numbers: List<Number>, batch: Size, poured: Size = 0 }
   where batch >= 1
@@ -34,6 +38,15 @@ pub fn Tap.number(self) -> Number? {
 
 // The share of its supply that's left, from 0.0 to 1.0.
 pub fn Tap.fullness(self) -> F32 { 1 - F32(@poured) / F32(max(@numbers.size * @batch, 1)) }
+
+// Whether its supply is one that a person's tap or a scene's could have. A dry tap is taken down.
+pub fn Tap.is_within_limits(self) -> Bool {
+  claim if result {
+    1 <= @supply().size <= 2400 and every number in @supply() { is_pourable(number) }
+  }
+
+  @poured < @numbers.size * @batch <= largest_supply and @numbers.all(is_pourable)
+}
 
 // Whether a cell is up the middle of its funnel, which rises three cells above its mouth.
 pub fn Tap.covers(self, cell: Spot) -> Bool {

@@ -68,9 +68,22 @@ fn Brush.stand_or_remove_jar(self, edit world: World, place: Vec2) -> JarRefusal
 fn Brush.hang_tap(self, edit world: World, place: Vec2) {
   (some(touched), some(number)) = (spot_at(place), @number) else return
   at = spot(column_of(touched), max(row_of(touched), highest_tap_row))
-  world.taps.retain(tap => (center_of(tap.at) - center_of(at)).length() > 4)
+  world.taps.retain(tap => are_apart(tap.at, at))
   if world.taps.size >= most_taps { _ = world.taps.remove(0) }
   world.taps.push(Tap(at, [number], tap_supply))
+}
+
+fn are_apart(a: Spot, b: Spot) -> Bool { (center_of(a) - center_of(b)).length() > 4 }
+
+// Whether these taps keep to all that `hang_tap` and the scenes do.
+pub fn could_hang(taps: [Tap]) -> Bool {
+  if taps.size > most_taps { return false }
+  for k, tap in taps {
+    if not tap.is_within_limits() or row_of(tap.at) < highest_tap_row { return false }
+    if not taps[..k].all(earlier => are_apart(earlier.at, tap.at)) { return false }
+  }
+
+  true
 }
 
 pub fn Brush.stroke(self, edit world: World, from: Vec2, to: Vec2) {

@@ -59,11 +59,18 @@ pub fn World.step(edit self) {
     @work_left() < (old self).work_left()
   }
 
-  @is_still = not @tank.step(edit @rng)
+  // Time at rest uses up no dice, so how long a person waits doesn't change what happens next.
+  claim if @is_still { @rng == old @rng }
+
+  var rng = copy @rng
+  @is_still = not @tank.step(edit rng)
   if @are_taps_open and run_taps(edit @taps, edit @tank) { @is_still = false }
-  if not @jars.is_empty() and @jars.all(jar => jar.progress(@tank) >= cells_needed) {
-    @is_solved = true
-  }
+  if not @is_still { @rng = rng }
+  if @are_jars_full() { @is_solved = true }
+}
+
+pub fn World.are_jars_full(self) -> Bool {
+  not @jars.is_empty() and @jars.all(jar => jar.progress(@tank) >= cells_needed)
 }
 
 // How many of a prime there are in the tank and its taps together.
