@@ -8,6 +8,21 @@ import ./primes { Prime, PrimeSet, prime_count, primes }
 // multiple can't overflow, however large it gets.
 pub data Number { powers: [u8; prime_count] }
 
+// In a link, it's its powers without the zeros at their end, since most numbers have small factors.
+pub Number is StandIn {
+  fn stand_in(self) -> List<u8> {
+    size = (@powers.find_last_where(power => power != 0) else -1) + 1
+    copy @powers[..size]
+  }
+
+  fn from_stand_in(take powers: List<u8>) -> Number? {
+    if powers.size > prime_count { return none }
+    var number = one
+    for prime, power in powers { number.powers[prime] = power }
+    number
+  }
+}
+
 // Clear water, which has no factors.
 pub const one = Number { powers: [0; prime_count] }
 

@@ -1,4 +1,5 @@
 // The primes that the tank knows, which are all those below 100, and sets of them.
+import bytes { Bytes }
 
 pub const prime_count = 25
 
@@ -10,6 +11,7 @@ pub const primes: [Int; prime_count] = [
 ]
 
 pub type PrimeSet { bits: u32 } where bits < 1 << prime_count
+pub PrimeSet is Bytes
 
 pub const no_primes = PrimeSet { bits: 0 }
 pub const all_primes = PrimeSet { bits: (1 << prime_count) - 1 }

@@ -1,4 +1,5 @@
 // A tap pours a list of numbers into one cell, a batch of each in turn, until it runs dry.
+import bytes { Bytes }
 import ../rules/arithmetic { count_of }
 import ../rules/digits { is_pourable }
 import ../rules/honeycomb { Spot, cell_count, column_of, row_of }
@@ -13,6 +14,7 @@ pub type Tap { pub readonly at: Spot, numbers: List<Number>, batch: Size, poured
   where batch >= 1
   // `poured` has room to count its whole supply.
   claim @numbers.size * @batch <= Size.largest()
+pub Tap is Bytes
 
 // `batch` is how many cells it fills with each number.
 pub fn Tap.new(at: Spot, take numbers: List<Number>, batch: Size) -> Tap {

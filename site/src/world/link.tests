@@ -1,0 +1,145 @@
+import ../rules/digits { written }
+import ../rules/honeycomb { neighbors, spot }
+import ../rules/primes { no_primes, prime_count }
+import ./building { factored }
+import ./geometry { center_of }
+import ./helpers { run_until_still }
+import ./lesson { Move, after_moves, lessons_at_limits }
+import ./scenes { Scene }
+import ./tools { Brush, Tool }
+import ./world { World }
+
+fn fragment_for(world: World) -> Text { fragment_of(Lesson.of(world, "Why?", is_puzzle: false)) }
+
+fn opened(fragment: Str) -> World { (lesson_in(fragment) else panic("it was refused")).start() }
+
+fn touched(tool: Tool, value: Int, column: Int, row: Int) -> World {
+  var world = World()
+  brush = Brush { tool, number: factored(value), passes: no_primes }
+  brush.press(edit world, center_of(spot(column, row)))
+  world
+}
+
+test "whatever a person makes opens as it was shared" (moves: List<Move>, question: Text) {
+  set_time_limit(120s)
+  world = after_moves(moves)
+  shared = Lesson.of(world, question.first_bytes(200), is_puzzle: world.jars.size == 1)
+  expect lesson_in(fragment_of(shared)) == shared
+}
+
+test "each scene opens as it was shared, and a puzzle's link has room for any likely address" {
+  set_time_limit(120s)
+  scene = each(Scene.all)
+  shared = Lesson.of(scene.build(), scenes.about(scene), scene.is_puzzle)
+  expect lesson_in(fragment_of(shared)) == shared
+  if scene.is_puzzle { expect fragment_of(shared).size < 1500 }
+}
+
+test "a tap that has poured 100 of its 600 pours just the other 500" {
+  set_time_limit(120s)
+  var world = touched(:tap, 6, 56, 6)
+  for _ in 0..100 { world.step() }
+  world = opened(fragment_for(world))
+  expect world.tank.counts[..3] == [100, 100, 0]
+
+  run_until_still(edit world)
+  expect world.tank.counts[..3] == [600, 600, 0] and world.taps.is_empty()
+}
+
+test "a tap that's partway through a batch pours the rest of it, and then the next number" {
+  set_time_limit(120s)
+
+  // It has poured 60: eight each of 2 to 8, and four 9s.
+  fragment = fragment_for(Scene.sorter.build())
+  var first = opened(fragment), second = opened(fragment), next = List<Number?>()
+  for _ in 0..50 {
+    next.push(first.taps[1].number())
+    first.step()
+    second.step()
+  }
+
+  expect first.tank == second.tank
+  expect next[..13] == [9, 9, 9, 9, 10, 10, 10, 10, 10, 10, 10, 10, 11].map(Number.of)
+}
+
+// Every cell has all 25 primes or nearly so, and no cell or sieve is like the one before it.
+pub fn fullest_lesson() -> Lesson {
+  var world = World()
+  for at in 0..cell_count {
+    var held = Number { powers: [3; prime_count] }
+    for prime in 0..7 { held.powers[prime] = u8((at >> (2 * prime)) & 3) }
+    world.tank.pour(at, if at == spot(50, 20) { factored(108_839_116_800_000_000) } else { held })
+    world.tank.set_sieve(at, PrimeSet.of([97, at % 2 + 2]))
+  }
+
+  Lesson.of(world, "🙂".repeat(200), is_puzzle: false)
+}
+
+test "a full tank with no two neighbors equal opens with every cell and the ledger as they were" {
+  set_time_limit(120s)
+  shared = fullest_lesson()
+  cells = shared.tank.numbers
+  expect every at in 0..cell_count { neighbors(at).all(next => cells[next] != cells[at]) }
+
+  tank = opened(fragment_of(shared)).tank
+  expect tank == shared.tank and tank.counts.all(count => count > 0)
+  expect written(tank.numbers[spot(50, 20)]) == "108,839,116,800,000,000"
+
+  // Firefox takes addresses of up to a megabyte, and Chromium two.
+  expect fragment_of(shared).size < 400_000
+}
+
+// ## Links that are refused
+
+test "a link that's cut short anywhere, or has any one character changed, is refused" {
+  set_time_limit(120s)
+  fragment = fragment_for(touched(:pour, 12, 50, 20))
+  expect lesson_in(fragment) is not none and lesson_in("{fragment}A") is none
+  for at in 0..fragment.size {
+    expect lesson_in(fragment[..at]) is none
+    for other in List.filled_by(95, k => "{Char(u8(k + 32))}") + ["", "é"] {
+      changed = "{fragment[..at]}{other}{fragment[at + 1..]}"
+      expect changed == fragment or lesson_in(changed) is none
+    }
+  }
+}
+
+test "a link opens if it reaches one of the page's limits, and is refused if it passes one" {
+  for (kept, broken) in lessons_at_limits() {
+    expect lesson_in(fragment_of(kept)) == kept and lesson_in(fragment_of(broken)) is none
+  }
+}
+
+fn forged(contents: [u8]) -> Text { "tank-{sealed(contents)}" }
+
+test "a link with too few cells or too many is refused" {
+  var pack = packed(Lesson.of(World(), "", is_puzzle: false))
+  expect lesson_in(forged(bytes.encode(pack))) is not none
+  for count in [0, 2, 50_000] {
+    expect lesson_in(forged(bytes.encode(Packed {
+      ..pack,
+      passes: List.filled(count, pack.passes[0]),
+    }))) is none
+  }
+
+  pack.numbers[0].length -= 1
+  expect lesson_in(forged(bytes.encode(pack))) is none
+}
+
+test "a forged link with a true checksum is refused, or else opens a tank with a true ledger" (
+  changes: List<(u16, u8)>,
+) {
+  set_time_limit(120s)
+  var world = touched(:jar, 5, 56, 6)
+  world.taps.push(Tap(spot(56, 6), [factored(10), factored(97)], 300))
+  for _ in 0..3 { world.step() }
+  var contents = bytes.encode(packed(Lesson.of(world, "é", is_puzzle: true)))
+  for (at, byte) in changes[..min(changes.size, 2)] { contents[Int(at) % contents.size] = byte }
+  found = lesson_in(forged(contents)) else return
+  world = found.start()
+  world.are_taps_open = true
+  world.step()
+  for prime in 0..prime_count {
+    expect world.tank.counts[prime] == world.tank.numbers.sum(held => Int(held.powers[prime]))
+  }
+}
