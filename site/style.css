@@ -135,7 +135,19 @@ h1 span { font-style: italic; font-weight: 400; color: var(--faint); }
 
 /* The tank */
 
-.about { grid-area: about; margin: 0; padding: 0.6rem 1rem 0; text-align: center; color: var(--faint); }
+/* A teacher's question can have any number of lines, and words of any length. */
+.about {
+  grid-area: about;
+  max-height: 30dvh;
+  margin: 0;
+  padding: 0.6rem 1rem 0;
+  overflow-y: auto;
+  overflow-wrap: anywhere;
+  white-space: pre-wrap;
+  text-align: center;
+  color: var(--faint);
+}
+
 .stage { grid-area: stage; container-type: size; display: grid; place-items: center; }
 
 .tank {

@@ -1,6 +1,7 @@
 // The page.
 import widgets/toasts { ToastList }
 import widgets/tooltips { Tooltips }
+import ./page/address
 import ./page/commands
 import ./page/help { Help }
 import ./page/ledger { Ledger }
@@ -8,13 +9,12 @@ import ./page/panel { Panel }
 import ./page/session
 import ./page/stage { Stage }
 import ./page/toolbar { Toolbar }
-import ./world/scenes
 
 view Page() {
   <main class="dark" on.keydown={commands.run_shortcut(event)}>
     <Toolbar/>
     <Panel/>
-    <p class="about">{scenes.about(session.scene)}</p>
+    <p class="about" dir="auto">{session.origin.question()}</p>
     <Stage/>
     <Ledger/>
     if commands.is_help_open { <Help/> }

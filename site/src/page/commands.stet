@@ -1,15 +1,16 @@
 // What the toolbar's buttons and the keyboard can ask for.
 import widgets/shortcuts { Command, Listener }
-import ../world/scenes { Scene }
+import ../world/origin { Origin }
 import ../world/tools { Tool }
 import ./hand
 import ./labels
+import ./notice
 import ./session
 import ./tour
 
 pub type Action =
   | pick_up(Tool)
-  | open(Scene)
+  | open(Origin)
   | start_again
   | bring_back
   | try_again
@@ -47,7 +48,7 @@ pub fn run_shortcut(key: KeyEvent) {
 pub fn is_allowed(chosen: Action) -> Bool {
   match chosen {
     // A puzzle has to be solved with its own numbers and jars.
-    :pick_up(:pour | :tap | :jar) => not session.scene.is_puzzle
+    :pick_up(:pour | :tap | :jar) => not session.origin.is_puzzle()
     :turn_over => session.world.can_turn_over()
     else => true
   }
@@ -59,10 +60,10 @@ pub fn run(chosen: Action) {
   if chosen is not :toggle_tour | :toggle_labels { tour.stop() }
   match chosen {
     :pick_up(tool) => hand.pick_up(tool)
-    :open(scene) => session.open(scene)
+    :open(origin) => session.open(origin)
     :bring_back => session.bring_back()
     :try_again => session.try_again()
-    :start_again => session.open(session.scene)
+    :start_again => session.open(session.origin)
     :pause => session.toggle_pause()
     :step => session.step_once()
     :turn_over => session.turn_over()
@@ -72,5 +73,8 @@ pub fn run(chosen: Action) {
     :help => @is_help_open = not @is_help_open
   }
 
-  if chosen is :open(_) | :bring_back and session.scene.is_puzzle { hand.pick_up(:sieve) }
+  if chosen is :open(_) | :bring_back {
+    notice.clear()
+    if session.origin.is_puzzle() { hand.pick_up(:sieve) }
+  }
 }

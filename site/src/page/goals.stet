@@ -32,7 +32,7 @@ pub view PuzzleCard() {
     if session.world.is_solved {
       <p role="status"><strong>"Solved!"</strong></p>
       if next_puzzle() is some(next) {
-        <button class="primary" on.click={commands.run(:open(next))}>"Next puzzle"</button>
+        <button class="primary" on.click={commands.run(:open(:built_in(next)))}>"Next puzzle"</button>
       }
     } else {
       <p>"Draw sieves and walls, and then open the taps. Numbers slide best down a steep line."</p>
@@ -42,5 +42,6 @@ pub view PuzzleCard() {
 }
 
 fn next_puzzle() -> Scene? {
-  Scene.all.first_where(scene => scene.is_puzzle and Int(scene) > Int(session.scene))
+  solved = try session.origin.scene()
+  Scene.all.first_where(scene => scene.is_puzzle and Int(scene) > Int(solved))
 }

@@ -39,7 +39,7 @@ pub view Panel() {
     <p class="hint">{hand.tool.hint}</p>
     if hand.tool is :pour | :tap | :jar { <NumberPicker/> }
     if hand.tool == :sieve { <PrimePicker/> }
-    if session.scene.is_puzzle { <PuzzleCard/> }
+    if session.origin.is_puzzle() { <PuzzleCard/> }
     <Reading/>
   </aside>
 }

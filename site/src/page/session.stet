@@ -1,5 +1,9 @@
 // The world that's on the page, and the clock that runs it.
+import router
 import shading { Vec2 }
+import ../world/lesson { Lesson }
+import ../world/link { fragment_of }
+import ../world/origin { Origin }
 import ../world/scenes { Scene }
 import ../world/tools { Brush }
 import ../world/world { World }
@@ -16,12 +20,15 @@ pub const longest_frame_seconds = 0.1
 
 const turn_milliseconds = 1600.0
 
-data Work { scene: Scene, world: World }
+data Work { origin: Origin, world: World, was_paused: Bool }
 
-pub var scene = Scene.springs
+pub var origin = Origin.built_in(:springs)
 pub var world = Scene.springs.build()
 pub var speed = Speed.normal
 pub var is_paused = false
+
+// "Shared tank" is the lesson of the last link that was opened or brought back.
+pub var shared: Lesson? = none
 
 // A tank that a person has used a tool on is set aside when another takes its place.
 var is_worked_on = false
@@ -50,26 +57,43 @@ task keep_time {
   }
 }
 
-pub fn open(scene: Scene) {
-  replace_tank(scene, scene.build(seed: Random.below(1_000_000)))
+pub fn open(origin: Origin) {
+  replace_tank(origin, origin.build(seed: Random.below(1_000_000)))
+  if origin is :shared(lesson) { @is_paused = not lesson.is_puzzle }
 }
 
 pub fn bring_back() {
   work = @set_aside.take() else return
-  replace_tank(work.scene, work.world)
+
+  // A link starts or stops the clock unasked, which mustn't spoil a tank that was left paused.
+  is_link_involved = @origin is :shared(_) or work.origin is :shared(_)
+  replace_tank(work.origin, work.world)
   @is_worked_on = true
+  if is_link_involved { @is_paused = work.was_paused }
 }
 
-fn replace_tank(scene: Scene, take world: World) {
+fn replace_tank(origin: Origin, take world: World) {
   turn_over.stop()
-  if @is_worked_on { @set_aside = Work { scene: @scene, world: @world } }
-  (@scene, @world, @turn, @is_worked_on) = (scene, world, none, false)
+  if @is_worked_on {
+    @set_aside = Work { origin: @origin, world: @world, was_paused: @is_paused }
+  }
+
+  (@origin, @world, @turn, @is_worked_on) = (origin, world, none, false)
   @upsets += 1
+  if origin is :shared(lesson) {
+    @shared = lesson
+    put_link_in_address()
+  }
+}
+
+// A reload then gives the same tank as "Shared tank" does.
+pub fn put_link_in_address() {
+  if @shared is some(lesson) { router.replace("#{fragment_of(lesson)}") }
 }
 
 // Starts a puzzle afresh, but with the sieves and walls that are in the tank now.
 pub fn try_again() {
-  var drained = @scene.build()
+  var drained = @origin.build()
   for at, passes in @world.tank.passes { drained.tank.set_sieve(at, passes) }
   @world = drained
   @upsets += 1

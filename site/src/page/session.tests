@@ -11,12 +11,12 @@ fn open_scene(title: Str) -> BrowserTab {
   tab
 }
 
-fn draw_wall(tab: BrowserTab) {
+pub fn draw_wall(tab: BrowserTab) {
   tab.click("Wall")
   drag(tab, place(20, 10), place(30, 10))
 }
 
-fn has_wall(tab: BrowserTab) -> Bool {
+pub fn has_wall(tab: BrowserTab) -> Bool {
   point_at(tab, place(25, 10))
   tab.texts(css(".reading .mesh")) == ["It's a wall."]
 }

@@ -13,10 +13,11 @@ pub view Toolbar() {
       // A select counts as a text field, in which S would open Springs and not pick up the sieve.
       <select
         aria-label="Scene"
-        value={session.scene}
-        on.change={run(:open(value))}
+        value={session.origin.scene()?.name else "shared"}
+        on.change={choose(value)}
         on.keydown={commands.run_shortcut(KeyEvent { ..event, in_text_field: false })}
       >
+        if session.shared is not none { <option value="shared">"Shared tank"</option> }
         for (group, are_puzzles) in [("Tanks", false), ("Puzzles", true)] key group {
           <optgroup label={group}>
             for scene in Scene.all if scene.is_puzzle == are_puzzles {
@@ -48,6 +49,14 @@ pub view Toolbar() {
     </div>
     <Transport/>
   </header>
+}
+
+fn choose(name: Str) {
+  if Scene.from_name(name) is some(scene) {
+    run(:open(:built_in(scene)))
+  } else if session.shared is some(lesson) {
+    run(:open(:shared(lesson)))
+  }
 }
 
 view Transport() {

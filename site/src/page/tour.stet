@@ -12,14 +12,14 @@ task lead {
   run while @is_on
 
   loop {
-    if stops.has(session.scene) {
+    if session.origin.scene() is some(scene) and stops.has(scene) {
       await watch_it_settle()
       session.turn_over()
       await sleep(time_to_look)
       await watch_it_settle()
     }
 
-    session.open(stop_after(session.scene))
+    session.open(:built_in(session.origin.scene().map(stop_after) else stops[0]))
   }
 }
 
