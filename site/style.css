@@ -229,10 +229,25 @@ canvas:focus-visible { outline-offset: -3px; }
 .ledger .product { line-height: 1.9; }
 .ledger .product:has(.power:nth-child(21)) { font-size: 0.8rem; }
 
+/* Dialogs */
+
+.help, .share { background: var(--panel); }
+.help h2, .share h2 { font-size: 1.2rem; font-weight: 700; color: white; }
+
+/* Sharing */
+
+.share { display: grid; grid-template-columns: minmax(0, 1fr); gap: 1rem; width: min(34rem, 92vw); }
+.share > * { margin: 0; }
+.share small { font-size: 0.8rem; }
+.share small:not(.danger) { color: var(--faint); }
+.share textarea { max-height: 30dvh; }
+.share footer { display: flex; flex-direction: row; align-items: center; gap: 0.5rem; }
+.share footer p { flex: 1; margin: 0; font-size: 0.85rem; }
+
 /* How it works */
 
-.help { width: min(38rem, 92vw); background: var(--panel); }
-.help h2 { margin-bottom: 1rem; font-size: 1.2rem; font-weight: 700; color: white; }
+.help { width: min(38rem, 92vw); }
+.help h2 { margin-bottom: 1rem; }
 .help dl.shortcuts { display: grid; grid-template-columns: 1fr 1fr; gap: 0 2rem; font-size: 0.85rem; }
 .example { display: flex; align-items: center; justify-content: center; gap: 1rem; }
 .example p { margin: 2px 0; padding: 0.4rem 0.8rem; border-radius: 8px; background: var(--room); white-space: nowrap; }
@@ -268,4 +283,11 @@ canvas:focus-visible { outline-offset: -3px; }
   .reading { order: -1; height: 8.5rem; min-height: 0; margin: 0; padding-block: 0.5rem; gap: 0.2rem; overflow-y: auto; }
   .reading strong { font-size: 1.4rem; }
   .hundred button { line-height: 1.9rem; }
+}
+
+/* A phone, where the only room for Share is beside the title */
+
+@media (max-width: 480px) {
+  .toolbar { position: relative; }
+  .share-button { position: absolute; top: 0.25rem; right: 0.5rem; height: 1.9rem; min-height: 0; padding-block: 0; font-size: 0.78rem; }
 }

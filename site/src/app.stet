@@ -7,6 +7,7 @@ import ./page/help { Help }
 import ./page/ledger { Ledger }
 import ./page/panel { Panel }
 import ./page/session
+import ./page/share { Share }
 import ./page/stage { Stage }
 import ./page/toolbar { Toolbar }
 
@@ -18,6 +19,7 @@ view Page() {
     <Stage/>
     <Ledger/>
     if commands.is_help_open { <Help/> }
+    if session.is_sharing { <Share/> }
     <ToastList/>
     <Tooltips/>
   </main>

@@ -20,6 +20,7 @@ pub type Action =
   | toggle_taps
   | toggle_labels
   | toggle_tour
+  | share
   | help
 
 pub var is_help_open = false
@@ -50,6 +51,7 @@ pub fn is_allowed(chosen: Action) -> Bool {
     // A puzzle has to be solved with its own numbers and jars.
     :pick_up(:pour | :tap | :jar) => not session.origin.is_puzzle()
     :turn_over => session.world.can_turn_over()
+    :share => session.turn is none
     else => true
   }
 }
@@ -70,6 +72,7 @@ pub fn run(chosen: Action) {
     :toggle_taps => session.toggle_taps()
     :toggle_labels => labels.toggle()
     :toggle_tour => tour.toggle()
+    :share => session.share()
     :help => @is_help_open = not @is_help_open
   }
 

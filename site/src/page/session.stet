@@ -42,8 +42,11 @@ pub var upsets = 0
 // While the tank is being turned over, this goes from 0.0 to 1.0, and time stands still.
 pub var turn: F64? = none
 
+// Time stands still while the tank is being shared too, so that its link holds what's on the page.
+pub var is_sharing = false
+
 task keep_time {
-  run while not @is_paused and @turn is none
+  run while not @is_paused and @turn is none and not @is_sharing
 
   var last_frame = await Window.next_frame(), steps_due = 0.0
   loop {
@@ -74,6 +77,7 @@ pub fn bring_back() {
 
 fn replace_tank(origin: Origin, take world: World) {
   turn_over.stop()
+  stop_sharing()
   if @is_worked_on {
     @set_aside = Work { origin: @origin, world: @world, was_paused: @is_paused }
   }
@@ -113,6 +117,10 @@ pub action turn_over() {
   @turn = none
   @upsets += 1
 }
+
+pub fn share() { @is_sharing = true }
+
+pub fn stop_sharing() { @is_sharing = false }
 
 pub fn set_speed(speed: Speed) { @speed = speed }
 

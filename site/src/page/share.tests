@@ -1,0 +1,161 @@
+import test_tabs { BrowserTab, css, open_tab, wait }
+import ../world/link { fullest_lesson, lesson_in }
+import ../world/scenes { Scene }
+import ./address { expect_twelves, open_link, question, twelves_link }
+import ./screen { ledger, place, touch }
+
+with test_tabs
+
+const site = "https://page.test"
+
+fn open_scene(title: Str) -> BrowserTab {
+  tab = open_link("/")
+  tab.type("Scene", title)
+  tab
+}
+
+fn address_in(tab: BrowserTab) -> Text {
+  tab.value("Link").strip_prefix(site) else panic("the link isn't to this page")
+}
+
+fn lesson_shown(tab: BrowserTab) -> Lesson {
+  lesson_in(address_in(tab).strip_prefix("/#") else "") else panic("the link is damaged")
+}
+
+test "a tank is shared with a question, and its link opens in a new page" {
+  set_time_limit(5m)
+  tab = open_scene("Empty tank")
+  tab.click("Pause")
+  tab.click("12")
+  touch(tab, place(50, 20))
+  tab.click("Share")
+  expect tab.value("Question") == "Pour some numbers, and draw some sieves."
+  expect tab.is_disabled("As a puzzle") and not tab.is_checked("As a puzzle")
+  tab.type("Question", question)
+  tab.click("Copy link")
+  expect tab.copied() == tab.value("Link") and tab.is_visible("Copied.")
+  expect tab.address() == "/" and tab.stored_keys(:local) + tab.stored_keys(:session) == []
+  expect ledger(tab) == ["214", "37"]
+
+  address = address_in(tab)
+  tab.type("Question", "Another")
+  expect not tab.is_visible("Copied.")
+  tab.close()
+  expect_twelves(open_link(address))
+}
+
+test "sharing ends the tour, and holds the tank as it stands until the dialog is closed" {
+  set_time_limit(5m)
+  tab = open_link("/?from=mail")
+  wait(300ms)
+  tab.click("Share")
+  (before, address) = (ledger(tab), address_in(tab))
+  wait(1s)
+  expect ledger(tab) == before and address_in(tab) == address and address.starts_with("/#")
+
+  tab.click("Close")
+  wait(300ms)
+  expect ledger(tab) != before and tab.attribute("Tour the scenes", "aria-pressed") == "false"
+  tab.visit(address)
+  expect ledger(tab) == before
+}
+
+test "a tank can't be shared while it turns" {
+  tab = open_scene("Empty tank")
+  tab.click("Turn over")
+  wait(800ms)
+  expect tab.is_disabled("Share")
+  wait(2s)
+  expect tab.is_enabled("Share")
+}
+
+test "a question takes 200 characters of any language, and there's no link for a longer one" {
+  set_time_limit(5m)
+  tab = open_scene("Empty tank")
+  tab.click("Share")
+  for character in ["数", "🙂", "कि"] {
+    tab.type("Question", "")
+    tab.paste("Question", character.repeat(200))
+    expect lesson_shown(tab).question == character.repeat(200)
+    expect tab.is_visible("0 characters left")
+
+    tab.paste("Question", character)
+    expect tab.is_visible("1 character too many")
+    expect tab.value("Link") == "" and tab.is_disabled("Copy link")
+  }
+}
+
+test "each built-in puzzle has a short link, which is a puzzle, and so is a link made from that" {
+  set_time_limit(5m)
+  scene = each(Scene.all.filter(other => other.is_puzzle))
+  tab = open_scene(scene.title)
+  for _ in 0..2 {
+    tab.click("Share")
+    expect tab.is_checked("As a puzzle") and tab.is_disabled("As a puzzle")
+    expect tab.value("Link").size < 2000
+    expect lesson_shown(tab) == Lesson.of(scene.build(), scenes.about(scene), is_puzzle: true)
+
+    // A pasted link closes the dialog.
+    tab.visit(address_in(tab))
+    expect tab.count(css(".share")) == 0 and tab.value("Scene") == "shared"
+  }
+}
+
+test "with only a keyboard, a teacher stands a jar, hangs a tap and shares them as a puzzle" {
+  set_time_limit(5m)
+  tab = open_scene("Empty tank")
+  tab.focus(css("canvas"))
+  for key in ["o", "j", "enter", "t", "enter"] { tab.press(key) }
+  tab.press_in("Share", "enter")
+  expect tab.is_focused("Question") and not lesson_shown(tab).is_puzzle
+
+  // A letter in the dialog isn't a shortcut.
+  for key in ["tab", "space", "o", "tab", "tab", "tab", "enter"] { tab.press(key) }
+  shared = lesson_shown(tab)
+  expect shared.is_puzzle and not shared.are_taps_open and tab.copied() == tab.value("Link")
+  expect shared.jars.map(jar => jar.left) == [48] and shared.taps.size == 1
+
+  tab.press("escape")
+  expect tab.count(css(".share")) == 0 and tab.is_focused("Share")
+}
+
+test "a teacher is warned of a puzzle whose jars are full" {
+  set_time_limit(5m)
+  warning = "Its jars are full already, so it will be solved as soon as it opens."
+  tab = open_scene("Empty tank")
+  tab.click("Fast")
+  tab.focus(css("canvas"))
+  for key in ["j", "enter", "t", "enter"] { tab.press(key) }
+  for is_full in [false, true] {
+    tab.click("Share")
+    tab.click("As a puzzle")
+    expect tab.is_visible(warning) == is_full
+    tab.click("Close")
+    wait(3s)
+  }
+}
+
+test "the fullest tank is shared again just as it came" {
+  set_time_limit(5m)
+  address = "/#{fragment_of(fullest_lesson())}"
+  tab = open_link(address)
+  tab.click("Share")
+  expect address_in(tab) == address
+}
+
+test "on a phone, the dialog and a question with no spaces both fit" {
+  set_time_limit(5m)
+  tab = open_link(twelves_link())
+  tab.resize(340, 640)
+  tab.tap("Share")
+  tab.type("Question", "")
+  tab.paste("Question", "W".repeat(200))
+  for target in [css(".share"), "Link", "Copy link"] {
+    box = tab.bounding_box(target)
+    expect box.x >= 0 and box.x + box.width <= 340 and box.y >= 0 and box.y + box.height <= 640
+  }
+
+  tab.visit(address_in(tab))
+  expect tab.texts(css(".about")) == ["W".repeat(200)]
+  for target in [css("html"), css(".about")] { expect not tab.overflows_horizontally(target) }
+}
