@@ -182,12 +182,16 @@ canvas:focus-visible { outline-offset: -3px; }
 
 .tag.tap { font-size: max(1.55cqw, 10px); text-shadow: 0 0 0.3em var(--room); }
 
+/* It's no wider than a jar, since jars can stand side by side. */
 .tag.goal {
-  display: grid;
-  grid-template-columns: auto auto;
+  display: flex;
+  flex-wrap: wrap;
+  justify-content: center;
+  width: max-content;
+  max-width: 14.5cqw;
   align-items: baseline;
   gap: 0.1em 0.35em;
-  padding: 0.2em 0.7em 0.5em;
+  padding: 0.2em 0.9cqw 0.5em;
   border: 1px solid var(--faint);
   border-radius: 0.6em;
   font-weight: 400;
@@ -195,7 +199,8 @@ canvas:focus-visible { outline-offset: -3px; }
 }
 
 .tag.goal strong { font-size: 1.5em; }
-.tag.goal progress { grid-column: span 2; width: 100%; min-width: 0; height: 0.4em; }
+.tag.goal strong.long { font-size: 1em; }
+.tag.goal progress { width: 0; min-width: 100%; height: 0.4em; }
 .tag.goal.met { border-color: var(--primary); box-shadow: 0 0 1.2em var(--primary); }
 
 /* Products of primes */

@@ -18,7 +18,7 @@ view Goal(jar: Jar) {
   place = center_of(spot((jar.left + jar.right) / 2, jar.top)) - vec2(0, 0.5)
 
   <Tag place={place} class="goal" class.met={@progress == cells_needed}>
-    "Fill with " <strong>{written(jar.wanted)}</strong>
+    "Fill with " <strong class.long={written(jar.wanted).size > 3}>{written(jar.wanted)}</strong>
     <progress
       aria-label="Cells that hold {written(jar.wanted)}"
       max={cells_needed}
@@ -32,7 +32,9 @@ pub view PuzzleCard() {
     if session.world.is_solved {
       <p role="status"><strong>"Solved!"</strong></p>
       if next_puzzle() is some(next) {
-        <button class="primary" on.click={commands.run(:open(:built_in(next)))}>"Next puzzle"</button>
+        <button class="primary" on.click={commands.run(:open(:built_in(next)))}>
+          "Next puzzle"
+        </button>
       }
     } else {
       <p>"Draw sieves and walls, and then open the taps. Numbers slide best down a steep line."</p>

@@ -73,3 +73,21 @@ test "the tour moves on from a tank with a jar without turning it over" {
 
   expect tab.value("Scene") == "sorter"
 }
+
+test "the labels of jars that stand side by side don't cover each other, even on a phone" {
+  set_time_limit(5m)
+  tab = open_page()
+  tab.type("Scene", "Empty tank")
+  tab.click("Jar")
+  for k, typed in ["2", "999", "1,000,000", "1,000,000"] {
+    tab.type("Number to pour", typed)
+    touch(tab, place(8 + 17 * k, 20))
+  }
+
+  for (width, height) in [(1280, 720), (360, 740)] {
+    tab.resize(width, height)
+    labels = tab.bounding_boxes(css(".goal"))
+    expect labels.size == 4 and every k in 1..4 { not labels[k].overlaps(labels[k - 1]) }
+    expect not tab.overflows_horizontally(css(".goal:last-of-type"))
+  }
+}
