@@ -37,7 +37,9 @@ view Wrapped(text: Str) {
   live pieces = text.split(',').list().map(piece => copy piece)
 
   for k, piece in @pieces key k {
-    <span>if k + 1 < @pieces.size { "{piece}," } else { {piece} }</span>
+    <span>
+      if k + 1 < @pieces.size { "{piece}," } else { {piece} }
+    </span>
     <wbr/>
   }
 }

@@ -46,7 +46,11 @@ pub view Toolbar() {
         on.click={run(:toggle_labels)}
       />
       <IconButton label="How it works" icon={icons.circle_question_mark} on.click={run(:help)}/>
-      <button class="share-button" disabled={not commands.is_allowed(:share)} on.click={run(:share)}>
+      <button
+        class="share-button"
+        disabled={not commands.is_allowed(:share)}
+        on.click={run(:share)}
+      >
         <Icon name={icons.share_2}/>"Share"
       </button>
     </div>

@@ -10,6 +10,8 @@ pub data Number { powers: [u8; prime_count] }
 
 // In a link, it's its powers without the zeros at their end, since most numbers have small factors.
 pub Number is StandIn {
+  is_lossless = true
+
   fn stand_in(self) -> List<u8> {
     size = (@powers.find_last_where(power => power != 0) else -1) + 1
     copy @powers[..size]

@@ -72,6 +72,11 @@ pub fn stand_jar(
   jar = Jar { left: middle - half_width, right: middle + half_width, top: rim_row, wanted }
   if not jars.all(other => other.is_apart_from(jar)) { return :overlaps }
   for row in jar.top..rows {
+    invariant every at: Spot {
+      is_laid = jar.has_side_at(at) and row_of(at) < row
+      tank.passes[at] == if is_laid { no_primes } else { (old tank.passes)[at] }
+    }
+
     tank.set_sieve(spot(jar.left, row), no_primes)
     tank.set_sieve(spot(jar.right, row), no_primes)
   }
@@ -91,8 +96,16 @@ pub fn remove_jar(edit jars: List<Jar>, edit tank: Tank, place: Int) {
 
   jar = jars.remove(place)
   for row in jar.top..rows {
-    for at in [spot(jar.left, row), spot(jar.right, row)] {
-      if tank.passes[at] == no_primes { tank.set_sieve(at, all_primes) }
+    invariant every at: Spot {
+      is_gone = jar.has_side_at(at) and row_of(at) < row and (old tank.passes)[at] == no_primes
+      tank.passes[at] == if is_gone { all_primes } else { (old tank.passes)[at] }
     }
+
+    remove_wall(edit tank, spot(jar.left, row))
+    remove_wall(edit tank, spot(jar.right, row))
   }
+}
+
+fn remove_wall(edit tank: Tank, at: Spot) {
+  if tank.passes[at] == no_primes { tank.set_sieve(at, all_primes) }
 }

@@ -19,6 +19,10 @@ pub data Lesson {
 }
 
 pub fn Lesson.of(world: World, question: Str, is_puzzle: Bool) -> Lesson {
+  claim result.tank == world.tank and result.taps == world.taps and result.jars == world.jars
+  claim result.are_taps_open == world.are_taps_open
+  claim result.question == question and result.is_puzzle == is_puzzle
+
   Lesson {
     tank: world.tank,
     taps: world.taps,
@@ -45,6 +49,13 @@ pub fn length_of(question: Str) -> Int { unicode.grapheme_count(question) }
 
 // Whether it has only what the page could have made.
 pub fn Lesson.is_within_limits(self) -> Bool {
+  claim if result { @taps.size <= 12 and not (@is_puzzle and @jars.is_empty()) }
+  claim if result {
+    every later in 0..@jars.size {
+      every earlier in 0..later { @jars[earlier].is_apart_from(@jars[later]) }
+    }
+  }
+
   length_of(@question) <= longest_question
     and not (@is_puzzle and @jars.is_empty())
     and @tank.numbers.all(could_gather)

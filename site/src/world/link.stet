@@ -26,9 +26,47 @@ pub fn fragment_of(lesson: Lesson) -> Text { "tank-{sealed(bytes.encode(packed(l
 
 // It's none if the link is damaged, or breaks the page's limits.
 pub fn lesson_in(fragment: Str) -> Lesson? {
+  claim terminates
+  claim never panics except ["deep recursion"]
+  claim if result is some(opened) { opened.is_within_limits() }
+
   contents = try unsealed(try fragment.strip_prefix("tank-"))
   found = try unpacked(try bytes.try_decode<Packed>(contents))
   if found.is_within_limits() { found } else { none }
+}
+
+// A link opens as just the lesson that was shared.
+pub proof fn links_open_as_shared(shared: Lesson) {
+  claim lesson_in(fragment_of(shared))
+    == if shared.is_within_limits() { some(shared) } else { none }
+
+  packs_unpack(shared)
+  packs_read_back(packed(shared))
+  seal.seals_open(bytes.encode(packed(shared)))
+}
+
+proof fn packs_read_back(pack: Packed) {
+  claim bytes.try_decode<Packed>(bytes.encode(pack)) == pack
+}
+
+proof fn packs_unpack(shared: Lesson) { claim unpacked(packed(shared)) == shared }
+
+// No link that's cut short opens, nor any with one character changed.
+pub proof fn cut_links_are_refused(shared: Lesson, cut: Str) {
+  require fragment_of(shared).starts_with(cut) and cut != fragment_of(shared)
+  claim lesson_in(cut) is none
+
+  if cut.strip_prefix("tank-") is some(rest) { seal.cuts_show(bytes.encode(packed(shared)), rest) }
+}
+
+pub proof fn changed_links_are_refused(shared: Lesson, changed: Str, at: Int, byte: u8) {
+  require 0 <= at < fragment_of(shared).size and byte != fragment_of(shared)[at]
+  require changed.bytes == fragment_of(shared).bytes.with_item_at(at, byte)
+  claim lesson_in(changed) is none
+
+  if changed.strip_prefix("tank-") is some(rest) {
+    seal.changes_show(bytes.encode(packed(shared)), rest, at - 5, byte)
+  }
 }
 
 fn packed(lesson: Lesson) -> Packed {

@@ -14,6 +14,7 @@ pub type Tap { pub readonly at: Spot, numbers: List<Number>, batch: Size, poured
   where batch >= 1
   // `poured` has room to count its whole supply.
   claim @numbers.size * @batch <= Size.largest()
+
 pub Tap is Bytes
 
 // `batch` is how many cells it fills with each number.
