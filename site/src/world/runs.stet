@@ -5,6 +5,7 @@ type Length = Int where 1 <= it <= cell_count
 
 pub data Run<T> { item: T, length: Length }
 
+// The cells that some runs stand for.
 pub spec fn spread<T: Copy + Equal>(runs: [Run<T>]) -> [T] {
   runs.flat_map(run => range_list(0, run.length).map(_ => run.item))
 }
@@ -16,6 +17,7 @@ pub fn runs_of<T: Copy + Equal>(cells: [T]) -> List<Run<T>> {
   var runs = List<Run<T>>()
   var start = 0
   while start < cells.size {
+    // The runs so far are the cells so far.
     invariant 0 <= start <= cells.size and spread(runs) == cells[..start]
 
     var end = start + 1

@@ -28,17 +28,14 @@ pub proof fn changes_show(contents: [u8], changed: Str, at: Int, byte: u8) {
   require changed.bytes == sealed(contents).bytes.with_item_at(at, byte)
   claim unsealed(changed) is none
 
+  // A change to the body changes its checksum, and any other leaves the body with the wrong one.
   body = codec.base64_with(contents, codec.base64_url_safe)
   if at < body.size { crc.crc32_shows_change(0, body.bytes, at, byte) }
   if changed.cut('.') is (start, some(checksum)) and checksum == checksum_of(start) {
     prove start.size == body.size
     if at < body.size {
-      prove start.bytes == body.bytes.with_item_at(at, byte)
-      prove checksum == checksum_of(body)
       prove crc.crc32(0, start).be_bytes() == crc.crc32(0, body).be_bytes()
       prove crc.crc32(0, start) == crc.crc32(0, body)
-    } else {
-      prove start == body
     }
   }
 }
