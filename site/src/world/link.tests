@@ -143,3 +143,29 @@ test "a forged link with a true checksum is refused, or else opens a tank with a
     expect world.tank.counts[prime] == world.tank.numbers.sum(held => Int(held.powers[prime]))
   }
 }
+
+// ## Links that have been handed out
+
+fn sample_lesson() -> Lesson {
+  var world = touched(:jar, 5, 56, 6)
+  world.taps.push(Tap(spot(56, 6), [factored(10), factored(97)], 300))
+  _ = world.taps[0].drip(edit world.tank)
+  world.tank.set_sieve(spot(50, 14), PrimeSet.of([5]))
+  Lesson.of(world, "Où?", is_puzzle: true)
+}
+
+test "a link that the first version of Share made still opens" {
+  handed_out = [
+    "tank-hzIDrAxJM7o5GUKQrmCwAQGhBLo5rUL4xSTzYkMBAAFYGQAAAAAAAAAAAAAAAAAAAAAAAAAAAAAAAAEZ2AI",
+    "ZLAEBowLerMW1QBnYAkMBAAEBQBlHGKEEBlUNcix7Ov4YQEMAAAEYLhgwRE_DuT-4QwLerMW1gRuNG____wEZUga",
+    "BG40EAYEbjRv___8BGf0NgRuNAAGBG40b____AQ-BG40AAYEbjRv___8BGF-BG40AAYEbjRv___8BD4EbjQABgRu",
+    "NG____wEYX4EbjQABgRuNG____wEPgRuNAAGBG40b____ARhfgRuNAAGBG40b____AQ-BG40AAYEbjRv___8BGF-",
+    "BG40AAYEbjRv___8BD4EbjQABgRuNG____wEYX4EbjQABgRuNG____wEPgRuNAAGBG40b____ARhfgRuNAAGBG40",
+    "b____AQ-BG40AAYEbjRv___8BGF-BG40AAYEbjRv___8BD4EbjQABgRuNG____wEYX4EbjQABgRuNG____wEPgRu",
+    "NAAGBG40b____ARhfgRuNAAGBG40b____AQ-BG40AAYEbjRv___8BGF-BG40AAYEbjRv___8BD4EbjQABgRuNG__",
+    "__wEYX4EbjQABgRuNG____wEPgRuNAAGBG40b____ARhfgRuNAAGBG40b____AQ-BG40AAYEbjRv___8BGF-BG40",
+    "AAYEbjRv___8BD4EbjQABgRuNG____wEYX4EbjQABgRuNG____wEPgRuNAAGBG40b____ARhfgRuNAAGBG40b___",
+    "_AQ-BG40AAYEbjRv___8BGC8.cae47809",
+  ].join("")
+  expect lesson_in(handed_out) == sample_lesson()
+}
