@@ -53,13 +53,25 @@ These are proved, for every state that the tank can be in, and however the dice 
   write. Its factors then multiply out to it, and no two lists of factors give the same number.
 - **A number is written with the right digits,** however long it is. The lens works out the right
   value too, or gives up just when that has over six digits.
-- **Each tool does its own job on the cells that a stroke covers, and changes no others.** So a
-  sieve gets just the chosen primes, and no stroke but Pour's or Scoop's changes a number. Only
+- **Each tool but Jar does its own job on the cells that a stroke covers, and changes no others.**
+  So a sieve gets just the chosen primes, and no stroke but Pour's or Scoop's changes a number. Only
   Erase rubs out taps.
+- **Standing or removing a jar changes no number,** and no cell but those of its walls. A jar stands
+  at a column just when it fits in the tank and shares no column with another. A refusal changes
+  nothing, and no other tool adds or removes a jar.
+- **A link opens as exactly the tank that was shared,** if that's within the page's limits: every
+  cell's number, the sieves, the taps with just what they have left, the jars and the question. It
+  starts unsolved, with its taps as they were, or shut if it's a puzzle.
+- **A link whose tank is cut short is refused,** and so is one with a character of its tank changed
+  to any other ASCII one.
+- **Whatever follows the address's `#` is either refused, or gives a tank whose ledger matches its
+  cells,** and of which all the rules above hold. It has at most 12 taps, its jars are apart, and if
+  it's a puzzle it has a jar. Reading it always ends, and can't panic unless the stack runs out.
 
 The proofs are about the functions in rules and world, and the lens's value. They stop at the page's
-handlers and views, and at anything that's worked out in floats. Apart from the proof of settling,
-they speak of calls that return, and don't rule out a panic. These are only tested:
+handlers and views, and at anything that's worked out in floats. Apart from those of settling and
+of reading a link, they speak of calls that return, and don't rule out a panic. These are only
+tested:
 
 - The tank's list has exactly the primes below 100.
 - The order of a step's trades, which is compared with a plain model in ordinary numbers.
@@ -72,6 +84,14 @@ they speak of calls that return, and don't rule out a panic. These are only test
 - The reading card words a cell's next trade correctly, or else the reason that it has none.
 - Each scene comes to rest within 10,000 steps, and the sorting scenes sort. Each puzzle can be
   solved but doesn't solve itself, and is solved once every jar has 150 cells of its own number.
+- Which jar a touch removes, or at which column it stands one, and that a tank with one isn't turned.
+- Whatever the scenes and the tools make is within a link's limits, so any tank can be shared. A link
+  that passes one of the other limits below is refused.
+- The page shares the tank that it shows, and opens, restarts and brings back the link's own tank.
+  Two that are opened from one link go the same way.
+- A built-in puzzle's link is under 2,000 characters. The fullest tank's is about 345,000, and opens
+  in Chromium. No other browser has been tried.
+- A prime's powers have its hue and differ from each other, and where the card breaks a number.
 - The picture and the page's text show what's in the tank. Those tests run the shaders on a software
   GPU, and look at the pixels. The page hasn't been tried on a real GPU.
 
@@ -117,8 +137,9 @@ they speak of calls that return, and don't rule out a panic. These are only test
 - "Shared tank" and a reload give the last link that was opened or brought back, even after another
   scene has been chosen. A tank that's brought back in place of a shared one, or is itself a shared
   one, is paused or running as it was.
-- Anything after the address's `#` that isn't a whole, unchanged link is refused as damaged, and the
-  tank stays. So is a link with something that the page couldn't have made:
+- Anything after the address's `#` that isn't a whole, unchanged link is refused as damaged. The tank
+  stays, and the last good link goes back in the address. Also refused is a link with something that
+  the page couldn't have made:
   - over 12 taps, or one that's dry, in the top five rows, within four cells of another, or larger
     than any scene's, which is 2,400 pours;
   - a tap or a jar for a number that can't be poured, or a cell with more of a prime than any such
@@ -132,11 +153,14 @@ It's written in Stet, in site/src. The tank is simulated on the CPU, and drawn o
 | Folder | What's in it |
 |-|-|
 | rules | Numbers, the honeycomb and the tank, with their proofs. Start with number.stet and tank.stet. |
-| world | Taps and tools, with their proofs, and scenes and puzzles. They have no page or GPU. |
+| world | Taps, jars, tools and links, with their proofs, and scenes and puzzles. They have no page or GPU. |
 | picture | The shaders. picture.stet puts them together. |
 | page | The page's state and its views. app.stet, beside these folders, lays them out. |
 
-The page uses Stet's look, icons, dialog, tooltips and shortcuts. It leaves out extra/data_table,
-since the ledger is one product and the hundred chart is a grid of buttons. It leaves out
-extra/zoomable and extra/gestures, since a drag has to draw, and the lens does the magnifying. It
-leaves out extra/undo and toasts, since just one tank is set aside, and the offer mustn't time out.
+saved/ records what a link holds, so the compiler stops a change to those types that would break
+links that have been handed out.
+
+The page uses Stet's look, icons, dialog, toasts, tooltips and shortcuts. It leaves out
+extra/data_table, since the ledger is one product and the hundred chart is a grid of buttons. It
+leaves out extra/zoomable and extra/gestures, since a drag has to draw, and the lens does the
+magnifying. It leaves out extra/undo, since just one tank is set aside.
