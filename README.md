@@ -10,6 +10,7 @@ Spare factors sink and slide into heaps, and each stratum comes to rest on its o
 
 - **Pour** a number, or hang a **tap** that pours it for you. A cell is tinted by its factors, and
   has a bead with a slice of color for each one. Clear water is 1.
+- **Drop** a number into one cell, to multiply what's there. So 5 dropped into 6 gives 30.
 - Draw a **sieve** that passes only the primes you choose, or a **wall** that passes none.
 - Touch any cell to **read** its number, its factors and its next trade. The Read tool adds a lens.
 - Without a mouse, Tab to the tank. The **arrow keys** move the tool, faster with Shift, and holding
@@ -22,6 +23,12 @@ Spare factors sink and slide into heaps, and each stratum comes to rest on its o
   holds the whole tank, so nothing is sent to a server or stored on the computer.
 - If you replace a tank that you've used a tool on, you can **bring it back**. Only the last such
   tank is kept, and nothing but the link in the address outlasts a reload.
+
+## An open question
+
+Should drops be able to build any power of a prime? The ticket gives no limit, but any tank has to
+be shareable, and a link with a cell such as 2^20 is refused. So for now a drop is refused if it
+would take a cell past the highest power of a prime that can be poured, such as 2^19, 5^8 or 97^3.
 
 ## The rules that it keeps
 
@@ -102,8 +109,8 @@ tested:
 - The tank knows the 25 primes below 100. You can pour any number from 2 to 1,000,000 that's made of
   them, and others are refused. Commas may only part the thousands, so "1,5" is refused too. What
   gathers in a cell can be far larger, and is read out in full.
-- Pouring fills only clear water. Pouring, taps and scooping are what change the product, apart from
-  starting a scene afresh.
+- Pouring and taps fill only clear water. They, drops and scooping are what change the product,
+  apart from starting a scene afresh.
 - A sieve that's drawn over a number holds the factors that it doesn't pass, until it's erased. One
   that passes all 25 primes is just water. Where strokes cross, the later one replaces the earlier,
   so a sieve that's drawn across a wall makes a way through it.
@@ -118,6 +125,15 @@ tested:
 - A power of a prime has that prime's hue, and is told from its other powers by being darker or paler.
 - A long number on the reading card breaks only after a comma.
 
+## Drops
+
+- Each press makes one drop, in the cell where it began, however long it's held or far it's dragged.
+- A drop is made whole or not at all. It's refused, with the reason, on a sieve or a wall, outside
+  the tank, with no number chosen, or if the cell would have too many of a prime. That limit is on
+  each prime, so a cell can go far past 1,000,000.
+- A refused drop isn't work on the tank, so it never displaces the tank that can be brought back.
+- Drop is unavailable in a puzzle, and does nothing while the tank turns.
+
 ## Jars and links
 
 - A jar is 17 columns wide with its walls, which rise to row 46 and replace any sieves. One that
@@ -130,6 +146,9 @@ tested:
   tank turns. The link isn't put in the address, so it stays out of the browser's history.
 - A question has up to 200 characters, counted as a reader would, so an emoji or a letter with its
   accents is one. A longer one isn't cut: there's no link until it has been shortened.
+- A typed question is kept when Share is closed, until a tank is opened, started again or brought
+  back. Turning the tank over or draining a puzzle keeps it. It doesn't change the text above the
+  tank, and "As a puzzle" has to be ticked afresh.
 - A link opens paused, as "Shared tank", and a puzzle opens running with its taps shut. So they do
   after "Start again", or when they're chosen from the list. A link made from a puzzle is a puzzle.
 - Everyone who takes the same steps from a link sees the same tank. Time at rest doesn't count.
