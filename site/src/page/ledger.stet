@@ -1,4 +1,4 @@
-// The product of all the cells, which only pouring and scooping can change.
+// The product of all the cells, which only pouring, dropping and scooping can change.
 import ../rules/digits { digits_in_product }
 import ./factors { Product }
 import ./session

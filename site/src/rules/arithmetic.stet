@@ -18,7 +18,7 @@ pub spec fn powers_of(number: Number) -> [Int] { number.powers.map(power => Int(
 pub spec fn value_of(number: Number) -> Int { multiplied_out(powers_of(number)) }
 
 // Adding powers multiplies numbers.
-proof fn powers_add(a: [Int], b: [Int], sum: [Int]) {
+pub proof fn powers_add(a: [Int], b: [Int], sum: [Int]) {
   require a.size == b.size == sum.size, sum.size <= prime_count
   require every k in 0..a.size { a[k] >= 0 and b[k] >= 0 and sum[k] == a[k] + b[k] }
   claim multiplied_out(sum) == multiplied_out(a) * multiplied_out(b)

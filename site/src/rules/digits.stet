@@ -3,7 +3,7 @@ import big
 import ./arithmetic { value_of }
 import ./factoring
 import ./number { Number }
-import ./primes { prime_count, primes }
+import ./primes { Prime, prime_count, primes }
 
 pub const largest_pour = 1_000_000
 
@@ -37,11 +37,17 @@ pub fn is_pourable(number: Number) -> Bool {
 }
 
 // For each prime, its highest power that can be poured.
-const highest_powers: [u8; prime_count] = [
+pub const highest_powers: [u8; prime_count] = [
   19, 12, 8, 7, 5, 5, 4, 4, 4, 4, 4, 3, 3, 3, 3, 3, 3, 3, 3, 3, 3, 3, 3, 3, 3,
 ]
 
-// A trade only swaps powers, so no cell comes to have more of a prime than was poured into one.
+claim every prime: Prime {
+  highest = primes[prime].power(highest_powers[prime])
+  highest <= 1_000_000 < highest * primes[prime]
+}
+
+// A trade only swaps powers, and a drop stops at the highest. So no cell comes to have more of a
+// prime than can be poured into one.
 pub fn could_gather(number: Number) -> Bool {
   for prime in 0..prime_count {
     if number.powers[prime] > highest_powers[prime] { return false }

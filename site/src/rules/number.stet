@@ -84,6 +84,18 @@ pub fn Number.value(self) -> big.Nat {
   product
 }
 
+pub fn Number.times(self, other: Number) -> Number {
+  proved require every prime: Prime { Int(@powers[prime]) + other.powers[prime] <= u8.max_value() }
+  claim every prime: Prime { result.powers[prime] == @powers[prime] + other.powers[prime] }
+  claim value_of(result) == value_of(self) * value_of(other) by {
+    arithmetic.powers_add(powers_of(self), powers_of(other), powers_of(result))
+  }
+
+  var product = self
+  for prime in 0..prime_count { product.powers[prime] += other.powers[prime] }
+  product
+}
+
 // Of the primes that are `open`, the upper number keeps the smaller power and the lower one takes
 // the larger. When all are open, that leaves their greatest common divisor above and their least
 // common multiple below. Returns whether anything moved.

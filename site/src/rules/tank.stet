@@ -1,7 +1,8 @@
 // The tank, which has a number in each cell. Other modules can change it only through these
 // methods, so its rules hold whatever they do.
 import random { Rng }
-import ./arithmetic { count_of, product_of }
+import ./arithmetic { count_of, product_of, value_of }
+import ./digits { could_gather, highest_powers }
 import ./honeycomb {
   Depth, Spot, Way, below, cell_count, column_of, depth_count, depth_of, layer_size, opposite,
   spot_in_layer,
@@ -9,7 +10,7 @@ import ./honeycomb {
 import ./laws { are_sieves_tight, has_spare, is_settled }
 import ./meetings { Meeting, after_meeting, is_by_trades }
 import ./number { Number, one, trade }
-import ./primes { Prime, PrimeSet, all_primes, prime_count }
+import ./primes { Prime, PrimeSet, all_primes, no_primes, prime_count }
 import ./sinking { has_nothing_risen, total_height }
 
 // One time in this many, a cell tries the sides before it tries straight down, so streams fan out.
@@ -24,8 +25,8 @@ pub type Tank {
 } where numbers.size == cell_count and passes.size == cell_count
   // The ledger is exact: `counts` has how many of each prime factor there are in all the cells.
   claim every prime: Prime { @counts[prime] == count_of(prime, @numbers) }
-  // Only pouring and scooping change a count. That goes for any method that's added later, too.
-  claim every method except [pour, scoop, replace] { @counts == old @counts }
+  // Only pouring, dropping and scooping change a count. That goes for any later method, too.
+  claim every method except [pour, drop_into, scoop, replace] { @counts == old @counts }
 
 pub fn Tank.new() -> Tank {
   Tank {
@@ -51,6 +52,51 @@ pub fn Tank.pour(edit self, at: Spot, number: Number) {
   claim @numbers == (old @numbers).with_item_at(at, poured) and @passes == old @passes
 
   if @is_clear(at) { @replace(at, number) }
+}
+
+pub type DropRefusal = wall | sieve | too_many(Prime)
+
+// Multiplies a cell by a number, or else changes nothing and says why it can't.
+pub fn Tank.drop_into(edit self, at: Spot, number: Number) -> DropRefusal? {
+  spec held = old @numbers[at]
+  spec has_room = every prime: Prime {
+    held.powers[prime] + number.powers[prime] <= highest_powers[prime]
+  }
+
+  claim (result is none) == (old @passes[at] == all_primes and has_room)
+  claim if result is none { @has_dropped(old self, at, number) } else { identical(self, old self) }
+
+  // The reason is a true one.
+  claim match result {
+    some(:wall) => @passes[at] == no_primes
+    some(:sieve) => @passes[at] != no_primes and @passes[at] != all_primes
+    some(:too_many(prime)) => held.powers[prime] + number.powers[prime] > highest_powers[prime]
+    none => true
+  }
+
+  // No drop makes a cell that a link would be refused for.
+  claim if (old @numbers).all(could_gather) { @numbers.all(could_gather) }
+
+  if @passes[at] == no_primes { return :wall }
+  if @passes[at] != all_primes { return :sieve }
+  for prime in 0..prime_count {
+    power = Int(@numbers[at].powers[prime]) + number.powers[prime]
+    if power > highest_powers[prime] { return :too_many(prime) }
+  }
+
+  @replace(at, @numbers[at].times(number))
+  none
+}
+
+// One cell has been multiplied by the whole number, the ledger has gained just its factors, and
+// nothing else has changed.
+pub spec fn Tank.has_dropped(self, before: Tank, at: Spot, number: Number) -> Bool {
+  value_of(@numbers[at]) == value_of(before.numbers[at]) * value_of(number)
+    and @numbers == before.numbers.with_item_at(at, @numbers[at])
+    and @passes == before.passes
+    and every prime: Prime {
+      @counts[prime] == before.counts[prime] + number.powers[prime]
+    }
 }
 
 // Takes a cell's number out of the tank.

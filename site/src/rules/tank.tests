@@ -1,5 +1,6 @@
 import ../world/helpers { number, settle, value_at }
 import ./honeycomb { Row, columns, row_of, rows, spot }
+import ./primes { primes }
 
 fn filled_spots(tank: Tank) -> List<Spot> {
   List.filled_by(cell_count, at => Spot(at)).filter(at => tank.numbers[at] != one)
@@ -86,4 +87,40 @@ test "a sieve that's drawn over a number holds what it doesn't pass, until it's 
   tank.set_sieve(spot(50, 10), all_primes)
   settle(edit tank)
   expect value_at(tank, spot(50, 10)) == 1 and tank.counts[..2] == [1, 1]
+}
+
+// ## Drops
+
+test "a drop multiplies one cell, and the ledger gains its factors" {
+  var tank = Tank()
+  tank.pour(8, number(6))
+  expect tank.drop_into(7, number(12)) is none and tank.drop_into(8, number(5)) is none
+  expect filled_spots(tank).map(at => (at, value_at(tank, at))) == [(7, 12), (8, 30)]
+  expect tank.counts[..4] == [3, 2, 1, 0]
+}
+
+test "a drop is refused on a wall, and on a sieve even if that passes the number" {
+  var tank = Tank()
+  tank.pour(7, number(12))
+  tank.set_sieve(7, PrimeSet.of([2]))
+  tank.set_sieve(8, no_primes)
+  before = copy tank
+  expect tank.drop_into(7, number(2)) == :sieve and tank.drop_into(8, number(2)) == :wall
+  expect tank == before
+}
+
+test "a prime can be dropped into a cell until its power would pass 1,000,000" {
+  for prime in 0..prime_count {
+    var tank = Tank()
+    while tank.drop_into(7, number(primes[prime])) is none { expect value_at(tank, 7) <= 1_000_000 }
+    expect value_at(tank, 7) * primes[prime] > 1_000_000
+  }
+}
+
+test "if one of a drop's primes has no room, none of the others go in" {
+  var tank = Tank()
+  tank.pour(7, number(1_000_000))
+  before = copy tank
+  expect tank.drop_into(7, number(2 * 3 * 5 * 5 * 5 * 7)) == :too_many(2) and tank == before
+  expect tank.drop_into(7, number(2 * 3 * 5 * 5 * 7)) is none and value_at(tank, 7) == 1_050_000_000
 }
