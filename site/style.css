@@ -65,7 +65,7 @@ h1 span { font-style: italic; font-weight: 400; color: var(--faint); }
   border-right: 1px solid var(--line);
 }
 
-.tools { display: grid; grid-template-columns: repeat(8, 1fr); gap: 2px; }
+.tools { display: grid; grid-template-columns: repeat(9, 1fr); gap: 2px; }
 
 .tools button {
   flex-direction: column;

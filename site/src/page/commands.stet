@@ -28,6 +28,7 @@ var listener = Listener()
 
 pub const shortcut_list: List<Command<Action>> = [
   Command { id: :pick_up(:pour), label: "Pour", keys: "p" },
+  Command { id: :pick_up(:drop), label: "Drop", keys: "d" },
   Command { id: :pick_up(:tap), label: "Tap", keys: "t" },
   Command { id: :pick_up(:sieve), label: "Sieve", keys: "s" },
   Command { id: :pick_up(:wall), label: "Wall", keys: "w" },
@@ -49,7 +50,7 @@ pub fn run_shortcut(key: KeyEvent) {
 pub fn is_allowed(chosen: Action) -> Bool {
   match chosen {
     // A puzzle has to be solved with its own numbers and jars.
-    :pick_up(:pour | :tap | :jar) => not session.origin.is_puzzle()
+    :pick_up(:pour | :drop | :tap | :jar) => not session.origin.is_puzzle()
     :turn_over => session.world.can_turn_over()
     :share => session.turn is none
     else => true

@@ -53,7 +53,7 @@ pub fn type_number(text: Str) { @typed = text }
 pub fn toggle_prime(prime: Prime) { @passes.toggle(prime) }
 
 pub fn marks() -> Cursor {
-  has_brush = @tool is not :read | :tap | :jar
+  has_brush = @tool is not :read | :drop | :tap | :jar
   Cursor {
     probe: @probe.map(center_of) else nowhere,
     brush: if has_brush { @place else nowhere } else { nowhere },

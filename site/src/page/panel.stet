@@ -13,6 +13,7 @@ import ./session
 
 table icon_of(tool: Tool) -> icons.Drawing {
   :pour  => icons.droplets
+  :drop  => icons.pipette
   :tap   => icons.funnel
   :sieve => icons.hexagon
   :wall  => icons.brick_wall
@@ -37,7 +38,7 @@ pub view Panel() {
       }
     </div>
     <p class="hint">{hand.tool.hint}</p>
-    if hand.tool is :pour | :tap | :jar { <NumberPicker/> }
+    if hand.tool is :pour | :drop | :tap | :jar { <NumberPicker/> }
     if hand.tool == :sieve { <PrimePicker/> }
     if session.origin.is_puzzle() { <PuzzleCard/> }
     <Reading/>

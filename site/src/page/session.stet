@@ -135,13 +135,19 @@ pub fn toggle_taps() { @world.are_taps_open = not @world.are_taps_open }
 
 pub fn press(brush: Brush, place: Vec2) {
   if @turn is not none { return }
-  if brush.tool == :jar { notice.clear() }
-  if brush.press(edit @world, place) is some(refusal) { notice.show(refusal.reason, 6s) }
+  if brush.tool is :jar | :drop { notice.clear() }
+  if brush.press(edit @world, place) is some(refusal) {
+    notice.show(refusal.reason(), 6s)
+
+    // A refused drop changes nothing, not even which tank will be set aside.
+    if brush.tool == :drop { return }
+  }
+
   if brush.tool != :read { @is_worked_on = true }
 }
 
 pub fn stroke(brush: Brush, from: Vec2, to: Vec2) {
   if @turn is not none { return }
   brush.stroke(edit @world, from, to)
-  if brush.tool != :read { @is_worked_on = true }
+  if brush.tool is not :read | :drop { @is_worked_on = true }
 }

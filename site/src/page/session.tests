@@ -57,7 +57,7 @@ test "whatever replaces a tank, and however many scenes follow, it comes back as
 test "a tank is set aside just when a tool has been used on it, other than Read" {
   set_time_limit(5m)
   tab = open_scene("Empty tank")
-  for tool in ["Read", "Pour", "Tap", "Sieve", "Wall", "Jar", "Erase", "Scoop"] {
+  for tool in ["Read", "Pour", "Drop", "Tap", "Sieve", "Wall", "Jar", "Erase", "Scoop"] {
     expect tab.is_disabled("Bring back my last tank")
     tab.click(tool)
     touch(tab, place(20, 10))

@@ -58,19 +58,14 @@ pub type DropRefusal = wall | sieve | too_many(Prime)
 
 // Multiplies a cell by a number, or else changes nothing and says why it can't.
 pub fn Tank.drop_into(edit self, at: Spot, number: Number) -> DropRefusal? {
-  spec held = old @numbers[at]
-  spec has_room = every prime: Prime {
-    held.powers[prime] + number.powers[prime] <= highest_powers[prime]
-  }
-
-  claim (result is none) == (old @passes[at] == all_primes and has_room)
+  claim (result is none) == (old self).can_take_drop(at, number)
   claim if result is none { @has_dropped(old self, at, number) } else { identical(self, old self) }
 
   // The reason is a true one.
   claim match result {
     some(:wall) => @passes[at] == no_primes
     some(:sieve) => @passes[at] != no_primes and @passes[at] != all_primes
-    some(:too_many(prime)) => held.powers[prime] + number.powers[prime] > highest_powers[prime]
+    some(:too_many(prime)) => @numbers[at].powers[prime] + number.powers[prime] > highest_powers[prime]
     none => true
   }
 
@@ -86,6 +81,13 @@ pub fn Tank.drop_into(edit self, at: Spot, number: Number) -> DropRefusal? {
 
   @replace(at, @numbers[at].times(number))
   none
+}
+
+pub spec fn Tank.can_take_drop(self, at: Spot, number: Number) -> Bool {
+  @passes[at] == all_primes
+    and every prime: Prime {
+      @numbers[at].powers[prime] + number.powers[prime] <= highest_powers[prime]
+    }
 }
 
 // One cell has been multiplied by the whole number, the ledger has gained just its factors, and

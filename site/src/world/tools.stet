@@ -1,9 +1,10 @@
 // What a person's strokes do to the world.
 import shading { Vec2, saturate }
+import ../rules/digits { highest_powers }
 import ../rules/honeycomb { Spot, cell_count, column_of, row_of, spot }
 import ../rules/number { Number, one }
-import ../rules/primes { PrimeSet, all_primes, no_primes }
-import ../rules/tank { Tank }
+import ../rules/primes { PrimeSet, all_primes, no_primes, primes }
+import ../rules/tank { DropRefusal, Tank }
 import ./geometry { center_of, spot_at }
 import ./jars { JarRefusal, remove_jar, stand_jar }
 import ./taps { Tap }
@@ -13,6 +14,7 @@ import ./world { World }
 // cell that it crosses, and a sieve has no gaps.
 pub table Tool | label: Str | radius: F32 | hint: Str {
   pour         | "Pour"     | 1.2         | "Hold to pour your number into clear water."
+  drop         | "Drop"     | 0.6         | "Touch one cell to multiply it by your number."
   tap          | "Tap"      | 0.6         | "Click to hang a tap that pours by itself."
   sieve        | "Sieve"    | 0.8         | "Draw a sieve that passes only the primes you choose."
   wall         | "Wall"     | 0.8         | "Draw a wall, which passes nothing."
@@ -34,10 +36,34 @@ const funnel_reach: F32 = 2.3
 // What a person is holding. `number` is none while what they've typed can't be poured.
 pub data Brush { tool: Tool, number: Number?, passes: PrimeSet }
 
-// If it refuses a jar, it returns the reason.
-pub fn Brush.press(self, edit world: World, place: Vec2) -> ignorable JarRefusal? {
+pub type Refusal = jar(JarRefusal) | drop(DropRefusal) | nothing_to_drop | drop_outside
+
+pub fn Refusal.reason(self) -> Text {
+  match self {
+    :jar(refusal) => refusal.reason
+    :nothing_to_drop => "Choose a number to drop first."
+    :drop_outside => "Touch a cell of the tank to drop a number into it."
+    :drop(:wall) => "A number can't be dropped on a wall."
+    :drop(:sieve) => "A number can't be dropped on a sieve."
+    :drop(:too_many(prime)) =>
+      "A cell can't hold more than {highest_powers[prime]} factors of {primes[prime]}."
+  }
+}
+
+// If it refuses a jar or a drop, it returns the reason.
+pub fn Brush.press(self, edit world: World, place: Vec2) -> ignorable Refusal? {
   claim if @tool == :jar {
     world.tank.numbers == old world.tank.numbers and world.taps == old world.taps
+  } else if @tool == :drop {
+    if (spot_at(place), @number) is (some(touched), some(number))
+        and (old world.tank).can_take_drop(touched, number) {
+      result is none
+        and world.tank.has_dropped(old world.tank, touched, number)
+        and world.taps == old world.taps
+        and world.jars == old world.jars
+    } else {
+      result is not none and identical(world, old world)
+    }
   } else {
     @has_marked(old world.tank, world.tank, cells_along(place, place, @tool.radius))
       and world.jars == old world.jars
@@ -47,10 +73,20 @@ pub fn Brush.press(self, edit world: World, place: Vec2) -> ignorable JarRefusal
     world.jars == old world.jars and world.tank.passes == old world.tank.passes
   }
 
-  if @tool == :jar { return @stand_or_remove_jar(edit world, place) }
+  if @tool == :jar {
+    return @stand_or_remove_jar(edit world, place).map(refusal => Refusal.jar(refusal))
+  }
+
+  if @tool == :drop { return @make_drop(edit world, place) }
   if @tool == :tap { @hang_tap(edit world, place) }
   @stroke(edit world, place, place)
   none
+}
+
+fn Brush.make_drop(self, edit world: World, place: Vec2) -> Refusal? {
+  number = @number else return :nothing_to_drop
+  touched = spot_at(place) else return :drop_outside
+  world.tank.drop_into(touched, number).map(refusal => Refusal.drop(refusal))
 }
 
 fn Brush.stand_or_remove_jar(self, edit world: World, place: Vec2) -> JarRefusal? {
@@ -105,7 +141,7 @@ pub fn Brush.stroke(self, edit world: World, from: Vec2, to: Vec2) {
       :wall => world.tank.set_sieve(at, no_primes)
       :erase => world.tank.set_sieve(at, all_primes)
       :scoop => world.tank.scoop(at)
-      :tap | :jar | :read => {}
+      :drop | :tap | :jar | :read => {}
     }
   }
 
@@ -127,7 +163,7 @@ spec fn Brush.has_marked(self, before: Tank, after: Tank, cells: [Spot]) -> Bool
       :sieve => (number, @passes)
       :wall => (number, no_primes)
       :erase => (number, all_primes)
-      :tap | :jar | :read => (number, passes)
+      :drop | :tap | :jar | :read => (number, passes)
     }
   }
 }

@@ -149,12 +149,12 @@ test "taps don't overlap or pile up, and can't hang outside the tank" {
 test "the Jar tool removes a jar only from inside it, and needs a number only to stand one" {
   var world = World()
   (jar, blank) = (brush(:jar), Brush { ..brush(:jar), number: none })
-  expect blank.press(edit world, center_of(spot(56, 3))) == :no_number
-  expect jar.press(edit world, vec2(50, -1)) == :outside
+  expect blank.press(edit world, center_of(spot(56, 3))) == :jar(:no_number)
+  expect jar.press(edit world, vec2(50, -1)) == :jar(:outside)
   for inside in [spot(49, 46), spot(63, 61)] {
     expect jar.press(edit world, center_of(spot(56, 3))) is none
     for outside in [spot(56, 45), spot(48, 50), spot(64, 50)] {
-      expect jar.press(edit world, center_of(outside)) == :overlaps
+      expect jar.press(edit world, center_of(outside)) == :jar(:overlaps)
     }
 
     jar.stroke(edit world, center_of(spot(20, 50)), center_of(inside))
@@ -162,4 +162,27 @@ test "the Jar tool removes a jar only from inside it, and needs a number only to
     expect blank.press(edit world, center_of(inside)) is none
     expect world.jars.is_empty() and world.tank == Tank()
   }
+}
+
+// ## Drops
+
+test "a drop anywhere in a cell goes into that cell alone, and a drag adds nothing" {
+  for at in [spot(0, 0), spot(111, 0), spot(50, 20), spot(51, 20), spot(0, 61), spot(111, 61)] {
+    var world = World(), expected = Tank()
+    for k, offset in [vec2(0, 0), vec2(0, 0.49), vec2(-0.56, 0), vec2(0.27, -0.48)] {
+      expect brush(:drop).press(edit world, center_of(at) + offset) is none
+      brush(:drop).stroke(edit world, center_of(at), vec2(30, 30))
+      expected.scoop(at)
+      expected.pour(at, number(6.pow(k + 1)))
+      expect world.tank == expected
+    }
+  }
+}
+
+test "a drop needs a number and a cell" {
+  var world = World()
+  blank = Brush { ..brush(:drop), number: none }
+  expect blank.press(edit world, center_of(spot(56, 3))) == :nothing_to_drop
+  expect brush(:drop).press(edit world, vec2(50, -1)) == :drop_outside
+  expect world.tank == Tank()
 }

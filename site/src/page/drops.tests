@@ -1,0 +1,159 @@
+// The Drop tool, as a person uses it.
+import test_tabs { BrowserTab, becomes_true, css, wait }
+import ./address { open_link, reading_at }
+import ./screen { drag, ledger, place, point_at, touch }
+
+with test_tabs
+
+fn open_empty_tank() -> BrowserTab {
+  tab = open_link("/")
+  tab.type("Scene", "Empty tank")
+  tab.click("Pause")
+  tab
+}
+
+fn use_tool(tab: BrowserTab, tool: Str, typed: Str, column: Int, row: Int) {
+  tab.click(tool)
+  tab.type("Number to pour", typed)
+  touch(tab, place(column, row))
+}
+
+fn card(tab: BrowserTab) -> List<Text> { tab.texts(css(".reading strong, .outlook")) }
+
+test "12 is dropped over 18 and trades to 6 over 36, and then the 6 is given one more 5" {
+  set_time_limit(5m)
+  tab = open_empty_tank()
+  tab.click("Wall")
+  for column in [49, 51] { drag(tab, place(column, 55), place(column, 61)) }
+  use_tool(tab, "Drop", "18", 50, 61)
+  use_tool(tab, "Drop", "12", 50, 60)
+
+  // These two account for the whole ledger, so no other cell holds a factor.
+  expect card(tab) == ["12", "12 over 18 trades to 6 over 36."]
+  expect reading_at(tab, 50, 61) == "18" and ledger(tab) == ["23", "33"]
+  tab.click("One step")
+  expect [60, 61].map(row => reading_at(tab, 50, row)) == ["6", "36"]
+  expect ledger(tab) == ["23", "33"]
+
+  tab.click("5")
+  touch(tab, place(50, 60))
+  expect card(tab) == ["30", "30 over 36 trades to 6 over 180."]
+  expect ledger(tab) == ["23", "33", "5"]
+  tab.click("One step")
+  expect [60, 61].map(row => reading_at(tab, 50, row)) == ["6", "180"]
+}
+
+test "a drop multiplies the middle of a pour, where another pour changes nothing" {
+  set_time_limit(5m)
+  tab = open_empty_tank()
+  use_tool(tab, "Pour", "12", 50, 20)
+  use_tool(tab, "Drop", "12", 50, 20)
+  expect reading_at(tab, 50, 20) == "144" and ledger(tab) == ["216", "38"]
+  for (column, row) in [(50, 19), (50, 21), (49, 19), (49, 20), (51, 19), (51, 20)] {
+    expect reading_at(tab, column, row) == "12"
+  }
+
+  for (tool, typed) in [("Drop", "35"), ("Pour", "2")] {
+    use_tool(tab, tool, typed, 50, 20)
+    expect reading_at(tab, 50, 20) == "5,040" and ledger(tab) == ["216", "38", "5", "7"]
+  }
+}
+
+test "a press that's held or dragged makes one drop, which can be brought back" {
+  set_time_limit(5m)
+  tab = open_empty_tank()
+  tab.press("d")
+  tab.click("7")
+  point_at(tab, place(10, 10))
+  tab.pointer_down()
+  wait(2s)
+  point_at(tab, place(30, 10))
+  tab.pointer_up()
+  expect tab.texts(css(".reading strong")) == ["1"] and ledger(tab) == ["7"]
+
+  for _ in 0..4 { tab.press("shift+left") }
+  expect tab.texts(css(".reading strong")) == ["7"]
+  tab.key_down("space")
+  for _ in 0..10 {
+    wait(200ms)
+    tab.key_repeat("space")
+  }
+
+  tab.key_up("space")
+  expect tab.texts(css(".reading strong")) == ["49"] and ledger(tab) == ["72"]
+
+  tab.type("Scene", "Springs")
+  tab.click("Bring back my last tank")
+  expect reading_at(tab, 10, 10) == "49" and ledger(tab) == ["72"]
+}
+
+test "a drop on a sieve or a wall, or with no number, is refused with the reason" {
+  set_time_limit(5m)
+  tab = open_empty_tank()
+  use_tool(tab, "Pour", "12", 50, 20)
+  for (tool, column) in [("Sieve", 50), ("Wall", 60)] {
+    tab.click(tool)
+    touch(tab, place(column, 20))
+  }
+
+  for (typed, column, reason) in [
+    ("2", 50, "A number can't be dropped on a sieve."),
+    ("2", 60, "A number can't be dropped on a wall."),
+    ("101", 70, "Choose a number to drop first."),
+  ] {
+    use_tool(tab, "Drop", typed, column, 20)
+    expect tab.is_visible(reason) and ledger(tab) == ["214", "37"]
+  }
+
+  use_tool(tab, "Drop", "2", 70, 20)
+  expect ledger(tab) == ["215", "37"] and becomes_true(1s, () => tab.count(css(".toast")) == 0)
+}
+
+test "a drop that would give a cell too many of a prime is refused whole" {
+  set_time_limit(5m)
+  tab = open_empty_tank()
+  for _ in 0..2 { use_tool(tab, "Drop", "1,000,000", 50, 20) }
+  expect tab.is_visible("A cell can't hold more than 8 factors of 5.")
+  expect reading_at(tab, 50, 20) == "1,000,000" and ledger(tab) == ["26", "56"]
+}
+
+test "a refused drop, even one that's dragged, doesn't displace the tank that was set aside" {
+  set_time_limit(5m)
+  tab = open_empty_tank()
+  use_tool(tab, "Drop", "7", 10, 10)
+  tab.click("Start again")
+  tab.type("Number to pour", "101")
+  drag(tab, place(10, 10), place(30, 10))
+  tab.type("Scene", "Springs")
+  tab.click("Bring back my last tank")
+  expect ledger(tab) == ["7"]
+}
+
+test "a drop ends the tour, and none is made while the tank turns" {
+  set_time_limit(5m)
+  tab = open_empty_tank()
+  tab.click("Drop")
+  tab.click("97")
+  tab.click("Turn over")
+  wait(800ms)
+  point_at(tab, place(56, 2))
+  tab.pointer_down()
+  wait(2s)
+  tab.pointer_up()
+  expect tab.attribute(css(".tank"), "aria-busy") == "false" and ledger(tab) == []
+
+  tab.click("Tour the scenes")
+  touch(tab, place(56, 2))
+  expect tab.attribute("Tour the scenes", "aria-pressed") == "false" and ledger(tab).has("97")
+}
+
+test "a puzzle takes Drop out of the hand, and D doesn't pick it up" {
+  tab = open_empty_tank()
+  tab.click("Drop")
+  tab.type("Scene", "A jar of 3s")
+  for control in ["Scene", css("canvas")] {
+    tab.press_in(control, "d")
+    expect tab.attribute("Sieve", "aria-pressed") == "true" and tab.is_disabled("Drop")
+    expect tab.value("Scene") == "threes"
+  }
+}
