@@ -65,7 +65,8 @@ h1 span { font-style: italic; font-weight: 400; color: var(--faint); }
   border-right: 1px solid var(--line);
 }
 
-.tools { display: grid; grid-template-columns: repeat(9, 1fr); gap: 2px; }
+/* Equal columns would be too narrow for the longer names. */
+.tools { display: grid; grid-template-columns: repeat(9, auto); gap: 2px; }
 
 .tools button {
   flex-direction: column;

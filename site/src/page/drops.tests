@@ -1,7 +1,7 @@
 // The Drop tool, as a person uses it.
 import test_tabs { BrowserTab, becomes_true, css, wait }
 import ./address { open_link, reading_at }
-import ./screen { drag, ledger, place, point_at, touch }
+import ./screen { drag, ledger, pixel_of, place, point_at, touch }
 
 with test_tabs
 
@@ -155,5 +155,39 @@ test "a puzzle takes Drop out of the hand, and D doesn't pick it up" {
     tab.press_in(control, "d")
     expect tab.attribute("Sieve", "aria-pressed") == "true" and tab.is_disabled("Drop")
     expect tab.value("Scene") == "threes"
+  }
+}
+
+test "on a phone, each touch of a finger makes one drop, and the card shows it" {
+  set_time_limit(5m)
+  tab = open_empty_tank()
+  tab.resize(360, 740)
+  tab.tap("Drop")
+  tab.tap("6")
+  (x, y) = pixel_of(tab, place(50, 20))
+  for held in ["6", "36"] {
+    tab.finger_down(css("canvas"), x, y)
+    wait(500ms)
+    tab.finger_up()
+    expect tab.texts(css(".reading strong")) == [held]
+  }
+
+  // A second finger adds nothing while the first is down.
+  tab.finger_down(css("canvas"), x, y)
+  tab.finger_down(css("canvas"), x + 60, y, finger: 2)
+  tab.finger_move(css("canvas"), x - 60, y)
+  expect ledger(tab) == ["23", "33"]
+}
+
+test "in any window, each of the nine tools' names is whole, and stands clear of the next" {
+  set_time_limit(5m)
+  tab = open_empty_tank()
+  for (width, height) in [(320, 700), (390, 800), (780, 500), (1280, 720)] {
+    tab.resize(width, height)
+    names = tab.bounding_boxes(css(".tools span"))
+    expect names.size == 9 and not tab.overflows_horizontally(css(".tools"))
+    for k, button in tab.bounding_boxes(css(".tools button")) {
+      expect button.width >= max(names[k].width + 4, 24.0)
+    }
   }
 }

@@ -33,7 +33,7 @@ pub view Panel() {
           on.click={commands.run(:pick_up(tool))}
         >
           <Icon name={icon_of(tool)}/>
-          {tool.label}
+          <span>{tool.label}</span>
         </button>
       }
     </div>
