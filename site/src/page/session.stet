@@ -45,6 +45,11 @@ pub var turn: F64? = none
 // Time stands still while the tank is being shared too, so that its link holds what's on the page.
 pub var is_sharing = false
 
+// The question in Share outlasts the dialog, but not the tank that it was typed for.
+var typed_question: Text? = none
+
+pub live question_to_share = @typed_question else @origin.question()
+
 task keep_time {
   run while not @is_paused and @turn is none and not @is_sharing
 
@@ -83,6 +88,7 @@ fn replace_tank(origin: Origin, take world: World) {
   }
 
   (@origin, @world, @turn, @is_worked_on) = (origin, world, none, false)
+  @typed_question = none
   @upsets += 1
   if origin is :shared(lesson) {
     @shared = lesson
@@ -121,6 +127,8 @@ pub action turn_over() {
 pub fn share() { @is_sharing = true }
 
 pub fn stop_sharing() { @is_sharing = false }
+
+pub fn type_question(text: Str) { @typed_question = text }
 
 pub fn set_speed(speed: Speed) { @speed = speed }
 

@@ -9,12 +9,12 @@ import ./session
 data Copying { link: Text, has_worked: Bool }
 
 pub view Share() {
-  var question = session.origin.question()
   var is_puzzle = session.origin.is_puzzle()
   var origin = window.origin
   var field: HTMLInputElement? = none
   var last_copy: Copying? = none
 
+  live question = session.question_to_share
   live room = longest_question - length_of(@question)
   live page = "{@origin}{router.url.cut('#').0.cut('?').0}"
   live link = if @room >= 0 {
@@ -40,7 +40,8 @@ pub view Share() {
         aria-invalid={@room < 0}
         autocomplete="off"
         dir="auto"
-        value={edit @question}
+        value={@question}
+        on.input={session.type_question(value)}
       ></textarea>
       <small id="room" class.danger={@room < 0}>
         {@room.abs().with_noun("character", "characters")}

@@ -44,6 +44,69 @@ test "a tank is shared with a question, and its link opens in a new page" {
   expect_twelves(open_link(address))
 }
 
+fn type_and_close(tab: BrowserTab, typed: Str) {
+  tab.click("Share")
+  tab.type("Question", typed)
+  tab.click("Close")
+}
+
+fn question_offered(tab: BrowserTab) -> Text {
+  tab.click("Share")
+  offered = tab.value("Question")
+  tab.press("escape")
+  offered
+}
+
+test "a typed question is still there after a jar is stood, and goes when a scene is chosen" {
+  set_time_limit(5m)
+  typed = "Can you fill the jar with 5s?"
+  tab = open_scene("Empty tank")
+  tab.click("Pause")
+  type_and_close(tab, typed)
+  expect tab.texts(css(".about")) == ["Pour some numbers, and draw some sieves."]
+
+  tab.click("Jar")
+  tab.click("5")
+  touch(tab, place(56, 20))
+  tab.click("Share")
+  expect tab.value("Question") == typed and tab.is_enabled("As a puzzle")
+  other = open_link(address_in(tab))
+  expect other.texts(css(".about")) == [typed]
+  other.close()
+
+  tab.click("Close")
+  tab.type("Scene", "Springs")
+  expect question_offered(tab) == scenes.about(:springs)
+}
+
+test "a typed question goes when a tank is started again, brought back, toured or opened" {
+  set_time_limit(5m)
+  tab = open_scene("Empty tank")
+  tab.press_in(css("canvas"), "space")
+  for way in ["Start again", "Bring back my last tank", "Tour the scenes", "a link"] {
+    type_and_close(tab, "Why?")
+    expect question_offered(tab) == "Why?"
+    if way == "a link" { tab.visit(twelves_link()) } else { tab.click(way) }
+    expect [question_offered(tab)] == tab.texts(css(".about"))
+  }
+}
+
+test "a question, even a blank or too long one, outlasts a turn, a damaged link and a drain" {
+  set_time_limit(5m)
+  typed = each("", "W".repeat(201))
+  tab = open_scene("Empty tank")
+  type_and_close(tab, typed)
+  tab.click("Turn over")
+  wait(2s)
+  tab.visit("/#tank-cut")
+  expect question_offered(tab) == typed
+
+  tab.type("Scene", "A jar of 3s")
+  type_and_close(tab, typed)
+  tab.click("Drain, and keep my drawing")
+  expect question_offered(tab) == typed
+}
+
 test "sharing ends the tour, and holds the tank as it stands until the dialog is closed" {
   set_time_limit(5m)
   tab = open_link("/?from=mail")
