@@ -1,6 +1,6 @@
 import ../rules/digits { written }
 import ../rules/honeycomb { neighbors, spot }
-import ../rules/primes { no_primes, prime_count }
+import ../rules/primes { no_primes, prime_count, primes }
 import ./building { factored }
 import ./geometry { center_of }
 import ./helpers { run_until_still }
@@ -87,6 +87,21 @@ test "a full tank with no two neighbors equal opens with every cell and the ledg
 
   // Firefox takes addresses of up to a megabyte, and Chromium two.
   expect fragment_of(shared).size < 400_000
+}
+
+test "a cell that has been dropped into until it takes no more is shared, even after it trades" {
+  set_time_limit(120s)
+  var world = World()
+  for prime in primes {
+    brush = Brush { tool: :drop, number: factored(prime), passes: no_primes }
+    for _ in 0..300 { brush.press(edit world, center_of(spot(50, 20))) }
+  }
+
+  expect world.tank.counts[..4] == [19, 12, 8, 7] and world.tank.counts[24] == 3
+  for _ in 0..3 {
+    expect opened(fragment_for(world)).tank == world.tank
+    world.step()
+  }
 }
 
 // ## Links that are refused
