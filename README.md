@@ -43,7 +43,7 @@ These are proved, for every state that the tank can be in, and however the dice 
   that level than there was.
 - **The count of every prime factor is exact.** The tank's ledger always matches its cells. Settling
   changes no count, and leaves the product of all the cells as it was. Turning the tank over changes
-  no count either: only pouring and scooping do.
+  no count either: only pouring, dropping and scooping do.
 - **The tank gains just what its taps lose,** and gains nothing while they're shut. After a step's
   trades, each clear cell that has an open tap with something left gets that tap's next number, and
   no other cell changes. A tap's supply is a batch of each of its numbers in turn, and no step loses
@@ -60,9 +60,14 @@ These are proved, for every state that the tank can be in, and however the dice 
   write. Its factors then multiply out to it, and no two lists of factors give the same number.
 - **A number is written with the right digits,** however long it is. The lens works out the right
   value too, or gives up just when that has over six digits.
-- **Each tool but Jar does its own job on the cells that a stroke covers, and changes no others.**
-  So a sieve gets just the chosen primes, and no stroke but Pour's or Scoop's changes a number. Only
-  Erase rubs out taps.
+- **Each tool but Jar and Drop does its own job on the cells that a stroke covers, and changes no
+  others.** So a sieve gets just the chosen primes, and no stroke but Pour's or Scoop's changes a
+  number. Only Erase rubs out taps.
+- **A drop multiplies one cell by the whole number, and the ledger gains just those factors.** No
+  other cell changes, nor any sieve, tap or jar. Dragging the tool changes none of them.
+- **A drop is made whole or not at all.** It's made just when there's a number and a cell, the cell
+  is no sieve or wall, and no prime's power in it would pass 1,000,000. A refusal changes nothing.
+  So no drop makes a cell that a link would be refused for.
 - **Standing or removing a jar changes no number,** and no cell but those of its walls. A jar stands
   at a column just when it fits in the tank and shares no column with another. A refusal changes
   nothing, and no other tool adds or removes a jar.
@@ -84,6 +89,8 @@ tested:
 - The order of a step's trades, which is compared with a plain model in ordinary numbers.
 - Which cells and taps a stroke covers. It leaves no gap in its sieve or wall, at any angle, upright
   too, and Erase takes a tap from anywhere on its funnel.
+- Which cell a drop lands in, that a press makes just one, and the words of a refusal. Drop ends the
+  tour, can be brought back, and does nothing in a puzzle or while the tank turns.
 - Where a new tap hangs, what it pours, and which taps it replaces.
 - The page hands the typed text to those functions, and shows the number of the cell that's touched.
 - The keys do what the mouse does, and a tank that was replaced comes back as it was.
@@ -95,7 +102,8 @@ tested:
 - Whatever the scenes and the tools make is within a link's limits, so any tank can be shared. A link
   that passes one of the other limits below is refused.
 - The page shares the tank that it shows, and opens, restarts and brings back the link's own tank.
-  Two that are opened from one link go the same way.
+  Two that are opened from one link go the same way. Share keeps a typed question as it says below.
+- Every tool's name fits its button, in windows from 320 pixels wide.
 - A built-in puzzle's link is under 2,000 characters. The fullest tank's is about 345,000, and opens
   in Chromium. No other browser has been tried.
 - A prime's powers have its hue and differ from each other, and where the card breaks a number.
