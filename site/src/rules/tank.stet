@@ -65,7 +65,8 @@ pub fn Tank.drop_into(edit self, at: Spot, number: Number) -> DropRefusal? {
   claim match result {
     some(:wall) => @passes[at] == no_primes
     some(:sieve) => @passes[at] != no_primes and @passes[at] != all_primes
-    some(:too_many(prime)) => @numbers[at].powers[prime] + number.powers[prime] > highest_powers[prime]
+    some(:too_many(prime)) =>
+      @numbers[at].powers[prime] + number.powers[prime] > highest_powers[prime]
     none => true
   }
 
@@ -84,10 +85,9 @@ pub fn Tank.drop_into(edit self, at: Spot, number: Number) -> DropRefusal? {
 }
 
 pub spec fn Tank.can_take_drop(self, at: Spot, number: Number) -> Bool {
-  @passes[at] == all_primes
-    and every prime: Prime {
-      @numbers[at].powers[prime] + number.powers[prime] <= highest_powers[prime]
-    }
+  @passes[at] == all_primes and every prime: Prime {
+    @numbers[at].powers[prime] + number.powers[prime] <= highest_powers[prime]
+  }
 }
 
 // One cell has been multiplied by the whole number, the ledger has gained just its factors, and
