@@ -32,7 +32,7 @@ would take a cell past the highest power of a prime that can be poured, such as 
 
 ## The rules that it keeps
 
-These are proved, for every state that the tank can be in, and however the dice fall:
+These are proved, for every state that the tank can be in, and whatever order its cells meet in:
 
 - **A trade gives the gcd and the lcm.** That's in ordinary arithmetic, for numbers of any size.
   Where a sieve is in the way, the primes that it passes trade as usual, and the rest stay put.
@@ -41,13 +41,12 @@ These are proved, for every state that the tank can be in, and however the dice 
   neighbor.
 - **Factors only go down.** At every level of the tank, no trading leaves more of a prime above
   that level than there was.
-- **The count of every prime factor is exact.** The tank's ledger always matches its cells. Settling
-  changes no count, and leaves the product of all the cells as it was. Turning the tank over changes
-  no count either: only pouring, dropping and scooping do.
+- **The count of every prime factor is exact.** The ledger, which is the count of each prime that's
+  shown under the tank, always matches the cells. Only pouring, dropping and scooping change a
+  count. Turning the tank over doesn't, and settling leaves the product of all the cells as it was.
 - **The tank gains just what its taps lose,** and gains nothing while they're shut. After a step's
   trades, each clear cell that has an open tap with something left gets that tap's next number, and
-  no other cell changes. A tap's supply is a batch of each of its numbers in turn, and no step loses
-  a factor of it.
+  no other cell changes. A tap starts with a batch of each of its numbers in turn.
 - **A sieve passes only its chosen primes.** If sieves shut a region to some prime, then whatever
   its shape, no trading changes how many of that prime are inside.
 - **The tank stops just when it has settled:** when no cell has more of a prime than a lower
@@ -60,30 +59,34 @@ These are proved, for every state that the tank can be in, and however the dice 
   write. Its factors then multiply out to it, and no two lists of factors give the same number.
 - **A number is written with the right digits,** however long it is. The lens works out the right
   value too, or gives up just when that has over six digits.
-- **Each tool but Jar and Drop does its own job on the cells that a stroke covers, and changes no
-  others.** So a sieve gets just the chosen primes, and no stroke but Pour's or Scoop's changes a
-  number. Only Erase rubs out taps.
+- **Pour, Scoop, Sieve, Wall and Erase do their jobs on the cells that a stroke covers, and change
+  no others.** A sieve gets just the chosen primes, and of these five only Pour and Scoop change a
+  number. Using Tap or Read changes no cell.
+- **Only Erase rubs out taps,** though a new tap may replace one. That's proved of dragging a tool,
+  but not of the press that starts the drag, except with Drop and Jar.
 - **A drop multiplies one cell by the whole number, and the ledger gains just those factors.** No
   other cell changes, nor any sieve, tap or jar. Dragging the tool changes none of them.
-- **A drop is made whole or not at all.** It's made just when there's a number and a cell, the cell
-  is no sieve or wall, and no prime's power in it would pass 1,000,000. A refusal changes nothing.
-  So no drop makes a cell that a link would be refused for.
+- **A drop is made whole or not at all.** It's made just when a number is chosen, the touch is on a
+  cell that's no sieve or wall, and the cell wouldn't get too many of any prime. The most is the
+  highest power that can be poured, such as 2^19 or 5^8. A refusal changes nothing.
 - **Standing or removing a jar changes no number,** and no cell but those of its walls. A jar stands
   at a column just when it fits in the tank and shares no column with another. A refusal changes
   nothing, and no other tool adds or removes a jar.
-- **A link opens as exactly the tank that was shared,** if that's within the page's limits: every
-  cell's number, the sieves, the taps with just what they have left, the jars and the question. It
-  starts unsolved, with its taps as they were, or shut if it's a puzzle.
-- **A link whose tank is cut short is refused,** and so is one with a character of its tank changed
-  to any other ASCII one.
+- **A link opens as exactly the tank that was shared:** every cell's number, the sieves, the taps
+  with just what they have left, the jars and the question. It starts unsolved, with its taps as
+  they were, or shut if it's a puzzle. That's proved of a tank that passes the page's check of the
+  limits under "Jars and links". That every tank you can make passes, drops and all, is only tested.
+- **A link that's cut short after its `#` is refused,** and so is one with a single character there
+  changed to any other ASCII one. If nothing is left after the `#`, the page opens with no warning,
+  as it does without a link.
 - **Whatever follows the address's `#` is either refused, or gives a tank whose ledger matches its
   cells,** and of which all the rules above hold. It has at most 12 taps, its jars are apart, and if
   it's a puzzle it has a jar. Reading it always ends, and can't panic unless the stack runs out.
 
-The proofs are about the functions in rules and world, and the lens's value. They stop at the page's
-handlers and views, and at anything that's worked out in floats. Apart from those of settling and
-of reading a link, they speak of calls that return, and don't rule out a panic. These are only
-tested:
+The proofs cover the tank, its tools and its links. They don't cover how the page takes in touches
+and keys, what it draws, or anything that's worked out in floating point. Apart from those of
+settling and of reading a link, they don't rule out a panic, which is an error that stops an action.
+These are only tested:
 
 - The tank's list has exactly the primes below 100.
 - The order of a step's trades, which is compared with a plain model in ordinary numbers.
@@ -92,15 +95,16 @@ tested:
 - Which cell a drop lands in, that a press makes just one, and the words of a refusal. Drop ends the
   tour, can be brought back, and does nothing in a puzzle or while the tank turns.
 - Where a new tap hangs, what it pours, and which taps it replaces.
-- The page hands the typed text to those functions, and shows the number of the cell that's touched.
+- The page uses the number that's in its field, and shows the number of the cell that's touched.
 - The keys do what the mouse does, and a tank that was replaced comes back as it was.
 - Where a number's commas go, and how many digits the ledger says that the product has.
 - The reading card words a cell's next trade correctly, or else the reason that it has none.
 - Each scene comes to rest within 10,000 steps, and the sorting scenes sort. Each puzzle can be
   solved but doesn't solve itself, and is solved once every jar has 150 cells of its own number.
-- Which jar a touch removes, or at which column it stands one, and that a tank with one isn't turned.
-- Whatever the scenes and the tools make is within a link's limits, so any tank can be shared. A link
-  that passes one of the other limits below is refused.
+- Which jar a touch removes, where it stands one and for what number, and that a tank with a jar
+  isn't turned.
+- Any tank that the scenes and the tools make can be shared, and a link that breaks one of the limits
+  under "Jars and links" is refused.
 - The page shares the tank that it shows, and opens, restarts and brings back the link's own tank.
   Two that are opened from one link go the same way. Share keeps a typed question as it says below.
 - Every tool's name fits its button, in windows from 320 pixels wide.
