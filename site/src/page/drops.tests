@@ -5,14 +5,14 @@ import ./screen { drag, ledger, pixel_of, place, point_at, touch }
 
 with test_tabs
 
-fn open_empty_tank() -> BrowserTab {
+pub fn open_empty_tank() -> BrowserTab {
   tab = open_link("/")
   tab.type("Scene", "Empty tank")
   tab.click("Pause")
   tab
 }
 
-fn use_tool(tab: BrowserTab, tool: Str, typed: Str, column: Int, row: Int) {
+pub fn use_tool(tab: BrowserTab, tool: Str, typed: Str, column: Int, row: Int) {
   tab.click(tool)
   tab.type("Number to pour", typed)
   touch(tab, place(column, row))

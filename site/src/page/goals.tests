@@ -3,7 +3,7 @@ import ./screen { ledger, open_page, place, point_at, touch }
 
 with test_tabs
 
-fn is_wall(tab: BrowserTab, column: Int, row: Int) -> Bool {
+pub fn is_wall(tab: BrowserTab, column: Int, row: Int) -> Bool {
   point_at(tab, place(column, row))
   tab.texts(css(".reading .mesh")) == ["It's a wall."]
 }

@@ -18,7 +18,7 @@ fn address_in(tab: BrowserTab) -> Text {
   tab.value("Link").strip_prefix(site) else panic("the link isn't to this page")
 }
 
-fn lesson_shown(tab: BrowserTab) -> Lesson {
+pub fn lesson_shown(tab: BrowserTab) -> Lesson {
   lesson_in(address_in(tab).strip_prefix("/#") else "") else panic("the link is damaged")
 }
 

@@ -1,0 +1,83 @@
+// Which tank is set aside, and how it comes back.
+import test_tabs { BrowserTab, becomes_true, css, wait }
+import ../world/lesson { Lesson }
+import ../world/link { fragment_of }
+import ../world/world { World }
+import ./address { open_link, reading_at }
+import ./drops { open_empty_tank, use_tool }
+import ./goals { is_wall }
+import ./screen { drag, ledger, place, touch }
+import ./share { lesson_shown }
+
+with test_tabs
+
+const bring_back = "Bring back my last tank"
+
+fn link_to(world: World, is_puzzle: Bool = false) -> Text {
+  "/#{fragment_of(Lesson.of(world, "", is_puzzle))}"
+}
+
+// Its cells, ledger, sieves, taps and jars, as Share gives them.
+fn contents(tab: BrowserTab) -> Lesson {
+  tab.click("Share")
+  lesson = lesson_shown(tab)
+  tab.press("escape")
+  lesson
+}
+
+fn dab_wall(tab: BrowserTab, column: Int, row: Int) {
+  tab.click("Wall")
+  touch(tab, place(column, row))
+}
+
+test "12 over 18 comes back paused, and has yet to trade" {
+  set_time_limit(5m)
+  tab = if each(false, true) { open_link(link_to(World())) } else { open_empty_tank() }
+  tab.click("Wall")
+  for column in [49, 51] { drag(tab, place(column, 55), place(column, 61)) }
+  use_tool(tab, "Drop", "18", 50, 61)
+  use_tool(tab, "Drop", "12", 50, 60)
+  if each(false, true) {
+    tab.click("Tour the scenes")
+  } else {
+    tab.type("Scene", "Springs")
+    tab.click("Play")
+  }
+
+  tab.click(bring_back)
+  wait(500ms)
+  expect tab.is_visible("Play") and [60, 61].map(row => reading_at(tab, 50, row)) == ["12", "18"]
+  tab.click("One step")
+  expect [60, 61].map(row => reading_at(tab, 50, row)) == ["6", "36"]
+}
+
+test "a paused Hourglass comes back from the tour unsettled, and the right way up" {
+  set_time_limit(5m)
+  tab = open_empty_tank()
+  tab.type("Scene", "Hourglass")
+  dab_wall(tab, 10, 30)
+  before = contents(tab)
+  tab.click("Fast")
+  tab.click("Tour the scenes")
+
+  // The tour still shows the tank that it began with, drawing and all.
+  expect becomes_true(30s, () => tab.attribute(css(".tank"), "aria-busy") == "true")
+  wait(2s)
+  expect tab.value("Scene") == "hourglass" and is_wall(tab, 101, 31)
+  expect becomes_true(30s, () => tab.value("Scene") == "mountains")
+
+  tab.click(bring_back)
+  expect is_wall(tab, 10, 30) and not is_wall(tab, 101, 31)
+  expect tab.is_visible("Play") and contents(tab) == before
+}
+
+test "a tank that was left running comes back running" {
+  set_time_limit(5m)
+  tab = open_empty_tank()
+  tab.click("Play")
+  dab_wall(tab, 10, 30)
+  tab.type("Scene", "Springs")
+  tab.click("Pause")
+  tab.click(bring_back)
+  expect is_wall(tab, 10, 30) and tab.is_visible("Pause")
+}
