@@ -24,7 +24,7 @@ pub fn twelves_link() -> Text {
 }
 
 // Its taps were open when it was shared.
-fn puzzle_link() -> Text {
+pub fn puzzle_link() -> Text {
   var world = World()
   press(edit world, :tap, 10, 56, 6)
   press(edit world, :jar, 5, 56, 6)

@@ -3,7 +3,7 @@ import test_tabs { BrowserTab, becomes_true, css, wait }
 import ../world/lesson { Lesson }
 import ../world/link { fragment_of }
 import ../world/world { World }
-import ./address { open_link, reading_at }
+import ./address { open_link, puzzle_link, reading_at, twelves_link }
 import ./drops { open_empty_tank, use_tool }
 import ./goals { is_wall }
 import ./screen { drag, ledger, place, touch }
@@ -80,4 +80,62 @@ test "a tank that was left running comes back running" {
   tab.click("Pause")
   tab.click(bring_back)
   expect is_wall(tab, 10, 30) and tab.is_visible("Pause")
+}
+
+// ## Every kind of tank, and every way of leaving it
+
+type Departure = start_again | list | link | puzzle_link | tour | restarted_tour | swap
+
+fn open_tank(tab: BrowserTab, name: Str) {
+  match name {
+    "a link" => tab.visit(twelves_link())
+    "a puzzle's link" => tab.visit(puzzle_link())
+    else => tab.type("Scene", name)
+  }
+}
+
+fn set_paused(tab: BrowserTab, is_paused: Bool) {
+  if tab.is_visible("Play") != is_paused { tab.press_in(css("canvas"), "k") }
+}
+
+fn draw_by_keys(tab: BrowserTab) {
+  for key in ["w", "enter"] { tab.press_in(css("canvas"), key) }
+}
+
+fn all_that_shows(tab: BrowserTab) -> (Text, Bool, Lesson) {
+  (tab.value("Scene"), tab.is_visible("Play"), contents(tab))
+}
+
+test "any tank comes back as it was left, whatever replaced it and whatever the clock did since" {
+  set_time_limit(5m)
+  tab = open_link("/")
+  name = each("Shelves", "Empty tank", "Two jars", "a link", "a puzzle's link")
+  is_paused = each(true, false)
+  for departure in Departure.all {
+    // A swap needs another tank to have been set aside.
+    open_tank(tab, "Empty tank")
+    draw_by_keys(tab)
+
+    open_tank(tab, name)
+    draw_by_keys(tab)
+    set_paused(tab, is_paused)
+    left = all_that_shows(tab)
+    match departure {
+      :start_again => tab.click("Start again")
+      :list => open_tank(tab, "Hourglass")
+      :link => open_tank(tab, "a link")
+      :puzzle_link => open_tank(tab, "a puzzle's link")
+      :tour => tab.click("Tour the scenes")
+      :restarted_tour => for _ in 0..3 {
+        tab.click("Tour the scenes")
+        wait(200ms)
+      }
+      :swap => tab.click(bring_back)
+    }
+
+    wait(300ms)
+    set_paused(tab, not is_paused)
+    tab.click(bring_back)
+    expect all_that_shows(tab) == left
+  }
 }

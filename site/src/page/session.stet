@@ -31,7 +31,7 @@ pub var is_paused = false
 pub var shared: Lesson? = none
 
 // A tank that a person has used a tool on is set aside when another takes its place.
-var is_worked_on = false
+pub var is_worked_on = false
 var set_aside: Work? = none
 
 pub live can_bring_back = @set_aside is not none

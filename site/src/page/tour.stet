@@ -8,6 +8,9 @@ const time_to_look = 4s
 
 pub var is_on = true
 
+// The tour runs tanks and turns them over, so it never has the only copy of a person's work.
+tested claim not (@is_on and session.is_worked_on)
+
 task lead {
   run while @is_on
 
