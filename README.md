@@ -96,7 +96,8 @@ These are only tested:
   tour, can be brought back, and does nothing in a puzzle or while the tank turns.
 - Where a new tap hangs, what it pours, and which taps it replaces.
 - The page uses the number that's in its field, and shows the number of the cell that's touched.
-- The keys do what the mouse does, and a tank that was replaced comes back as it was.
+- The keys do what the mouse does.
+- A tank that's brought back is as it was left, cell for cell, and paused or running as it was.
 - Where a number's commas go, and how many digits the ledger says that the product has.
 - The reading card words a cell's next trade correctly, or else the reason that it has none.
 - Each scene comes to rest within 10,000 steps, and the sorting scenes sort. Each puzzle can be
@@ -137,6 +138,14 @@ These are only tested:
 - A power of a prime has that prime's hue, and is told from its other powers by being darker or paler.
 - A long number on the reading card breaks only after a comma.
 
+## Bringing a tank back
+
+- A tank that's brought back is just as it was left, and paused or running as it was, whatever
+  replaced it.
+- Starting the tour counts as leaving a tank, so what comes back is the tank as it stood before that
+  press. If it's one of the tour's scenes, the tour plays with a copy, which is kept in its place
+  only if a tool then changes it.
+
 ## Drops
 
 - Each press makes one drop, in the cell where it began, however long it's held or far it's dragged.
@@ -166,8 +175,7 @@ These are only tested:
 - Everyone who takes the same steps from a link sees the same tank. Time at rest doesn't count.
 - A puzzle whose jars are already full is solved at its first step, and Share warns of that.
 - "Shared tank" and a reload give the last link that was opened or brought back, even after another
-  scene has been chosen. A tank that's brought back in place of a shared one, or is itself a shared
-  one, is paused or running as it was.
+  scene has been chosen.
 - Anything after the address's `#` that isn't a whole, unchanged link is refused as damaged. The tank
   stays, and the last good link goes back in the address. Also refused is a link with something that
   the page couldn't have made:

@@ -1,12 +1,12 @@
 // Which tank is set aside, and how it comes back.
-import test_tabs { BrowserTab, becomes_true, css, wait }
+import test_tabs { BrowserTab, becomes_true, css, role, wait }
 import ../world/lesson { Lesson }
 import ../world/link { fragment_of }
 import ../world/world { World }
 import ./address { open_link, puzzle_link, reading_at, twelves_link }
 import ./drops { open_empty_tank, use_tool }
 import ./goals { is_wall }
-import ./screen { drag, ledger, place, touch }
+import ./screen { drag, ledger, place, point_at, touch }
 import ./share { lesson_shown }
 
 with test_tabs
@@ -82,6 +82,19 @@ test "a tank that was left running comes back running" {
   expect is_wall(tab, 10, 30) and tab.is_visible("Pause")
 }
 
+test "a stroke that goes on after the tour has started ends it" {
+  set_time_limit(5m)
+  tab = open_empty_tank()
+  tab.type("Scene", "Shelves")
+  tab.click(each("Pour", "Wall"))
+  point_at(tab, place(20, 10))
+  tab.pointer_down()
+  tab.press_in("Tour the scenes", "enter")
+  wait(300ms)
+  point_at(tab, place(30, 10))
+  expect tab.attribute(role(:button, "Tour the scenes"), "aria-pressed") == "false"
+}
+
 // ## Every kind of tank, and every way of leaving it
 
 type Departure = start_again | list | link | puzzle_link | tour | restarted_tour | swap
@@ -113,7 +126,7 @@ test "any tank comes back as it was left, whatever replaced it and whatever the 
   is_paused = each(true, false)
   for departure in Departure.all {
     // A swap needs another tank to have been set aside.
-    open_tank(tab, "Empty tank")
+    open_tank(tab, "Make 15")
     draw_by_keys(tab)
 
     open_tank(tab, name)

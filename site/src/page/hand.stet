@@ -116,8 +116,14 @@ fn press_at(presser: Presser, at: Vec2) {
 
 fn move_to(presser: Presser, to: Vec2) {
   if is_shut_out(presser) { return }
-  if @pressed is not none and @place is some(from) { session.stroke(@brush, from, to) }
+  if @pressed is not none and @place is some(from) { stroke(from, to) }
   @place = to
+}
+
+// The keys can start the tour while the mouse is held down.
+fn stroke(from: Vec2, to: Vec2) {
+  tour.stop()
+  session.stroke(@brush, from, to)
 }
 
 fn lift_at(presser: Presser, at: Spot?) {
@@ -137,6 +143,6 @@ task keep_working {
 
   loop {
     _ = await Window.next_frame()
-    if @place is some(place) { session.stroke(@brush, place, place) }
+    if @place is some(place) { stroke(place, place) }
   }
 }

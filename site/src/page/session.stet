@@ -30,7 +30,7 @@ pub var is_paused = false
 // "Shared tank" is the lesson of the last link that was opened or brought back.
 pub var shared: Lesson? = none
 
-// A tank that a person has used a tool on is set aside when another takes its place.
+// A tank that a person has used a tool on is set aside when it's replaced, or the tour starts.
 pub var is_worked_on = false
 var set_aside: Work? = none
 
@@ -72,22 +72,22 @@ pub fn open(origin: Origin) {
 
 pub fn bring_back() {
   work = @set_aside.take() else return
-
-  // A link starts or stops the clock unasked, which mustn't spoil a tank that was left paused.
-  is_link_involved = @origin is :shared(_) or work.origin is :shared(_)
   replace_tank(work.origin, work.world)
-  @is_worked_on = true
-  if is_link_involved { @is_paused = work.was_paused }
+  (@is_worked_on, @is_paused) = (true, work.was_paused)
+}
+
+// What stays on the page is then only a copy, until a tool changes it.
+pub fn set_work_aside() {
+  if not @is_worked_on { return }
+  @set_aside = Work { origin: @origin, world: @world, was_paused: @is_paused }
+  @is_worked_on = false
 }
 
 fn replace_tank(origin: Origin, take world: World) {
   turn_over.stop()
   stop_sharing()
-  if @is_worked_on {
-    @set_aside = Work { origin: @origin, world: @world, was_paused: @is_paused }
-  }
-
-  (@origin, @world, @turn, @is_worked_on) = (origin, world, none, false)
+  set_work_aside()
+  (@origin, @world, @turn) = (origin, world, none)
   @typed_question = none
   @upsets += 1
   if origin is :shared(lesson) {

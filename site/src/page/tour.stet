@@ -38,7 +38,9 @@ expect stop_after(:shelves) == :surprise and stop_after(:surprise) == :surprise
 
 pub fn toggle() {
   @is_on = not @is_on
-  if @is_on and session.is_paused { session.toggle_pause() }
+  if not @is_on { return }
+  session.set_work_aside()
+  if session.is_paused { session.toggle_pause() }
 }
 
 pub fn stop() { @is_on = false }
