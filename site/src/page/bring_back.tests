@@ -95,6 +95,28 @@ test "a stroke that goes on after the tour has started ends it" {
   expect tab.attribute(role(:button, "Tour the scenes"), "aria-pressed") == "false"
 }
 
+test "refusals and strokes that do nothing leave the 7 to be brought back, and a wall doesn't" {
+  set_time_limit(5m)
+  tab = open_empty_tank()
+  use_tool(tab, "Drop", "7", 10, 10)
+  tab.click("Start again")
+  use_tool(tab, "Jar", "7", 2, 30)
+  expect tab.is_visible("A jar there would stick out of the tank.")
+  for tool in ["Erase", "Scoop"] {
+    tab.click(tool)
+    drag(tab, place(40, 30), place(60, 30))
+  }
+
+  for tool in ["Pour", "Tap"] { use_tool(tab, tool, "101", 50, 30) }
+  is_wall_drawn = each(false, true)
+  if is_wall_drawn { dab_wall(tab, 50, 30) }
+  tab.type("Scene", "Springs")
+  tab.click(bring_back)
+  expect is_wall(tab, 50, 30) == is_wall_drawn
+  expect (reading_at(tab, 10, 10), ledger(tab))
+    == if is_wall_drawn { ("1", []) } else { ("7", ["7"]) }
+}
+
 // ## Every kind of tank, and every way of leaving it
 
 type Departure = start_again | list | link | puzzle_link | tour | restarted_tour | swap
