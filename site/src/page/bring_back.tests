@@ -1,11 +1,15 @@
 // Which tank is set aside, and how it comes back.
 import test_tabs { BrowserTab, becomes_true, css, role, wait }
+import ../rules/primes { PrimeSet }
+import ../world/building { factored }
 import ../world/lesson { Lesson }
 import ../world/link { fragment_of }
+import ../world/tools { Brush, Tool }
 import ../world/world { World }
 import ./address { open_link, puzzle_link, reading_at, twelves_link }
 import ./drops { open_empty_tank, use_tool }
 import ./goals { is_wall }
+import ./hand { press_times }
 import ./screen { drag, ledger, place, point_at, touch }
 import ./share { lesson_shown }
 
@@ -172,5 +176,71 @@ test "any tank comes back as it was left, whatever replaced it and whatever the 
     set_paused(tab, not is_paused)
     tab.click(bring_back)
     expect all_that_shows(tab) == left
+  }
+}
+
+// ## Every tool, on every kind of thing
+
+const sample_row = 50
+const sample_columns = [6, 16, 26, 36, 46, 56, 66, 76]
+
+// From the left: water where no jar fits, water where one does, 12s, a wall, a sieve, two taps and
+// a jar. They're made with the number and the primes that the test holds.
+fn samples() -> World {
+  var world = World()
+  for k, tool in [Tool.read, :read, :pour, :wall, :sieve, :tap, :tap, :jar] {
+    brush = Brush { tool, number: factored(12), passes: PrimeSet.of([2]) }
+    brush.press(edit world, place(sample_columns[k], sample_row))
+  }
+
+  world
+}
+
+// Nothing on the page shows what order the taps are in.
+fn is_alike(a: Lesson, b: Lesson) -> Bool {
+  a.tank == b.tank
+    and a.jars == b.jars
+    and a.taps.sorted_by(tap => tap.at) == b.taps.sorted_by(tap => tap.at)
+}
+
+// A drag begins in the clear water above the cell.
+fn use_by_keys(tab: BrowserTab, is_dragged: Bool) {
+  tab.focus(css("canvas"))
+  if is_dragged { tab.press("shift+up") }
+  tab.key_down("space")
+  if is_dragged { tab.press("shift+down") }
+  tab.key_up("space")
+}
+
+test "a touch takes the place of the tank that was set aside just when it changes something" {
+  set_time_limit(5m)
+  (tool, typed) = each(
+    Tool.all.map(tool => (tool, "12")) + [Tool.pour, :drop, :tap, :jar].map(tool => (tool, "101"))
+  )
+  tab = open_link(link_to(samples()))
+  untouched = contents(tab)
+  draw_by_keys(tab)
+  var kept = contents(tab)
+
+  // The keys start from the cell at column 56 and row 30.
+  tab.focus(css("canvas"))
+  press_times(tab, "shift+left", 10)
+  press_times(tab, "shift+down", 4)
+  tab.click("Pour")
+  tab.type("Number to pour", typed)
+  tab.click(tool.label)
+  for _ in sample_columns {
+    for is_dragged in [false, true] {
+      tab.click("Start again")
+      use_by_keys(tab, is_dragged)
+      touched = contents(tab)
+      if not is_alike(touched, untouched) { kept = touched }
+      tab.click("Start again")
+      tab.click(bring_back)
+      expect contents(tab) == kept
+    }
+
+    tab.focus(css("canvas"))
+    press_times(tab, "shift+right", 2)
   }
 }

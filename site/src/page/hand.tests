@@ -19,7 +19,7 @@ test "with only a keyboard, a person can reach the tank, pour a number and read 
   expect ledger(tab) == ["214", "37", "57"] and tab.texts(css(".reading strong")) == ["60"]
 }
 
-fn press_times(tab: BrowserTab, key: Str, times: Int) {
+pub fn press_times(tab: BrowserTab, key: Str, times: Int) {
   for _ in 0..times { tab.press(key) }
 }
 
