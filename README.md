@@ -21,8 +21,8 @@ Spare factors sink and slide into heaps, and each stratum comes to rest on its o
 - Stand a **jar** on the floor, to be filled with a number of your choosing.
 - **Share** the tank as a link, with a question of your own, or as a puzzle if it has a jar. The link
   holds the whole tank, so nothing is sent to a server or stored on the computer.
-- If you replace a tank that you've used a tool on, you can **bring it back**. Only the last such
-  tank is kept, and nothing but the link in the address outlasts a reload.
+- If you replace a tank that you've changed with a tool, you can **bring it back**. Only the last
+  such tank is kept, and nothing but the link in the address outlasts a reload.
 
 ## An open question
 
@@ -98,6 +98,7 @@ These are only tested:
 - The page uses the number that's in its field, and shows the number of the cell that's touched.
 - The keys do what the mouse does.
 - A tank that's brought back is as it was left, cell for cell, and paused or running as it was.
+  A touch takes its place just when it changes something.
 - Where a number's commas go, and how many digits the ledger says that the product has.
 - The reading card words a cell's next trade correctly, or else the reason that it has none.
 - Each scene comes to rest within 10,000 steps, and the sorting scenes sort. Each puzzle can be
@@ -142,6 +143,9 @@ These are only tested:
 
 - A tank that's brought back is just as it was left, and paused or running as it was, whatever
   replaced it.
+- Using a tool is work on a tank only if it changes a number, sieve, wall, tap or jar. A touch that
+  changes nothing never costs the tank that was set aside, though it ends the tour, and a refusal
+  gives its reason. Replacing a tap with one that's just the same changes nothing.
 - Starting the tour counts as leaving a tank, so what comes back is the tank as it stood before that
   press. If it's one of the tour's scenes, the tour plays with a copy, which is kept in its place
   only if a tool then changes it.
@@ -152,7 +156,6 @@ These are only tested:
 - A drop is made whole or not at all. It's refused, with the reason, on a sieve or a wall, outside
   the tank, with no number chosen, or if the cell would have too many of a prime. That limit is on
   each prime, so a cell can go far past 1,000,000.
-- A refused drop isn't work on the tank, so it never displaces the tank that can be brought back.
 - Drop is unavailable in a puzzle, and does nothing while the tank turns.
 
 ## Jars and links

@@ -30,7 +30,7 @@ pub var is_paused = false
 // "Shared tank" is the lesson of the last link that was opened or brought back.
 pub var shared: Lesson? = none
 
-// A tank that a person has used a tool on is set aside when it's replaced, or the tour starts.
+// A tank that a person has changed with a tool is set aside when it's replaced or the tour starts.
 pub var is_worked_on = false
 var set_aside: Work? = none
 
@@ -142,20 +142,21 @@ pub fn step_once() {
 pub fn toggle_taps() { @world.are_taps_open = not @world.are_taps_open }
 
 pub fn press(brush: Brush, place: Vec2) {
-  if @turn is not none { return }
-  if brush.tool is :jar | :drop { notice.clear() }
-  if brush.press(edit @world, place) is some(refusal) {
-    notice.show(refusal.reason(), 6s)
-
-    // A refused drop changes nothing, not even which tank will be set aside.
-    if brush.tool == :drop { return }
-  }
-
-  if brush.tool != :read { @is_worked_on = true }
+  use_tool(() => {
+    if brush.tool is :jar | :drop { notice.clear() }
+    if brush.press(edit @world, place) is some(refusal) { notice.show(refusal.reason(), 6s) }
+  })
 }
 
 pub fn stroke(brush: Brush, from: Vec2, to: Vec2) {
+  use_tool(() => brush.stroke(edit @world, from, to))
+}
+
+// A touch is work only if it changes something, so one that doesn't can't cost the tank that was
+// set aside.
+fn use_tool(touch: fn()) {
   if @turn is not none { return }
-  brush.stroke(edit @world, from, to)
-  if brush.tool is not :read | :drop { @is_worked_on = true }
+  before = if @is_worked_on { none } else { some(@world) }
+  touch()
+  if before is some(untouched) { @is_worked_on = not @world.has_same_contents(untouched) }
 }

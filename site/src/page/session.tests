@@ -54,16 +54,18 @@ test "whatever replaces a tank, and however many scenes follow, it comes back as
   }
 }
 
-test "a tank is set aside just when a tool has been used on it, other than Read" {
+test "an empty tank is set aside once it's touched by any tool but Read, Erase or Scoop" {
   set_time_limit(5m)
   tab = open_scene("Empty tank")
   for tool in ["Read", "Pour", "Drop", "Tap", "Sieve", "Wall", "Jar", "Erase", "Scoop"] {
+    tab.type("Scene", "Empty tank")
     expect tab.is_disabled("Bring back my last tank")
     tab.click(tool)
     touch(tab, place(20, 10))
     tab.click("Start again")
-    expect tab.is_disabled("Bring back my last tank") == (tool == "Read")
-    if tool != "Read" { tab.reload() }
+    does_nothing = tool is "Read" | "Erase" | "Scoop"
+    expect tab.is_disabled("Bring back my last tank") == does_nothing
+    if not does_nothing { tab.reload() }
   }
 }
 

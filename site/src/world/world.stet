@@ -24,6 +24,14 @@ pub type World {
 
 pub fn World.new() -> World { World { tank: Tank(), rng: random.new(1) } }
 
+// Whether they have the same numbers, sieves, walls, taps and jars. The taps may be in any order,
+// since one that's replaced by its like goes to the end of the list.
+pub fn World.has_same_contents(self, other: World) -> Bool {
+  @tank == other.tank
+    and @jars == other.jars
+    and @taps.sorted_by(tap => tap.at) == other.taps.sorted_by(tap => tap.at)
+}
+
 // Jars stand on the floor.
 pub fn World.can_turn_over(self) -> Bool { @jars.is_empty() }
 
