@@ -1,5 +1,5 @@
-import test_tabs { BrowserTab, becomes_true, css, open_tab, wait }
-import ./screen { ledger }
+import test_tabs { BrowserTab, becomes_true, css, open_tab, role, wait }
+import ./screen { ledger, place, point_at }
 
 with test_tabs
 
@@ -53,4 +53,36 @@ test "whatever was pressed before, the tour is running whenever its button is li
   wait(500ms)
   expect tab.attribute("Tour the scenes", "aria-pressed") == "true"
   expect tab.value("Scene") == "springs" and ledger(tab) != before
+}
+
+// ## Watching, and taking over
+
+fn is_touring(tab: BrowserTab) -> Bool {
+  tab.attribute(role(:button, "Tour the scenes"), "aria-pressed") == "true"
+}
+
+test "the tour goes on while it's watched, and ends at a number or an arrow key" {
+  set_time_limit(5m)
+  tab = open_quickly()
+  tab.click("Label the strata")
+  for column in [10, 50, 100] { point_at(tab, place(column, 30)) }
+  expect is_touring(tab)
+  match each("choose", "type", "arrow") {
+    "choose" => tab.click("12")
+    "type" => tab.type("Number to pour", "360")
+    else => tab.press_in(css("canvas"), "left")
+  }
+
+  expect not is_touring(tab)
+  wait(30s)
+  expect tab.value("Scene") == "springs"
+}
+
+test "choosing a sieve's prime ends the tour" {
+  tab = open_quickly()
+  tab.click("Sieve")
+  tab.click("Tour the scenes")
+  expect is_touring(tab)
+  tab.click("Pass 3")
+  expect not is_touring(tab)
 }
