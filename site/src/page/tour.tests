@@ -1,4 +1,5 @@
 import test_tabs { BrowserTab, becomes_true, css, open_tab, role, wait }
+import ./commands { shortcut_list }
 import ./screen { ledger, place, point_at }
 
 with test_tabs
@@ -85,4 +86,57 @@ test "choosing a sieve's prime ends the tour" {
   expect is_touring(tab)
   tab.click("Pass 3")
   expect not is_touring(tab)
+}
+
+// The page's own text has each button in brackets, as in "[Fast, on]".
+fn buttons_to_press(tab: BrowserTab) -> List<Text> {
+  var names = List<Text>()
+  for piece in tab.screen().split('[') {
+    (button, some(_)) = piece.cut(']') else continue
+    if not button.ends_with(", disabled") { names.push(button.cut(',').0) }
+  }
+
+  names
+}
+
+fn start_tour_holding(tab: BrowserTab, tool: Str) {
+  tab.click(role(:button, tool))
+  tab.click(role(:button, "Tour the scenes"))
+  expect is_touring(tab)
+}
+
+test "every button on the page ends the tour, but for the speeds and the labels" {
+  set_time_limit(5m)
+  tab = open_quickly()
+  (tool, picked) = each(("Pour", "100"), ("Sieve", "Pass 97"))
+  start_tour_holding(tab, tool)
+  buttons = buttons_to_press(tab)
+  expect buttons.has(picked) and buttons.has("Fast")
+  ways_to_watch = buttons.filter(button => {
+    start_tour_holding(tab, tool)
+    tab.click(role(:button, button))
+    if tab.count(css("dialog")) > 0 { tab.press("escape") }
+    is_touring(tab)
+  })
+
+  expect ways_to_watch == ["Label the strata", "Slow", "Normal", "Fast"]
+}
+
+test "every key that works on the tank ends the tour but L, and so does whatever is typed" {
+  set_time_limit(5m)
+  tab = open_quickly()
+  arrows = ["left", "right", "up", "down"].flat_map(key => ["{key}", "shift+{key}"])
+  keys = arrows + ["space", "enter"] + shortcut_list.map(shortcut => "{shortcut.keys}")
+  ways_to_watch = keys.filter(key => {
+    start_tour_holding(tab, "Read")
+    tab.press_in(css("canvas"), key)
+    is_touring(tab)
+  })
+
+  expect ways_to_watch == ["l"]
+  for typed in ["360", "101", ""] {
+    start_tour_holding(tab, "Pour")
+    tab.type("Number to pour", typed)
+    expect not is_touring(tab)
+  }
 }
