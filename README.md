@@ -96,7 +96,7 @@ These are only tested:
   tour, can be brought back, and does nothing in a puzzle or while the tank turns.
 - Where a new tap hangs, what it pours, and which taps it replaces.
 - The page uses the number that's in its field, and shows the number of the cell that's touched.
-- The keys do what the mouse does.
+- The keys do what the mouse does. Which buttons and keys end the tour.
 - A tank that's brought back is as it was left, cell for cell, and paused or running as it was.
   A touch takes its place just when it changes something.
 - Where a number's commas go, and how many digits the ledger says that the product has.
@@ -139,8 +139,11 @@ These are only tested:
 - A power of a prime has that prime's hue, and is told from its other powers by being darker or paler.
 - A long number on the reading card breaks only after a comma.
 
-## Bringing a tank back
+## The tour, and bringing a tank back
 
+- Choosing a speed, "Label the strata" and just moving the mouse are ways to watch the tour, and
+  leave it on. Any other control ends it, as do touching the tank, choosing or typing a number,
+  choosing a sieve's primes, and moving the tool by the arrow keys.
 - A tank that's brought back is just as it was left, and paused or running as it was, whatever
   replaced it.
 - Using a tool is work on a tank only if it changes a number, sieve, wall, tap or jar. A touch that

@@ -48,9 +48,15 @@ fn focus_near(at: Spot) -> Vec2 {
 
 pub fn pick_up(tool: Tool) { @tool = tool }
 
-pub fn type_number(text: Str) { @typed = text }
+pub fn type_number(text: Str) {
+  tour.stop()
+  @typed = text
+}
 
-pub fn toggle_prime(prime: Prime) { @passes.toggle(prime) }
+pub fn toggle_prime(prime: Prime) {
+  tour.stop()
+  @passes.toggle(prime)
+}
 
 pub fn marks() -> Cursor {
   has_brush = @tool is not :read | :drop | :tap | :jar
@@ -104,6 +110,7 @@ pub fn lose_focus() { put_down(:keyboard) }
 fn walk(from: Spot, across: Int, down: Int) {
   column = (column_of(from) + across).clamp(0, columns - 1)
   row = (row_of(from) + down).clamp(0, rows - 1)
+  tour.stop()
   move_to(:keyboard, center_of(spot(column, row)))
 }
 
