@@ -1,7 +1,7 @@
 import shading { vec2 }
-import test_tabs { BoundingBox, css, open_tab, wait }
+import test_tabs { css, open_tab, wait }
 import ./page/screen {
-  color_at, drag, ledger, look, open_page, pixel_of, place, point_at, seen_at, touch,
+  color_at, drag, is_in_window, ledger, look, open_page, pixel_of, place, point_at, seen_at, touch,
 }
 import ./picture/lens { Lens }
 
@@ -316,13 +316,6 @@ test "8 and 16 are drawn in 2's yellow, and 12 isn't" {
 }
 
 // ## Numbers that have to be in sight
-
-fn is_in_window(box: BoundingBox, width: Int, height: Int) -> Bool {
-  0 <= box.x
-    and box.x + box.width <= F64(width)
-    and 0 <= box.y
-    and box.y + box.height <= F64(height)
-}
 
 test "on a phone, the number of a tap at the tank's side isn't cut off" {
   set_time_limit(5m)

@@ -1,6 +1,6 @@
 // Helpers for the tests that open the page in a tab with a GPU, and look at its picture.
 import shading { Vec2, vec2 }
-import test_tabs { BrowserTab, TestColor, css, open_blank_tab, wait }
+import test_tabs { BoundingBox, BrowserTab, TestColor, css, open_blank_tab, wait }
 import ../rules/honeycomb { Column, Row, spot }
 import ../world/geometry { camera, center_of }
 
@@ -70,3 +70,10 @@ pub fn touch(tab: BrowserTab, at: Vec2) { drag(tab, at, at) }
 
 // A chip's text runs into its power's, so 2 to the power of 14 reads "214".
 pub fn ledger(tab: BrowserTab) -> List<Text> { tab.texts(css(".ledger .power")) }
+
+pub fn is_in_window(box: BoundingBox, width: Int, height: Int) -> Bool {
+  0 <= box.x
+    and box.x + box.width <= F64(width)
+    and 0 <= box.y
+    and box.y + box.height <= F64(height)
+}
