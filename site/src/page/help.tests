@@ -1,4 +1,4 @@
-import test_tabs { BrowserTab, css, open_tab, wait }
+import test_tabs { BrowserTab, becomes_true, css, open_tab, role, wait }
 import ./screen { is_in_window }
 
 with test_tabs
@@ -10,7 +10,7 @@ fn is_in_dialog(tab: BrowserTab, target: Str) -> Bool {
 }
 
 fn open_dialog(tab: BrowserTab, button: Str) {
-  tab.click(button)
+  tab.click(role(:button, button))
   wait(500ms)
 }
 
@@ -29,4 +29,43 @@ test "the help opens at its title and its first paragraph, even after it was rea
       tab.click("Close")
     }
   }
+}
+
+test "in any window, each dialog opens at its title, and Tab and Enter reach its end and close it" {
+  set_time_limit(5m)
+  tab = open_tab("/")
+  tab.click("Pause")
+  for (width, height) in [(320, 480), (568, 320), (844, 340), (780, 500), (1920, 1080)] {
+    tab.resize(width, height)
+    for button in ["How it works", "Share"] {
+      open_dialog(tab, button)
+      expect is_in_window(tab.bounding_box(css("dialog")), width, height)
+      expect is_in_dialog(tab, css("dialog h2"))
+      for _ in 0..5 {
+        if not tab.is_focused("Close") { tab.press("tab") }
+      }
+
+      expect is_in_dialog(tab, "Close")
+      tab.press("enter")
+      expect tab.count(css("dialog")) == 0 and tab.is_focused(role(:button, button))
+    }
+  }
+}
+
+test "the help is scrolled by the keys, and by a finger" {
+  set_time_limit(5m)
+  tab = open_tab("/")
+  tab.click("Pause")
+  tab.resize(375, 550)
+  open_dialog(tab, "How it works")
+  expect not is_in_dialog(tab, "Close")
+  if each(true, false) {
+    for _ in 0..20 { tab.press("down") }
+  } else {
+    tab.finger_down(css(".help"), 150, 480)
+    tab.finger_move(css(".help"), 150, 10)
+    tab.finger_up()
+  }
+
+  expect becomes_true(2s, () => is_in_dialog(tab, "Close"))
 }
