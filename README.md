@@ -109,6 +109,7 @@ These are only tested:
   under "Jars and links" is refused.
 - The page shares the tank that it shows, and opens, restarts and brings back the link's own tank.
   Two that are opened from one link go the same way. Share keeps a typed question as it says below.
+- "How it works" and Share open at their titles, and the rest of the help can be scrolled to.
 - Every tool's name fits its button, in windows from 320 pixels wide.
 - A built-in puzzle's link is under 2,000 characters. The fullest tank's is about 345,000, and opens
   in Chromium. No other browser has been tried.

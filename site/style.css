@@ -253,7 +253,7 @@ canvas:focus-visible { outline-offset: -3px; }
 /* How it works */
 
 .help { width: min(38rem, 92vw); }
-.help h2 { margin-bottom: 1rem; }
+.help h2 { margin-bottom: 1rem; outline: none; }
 .help dl.shortcuts { display: grid; grid-template-columns: 1fr 1fr; gap: 0 2rem; font-size: 0.85rem; }
 .example { display: flex; align-items: center; justify-content: center; gap: 1rem; }
 .example p { margin: 2px 0; padding: 0.4rem 0.8rem; border-radius: 8px; background: var(--room); white-space: nowrap; }

@@ -10,7 +10,8 @@ import ./factors { Factors }
 
 pub view Help() {
   <Dialog class="help" aria-label="How it works" on.close={commands.run(:help)}>
-    <h2>"How it works"</h2>
+    // Otherwise the focus would start on Close, and the browser would scroll down to it.
+    <h2 tabindex="-1" autofocus>"How it works"</h2>
     <p>
       "Each cell holds a whole number, and clear water is 1. When two cells meet, the upper keeps their greatest common divisor, and the lower takes their least common multiple."
     </p>
