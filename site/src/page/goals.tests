@@ -1,5 +1,5 @@
 import test_tabs { BrowserTab, becomes_true, css, open_tab, wait }
-import ./screen { ledger, open_page, place, point_at, touch }
+import ./screen { drag, is_in_window, ledger, open_page, place, point_at, touch }
 
 with test_tabs
 
@@ -90,4 +90,48 @@ test "the labels of jars that stand side by side don't cover each other, even on
     expect labels.size == 4 and every k in 1..4 { not labels[k].overlaps(labels[k - 1]) }
     expect not tab.overflows_horizontally(css(".goal:last-of-type"))
   }
+}
+
+// ## Where "Solved!" shows
+
+fn open_with_sieve_for_3(width: Int, height: Int) -> BrowserTab {
+  tab = open_page(width, height)
+  for button in ["Sieve", "Pass 2", "Pass 3", "Fast"] { tab.click(button) }
+  tab
+}
+
+fn scroll_page(tab: BrowserTab, down: F64) {
+  tab.scroll_by(css(".about"), 0, -2000)
+  tab.scroll_by(css(".about"), 0, down)
+}
+
+// Solves A jar of 3s with the page scrolled down so far, and expects the tank to stay where it is.
+fn solve_threes(tab: BrowserTab, scrolled: F64) {
+  tab.type("Scene", "A jar of 3s")
+  drag(tab, place(50, 14), place(80, 29))
+  tab.click("Open the taps")
+  scroll_page(tab, scrolled)
+  before = tab.bounding_box(css("canvas"))
+  expect not tab.is_visible("Solved!") and becomes_true(8s, () => tab.is_visible("Solved!"))
+  wait(200ms)
+  expect tab.bounding_box(css("canvas")) == before
+}
+
+fn verdict() -> List<Text> { [css("strong", text: "Solved!"), "Next puzzle"] }
+
+fn out_of_sight(tab: BrowserTab, targets: [Text], width: Int, height: Int) -> List<Text> {
+  targets.filter(target => not is_in_window(tab.bounding_box(target), width, height))
+}
+
+test "a phone shows Solved! and Next puzzle with the tank, and then the next question" {
+  set_time_limit(5m)
+  tab = open_with_sieve_for_3(390, 664)
+  solve_threes(tab, 0)
+  expect out_of_sight(tab, verdict() + [css("canvas")], 390, 664) == []
+  tank = tab.bounding_box(css("canvas"))
+  expect verdict().all(target => not tab.bounding_box(target).overlaps(tank))
+
+  tab.tap("Next puzzle")
+  expect tab.texts(css(".about")) == ["Split 210 between the two jars."]
+  expect out_of_sight(tab, [css(".about"), css("canvas")], 390, 664) == []
 }
