@@ -1,4 +1,4 @@
-import test_tabs { BrowserTab, becomes_true, css, open_tab, wait }
+import test_tabs { BoundingBox, BrowserTab, becomes_true, css, open_tab, wait }
 import ./screen { drag, is_in_window, ledger, open_page, place, point_at, touch }
 
 with test_tabs
@@ -134,4 +134,43 @@ test "a phone shows Solved! and Next puzzle with the tank, and then the next que
   tab.tap("Next puzzle")
   expect tab.texts(css(".about")) == ["Split 210 between the two jars."]
   expect out_of_sight(tab, [css(".about"), css("canvas")], 390, 664) == []
+}
+
+// How far apart they are, across or down.
+fn gap_between(a: BoundingBox, b: BoundingBox) -> F64 {
+  across = max(a.x - b.x - b.width, b.x - a.x - a.width)
+  max(across, max(a.y - b.y - b.height, b.y - a.y - a.height))
+}
+
+// The part of the tank that any jar could stand in, with its label.
+fn room_for_jars(tab: BrowserTab) -> BoundingBox {
+  (tank, label) = (tab.bounding_box(css("canvas")), tab.bounding_box(css(".goal")))
+  BoundingBox { ..tank, y: label.y, height: tank.y + tank.height - label.y }
+}
+
+const windows: List<(Int, Int)> = [
+  (320, 480), (375, 550), (390, 844), (600, 960), (760, 600), (568, 320), (844, 390), (780, 500),
+  (1280, 720),
+]
+
+test "in any window, however it's scrolled, solving moves no tank and hides no jar or question" {
+  set_time_limit(5m)
+  (width, height) = each(windows)
+  tab = open_with_sieve_for_3(width, height)
+  is_panel_below = width <= 760 or height <= 480
+  for scrolled in [0.0, 140.0, 2000.0] {
+    solve_threes(tab, scrolled)
+    if scrolled < 2000 { expect out_of_sight(tab, verdict(), width, height) == [] }
+    for target in verdict() {
+      box = tab.bounding_box(target)
+      expect not box.overlaps(room_for_jars(tab))
+      expect [".about", ".ledger"].all(other => not box.overlaps(tab.bounding_box(css(other))))
+      if is_panel_below {
+        expect gap_between(box, tab.bounding_box(css("canvas"))) < 40
+      }
+    }
+
+    tab.click("Next puzzle")
+    expect out_of_sight(tab, [css(".about"), css("canvas")], width, height) == []
+  }
 }
