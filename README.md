@@ -110,6 +110,7 @@ These are only tested:
 - The page shares the tank that it shows, and opens, restarts and brings back the link's own tank.
   Two that are opened from one link go the same way. Share keeps a typed question as it says below.
 - "How it works" and Share open at their titles, and the rest of the help can be scrolled to.
+- "Solved!" is in sight with the tank, hides no jar, and doesn't move the tank.
 - Every tool's name fits its button, in windows from 320 pixels wide.
 - A built-in puzzle's link is under 2,000 characters. The fullest tank's is about 345,000, and opens
   in Chromium. No other browser has been tried.
@@ -137,6 +138,9 @@ These are only tested:
 - There can be 12 taps, and a 13th replaces the oldest. A new tap also replaces any within four
   cells of it, and never hangs in the top five rows. They stay put when the tank turns over.
 - A puzzle's jar may hold other numbers beside its own, and a solved puzzle stays solved.
+- "Solved!" and "Next puzzle" are just below the tank on an upright phone. In other small windows
+  they're at its right, and may cover some of it above the jars. In a wide window they're in the
+  panel. "Next puzzle" scrolls the page to show the new question and the tank.
 - A power of a prime has that prime's hue, and is told from its other powers by being darker or paler.
 - A long number on the reading card breaks only after a comma.
 

@@ -113,7 +113,9 @@ h1 span { font-style: italic; font-weight: 400; color: var(--faint); }
 .prime-picker [aria-pressed="true"] .prime { outline: 2px solid white; outline-offset: 1px; }
 .prime-picker [aria-pressed="false"] .prime { scale: 0.8; opacity: 0.6; }
 
-.puzzle { display: grid; gap: 0.5rem; padding-top: 0.7rem; border-top: 1px solid var(--line); }
+.puzzle { padding-top: 0.7rem; border-top: 1px solid var(--line); }
+.verdict, .advice { display: grid; gap: 0.5rem; }
+.verdict + .advice { display: none; }
 .puzzle p { margin: 0; font-size: 0.85rem; }
 .puzzle strong { font: 700 1.6rem/1.2 Georgia, "Liberation Serif", serif; color: var(--primary); }
 
@@ -280,7 +282,9 @@ canvas:focus-visible { outline-offset: -3px; }
   .toolbar .icon { width: 1.7rem; min-width: 0; }
   .toolbar .transport button:not(.icon) svg { display: none; }
   .about { font-size: 0.85rem; }
-  .stage { height: min(100vw / var(--aspect), 92dvh); }
+
+  /* The tank leaves room for a line of the question, and isn't cut when a scroll is rounded. */
+  .stage { height: min(100vw / var(--aspect), 92dvh, 100dvh - 2.1rem); scroll-margin-bottom: 1px; }
   .ledger { gap: 0.75rem; font-size: 0.85rem; }
   .panel { width: auto; border: 0; }
 
@@ -289,6 +293,31 @@ canvas:focus-visible { outline-offset: -3px; }
   .reading { order: -1; height: 8.5rem; min-height: 0; margin: 0; padding-block: 0.5rem; gap: 0.2rem; overflow-y: auto; }
   .reading strong { font-size: 1.4rem; }
   .hundred button { line-height: 1.9rem; }
+
+  /* "Solved!" is at the tank's right, above any jar. */
+  main { position: relative; }
+
+  .verdict {
+    position: absolute;
+    grid-area: stage;
+    inset: auto 0.5rem 40% auto;
+    z-index: 1;
+    padding: 0.5rem;
+    border-radius: 10px;
+    text-align: center;
+    background: var(--panel);
+  }
+
+  /* The tank would jump if the page got shorter, or if the browser held the panel still instead. */
+  .verdict + .advice { display: grid; visibility: hidden; }
+  .panel { overflow-anchor: none; }
+}
+
+/* A narrow window that's upright, which has room for "Solved!" just below the tank */
+
+@media (max-width: 760px) and (min-height: 500px) and (max-aspect-ratio: 3 / 4) {
+  main:has(.verdict) .stage { margin-bottom: 3rem; }
+  .verdict { inset: auto 0.5rem 0; display: flex; align-items: center; justify-content: center; gap: 1rem; height: 3rem; padding: 0; }
 }
 
 /* A phone, where the only room for Share is beside the title */

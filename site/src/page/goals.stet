@@ -27,20 +27,29 @@ view Goal(jar: Jar) {
   </Tag>
 }
 
+// Where the panel is below the tank, the style sheet puts the verdict by the tank.
 pub view PuzzleCard() {
   <section class="puzzle">
     if session.world.is_solved {
-      <p role="status"><strong>"Solved!"</strong></p>
-      if next_puzzle() is some(next) {
-        <button class="primary" on.click={commands.run(:open(:built_in(next)))}>
-          "Next puzzle"
-        </button>
-      }
-    } else {
+      <div class="verdict">
+        <p role="status"><strong>"Solved!"</strong></p>
+        if next_puzzle() is some(next) {
+          <button class="primary" on.click={go_on_to(next)}>"Next puzzle"</button>
+        }
+      </div>
+    }
+    <div class="advice">
       <p>"Draw sieves and walls, and then open the taps. Numbers slide best down a steep line."</p>
       <button on.click={commands.run(:try_again)}>"Drain, and keep my drawing"</button>
-    }
+    </div>
   </section>
+}
+
+// It shows the whole tank, and as much as there's room for of what's above it.
+fn go_on_to(puzzle: Scene) {
+  commands.run(:open(:built_in(puzzle)))
+  Window.scroll("html", 0, 0)
+  Window.scroll_into_view("stage")
 }
 
 fn next_puzzle() -> Scene? {

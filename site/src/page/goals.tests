@@ -1,5 +1,5 @@
 import test_tabs { BoundingBox, BrowserTab, becomes_true, css, open_tab, wait }
-import ./screen { drag, is_in_window, ledger, open_page, place, point_at, touch }
+import ./screen { drag, is_in_window, ledger, open_page, pixel_of, place, point_at, touch }
 
 with test_tabs
 
@@ -95,7 +95,9 @@ test "the labels of jars that stand side by side don't cover each other, even on
 // ## Where "Solved!" shows
 
 fn open_with_sieve_for_3(width: Int, height: Int) -> BrowserTab {
-  tab = open_page(width, height)
+  tab = open_tab("/")
+  tab.set_frame_rate(10)
+  tab.resize(width, height)
   for button in ["Sieve", "Pass 2", "Pass 3", "Fast"] { tab.click(button) }
   tab
 }
@@ -144,8 +146,8 @@ fn gap_between(a: BoundingBox, b: BoundingBox) -> F64 {
 
 // The part of the tank that any jar could stand in, with its label.
 fn room_for_jars(tab: BrowserTab) -> BoundingBox {
-  (tank, label) = (tab.bounding_box(css("canvas")), tab.bounding_box(css(".goal")))
-  BoundingBox { ..tank, y: label.y, height: tank.y + tank.height - label.y }
+  (tank, top) = (tab.bounding_box(css("canvas")), pixel_of(tab, place(0, 40)).1)
+  BoundingBox { ..tank, y: tank.y + top, height: tank.height - top }
 }
 
 const windows: List<(Int, Int)> = [

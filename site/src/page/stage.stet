@@ -45,7 +45,7 @@ task draw {
 }
 
 pub view Stage() {
-  <div class="stage" style.--aspect={camera.size.x / camera.size.y}>
+  <div id="stage" class="stage" style.--aspect={camera.size.x / camera.size.y}>
     <div class="tank" aria-busy={session.turn is not none}>
       <canvas
         role="application"
