@@ -24,11 +24,14 @@ Spare factors sink and slide into heaps, and each stratum comes to rest on its o
 - If you replace a tank that you've changed with a tool, you can **bring it back**. Only the last
   such tank is kept, and nothing but the link in the address outlasts a reload.
 
-## An open question
+## Known limits
 
-Should drops be able to build any power of a prime? The ticket gives no limit, but any tank has to
-be shareable, and a link with a cell such as 2^20 is refused. So for now a drop is refused if it
-would take a cell past the highest power of a prime that can be poured, such as 2^19, 5^8 or 97^3.
+- A tap exactly four cells from another may not replace it.
+- Neighboring taps' long numbers can overlap, and a blocked tap doesn't say so.
+- A puzzle that's shared with full jars is solved only if they're still full after a step, whatever
+  Share says.
+- After Back takes the link out of the address, a reload gives Springs.
+- On a phone, a finger can miss a single cell, and pinching doesn't zoom the tank.
 
 ## The rules that it keeps
 
@@ -135,8 +138,8 @@ These are only tested:
   of the three is said to be held up, on the floor, or to have nothing to trade.
 - The reading card speaks of the cells as they stand. Lower cells move first in a step, and a cell
   may try its sides in either order or before the cell below, so the step may make another trade.
-- There can be 12 taps, and a 13th replaces the oldest. A new tap also replaces any within four
-  cells of it, and never hangs in the top five rows. They stay put when the tank turns over.
+- There can be 12 taps, and a 13th replaces the oldest. A new tap also replaces any that's less than
+  four cells from it, and never hangs in the top five rows. They stay put when the tank turns over.
 - A puzzle's jar may hold other numbers beside its own, and a solved puzzle stays solved.
 - "Solved!" and "Next puzzle" are just below the tank on an upright phone. In other small windows
   they're at its right, and may cover some of it above the jars. In a wide window they're in the
@@ -162,8 +165,9 @@ These are only tested:
 
 - Each press makes one drop, in the cell where it began, however long it's held or far it's dragged.
 - A drop is made whole or not at all. It's refused, with the reason, on a sieve or a wall, outside
-  the tank, with no number chosen, or if the cell would have too many of a prime. That limit is on
-  each prime, so a cell can go far past 1,000,000.
+  the tank, with no number chosen, or if the cell would have too many of a prime. The most is the
+  highest power that can be poured, such as 2^19, 5^8 or 97^3, so that any tank can be shared. That
+  limit is on each prime, so a cell can go far past 1,000,000.
 - Drop is unavailable in a puzzle, and does nothing while the tank turns.
 
 ## Jars and links
@@ -184,14 +188,14 @@ These are only tested:
 - A link opens paused, as "Shared tank", and a puzzle opens running with its taps shut. So they do
   after "Start again", or when they're chosen from the list. A link made from a puzzle is a puzzle.
 - Everyone who takes the same steps from a link sees the same tank. Time at rest doesn't count.
-- A puzzle whose jars are already full is solved at its first step, and Share warns of that.
-- "Shared tank" and a reload give the last link that was opened or brought back, even after another
-  scene has been chosen.
+- Share warns of a puzzle whose jars are already full.
+- "Shared tank" gives the last link that was opened or brought back, even after another scene has
+  been chosen. So does a reload, while that link is still in the address.
 - Anything after the address's `#` that isn't a whole, unchanged link is refused as damaged. The tank
   stays, and the last good link goes back in the address. Also refused is a link with something that
   the page couldn't have made:
-  - over 12 taps, or one that's dry, in the top five rows, within four cells of another, or larger
-    than any scene's, which is 2,400 pours;
+  - over 12 taps, or one that's dry, in the top five rows, so near another as to replace it, or
+    larger than any scene's, which is 2,400 pours;
   - a tap or a jar for a number that can't be poured, or a cell with more of a prime than any such
     number has, as with 2^20;
   - jars that stick out or share a column, a puzzle with no jar, or a question that's too long.
