@@ -69,3 +69,17 @@ test "the help is scrolled by the keys, and by a finger" {
 
   expect becomes_true(2s, () => is_in_dialog(tab, "Close"))
 }
+
+test "on the narrowest phone, none of the help is cut off at either side" {
+  set_time_limit(5m)
+  tab = open_tab("/")
+  tab.click("Pause")
+  tab.resize(320, 568)
+  open_dialog(tab, "How it works")
+  dialog = tab.bounding_box(css("dialog"))
+
+  // The page's toasts move into an open dialog, but float above it.
+  for box in tab.bounding_boxes(css("dialog :not(.toasts)")) {
+    expect dialog.x <= box.x and box.x + box.width <= dialog.x + dialog.width
+  }
+}
