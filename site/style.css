@@ -320,9 +320,11 @@ canvas:focus-visible { outline-offset: -3px; }
   .verdict { inset: auto 0.5rem 0; display: flex; align-items: center; justify-content: center; gap: 1rem; height: 3rem; padding: 0; }
 }
 
-/* A phone, where the only room for Share is beside the title */
+/* A phone, where the only room for Share is beside the title, and the help's example is tight */
 
 @media (max-width: 480px) {
   .toolbar { position: relative; }
   .share-button { position: absolute; top: 0.25rem; right: 0.5rem; height: 1.9rem; min-height: 0; padding-block: 0; font-size: 0.78rem; }
+  .example { gap: 0.3rem; }
+  .example p { padding-inline: 0.35rem; }
 }
