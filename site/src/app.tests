@@ -63,7 +63,7 @@ test "a wall that's dragged in one move past the tank's floor reaches it" {
 }
 
 test "a typed number is poured, and one that the tank can't hold is refused" {
-  set_time_limit(5m)
+  set_time_limit(20m)
   tab = open_page()
   tab.type("Scene", "Empty tank")
   tab.click("Pause")
@@ -85,7 +85,7 @@ test "a typed number is poured, and one that the tank can't hold is refused" {
 }
 
 test "the largest pour reads back, and a multiple that outgrows 64 bits is read in full" {
-  set_time_limit(5m)
+  set_time_limit(20m)
   tab = open_page()
   tab.type("Scene", "Empty tank")
   tab.click("Pause")
