@@ -1,7 +1,8 @@
 import shading { vec2 }
 import test_tabs { css, open_tab, wait }
 import ./page/screen {
-  color_at, drag, is_in_window, ledger, look, open_page, pixel_of, place, point_at, seen_at, touch,
+  color_at, drag, is_in_window, ledger, look, open_page, pixel_of, place, point_at, product_in,
+  seen_at, touch,
 }
 import ./picture/lens { Lens }
 
@@ -75,9 +76,9 @@ test "a typed number is poured, and one that the tank can't hold is refused" {
 
   expect tab.is_visible("1 digit")
   tab.type("Number to pour", "1,164")
-  expect tab.texts(css(".chosen .power")) == ["22", "3", "97"]
+  expect product_in(tab, ".chosen") == "2^2 × 3 × 97"
   touch(tab, place(20, 20))
-  expect ledger(tab) == ["214", "37", "977"]
+  expect ledger(tab) == "2^14 × 3^7 × 97^7"
 
   tab.click("Scoop")
   touch(tab, place(20, 20))
@@ -116,7 +117,7 @@ test "a second finger doesn't disturb the first one's stroke" {
   tab.finger_down(css("canvas"), second.0, second.1, finger: 2)
   tab.finger_move(css("canvas"), second.0, second.1 + 40, finger: 2)
   wait(300ms)
-  expect ledger(tab) == ["214", "37", "57"]
+  expect ledger(tab) == "2^14 × 3^7 × 5^7"
 }
 
 test "a touched cell is read out and outlined, and stays so when the pointer leaves" {
@@ -137,7 +138,7 @@ test "a touched cell is read out and outlined, and stays so when the pointer lea
   tab.hover("Read")
   look(tab)
   expect tab.texts(css(".reading strong")) == ["84"]
-  expect tab.texts(css(".reading .power")) == ["22", "3", "7"]
+  expect product_in(tab, ".reading") == "2^2 × 3 × 7"
   expect tab.is_visible("84 over 1 trades to 3 over 28.")
   expect seen_at(tab, place(20, 21) + vec2(0, 0.53)) == "white"
 }
@@ -161,7 +162,7 @@ test "the card of a number on a dab of wall says that it will slide, and it does
   // The step may take it to either side.
   tab.click("One step")
   expect tab.texts(css(".outlook")) == ["Clear water has no prime factors."]
-  expect ledger(tab) == ["2", "3"]
+  expect ledger(tab) == "2 × 3"
 }
 
 test "the lens shows a cell's number, in a ring of its factors" {
@@ -199,7 +200,7 @@ test "a tap is drawn and labeled, and so is the heap that it leaves" {
 
   tab.click("Fast")
   wait(7s)
-  expect ledger(tab) == ["5600"]
+  expect ledger(tab) == "5^600"
   expect tab.texts(css(".tag.stratum")) == ["5"] and tab.count(css(".tag.tap")) == 0
 
   (label, canvas) = (tab.bounding_box(css(".tag")), tab.bounding_box(css("canvas")))
@@ -227,7 +228,7 @@ test "turning the tank over carries a cell round to the opposite corner" {
   wait(1s)
   look(tab)
   expect seen_at(tab, place(101, 6)) == "red" and seen_at(tab, place(10, 55)) == "dark"
-  expect ledger(tab) == ["37"]
+  expect ledger(tab) == "3^7"
 }
 
 test "a puzzle can be drained and tried again, and then solved" {

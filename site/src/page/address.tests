@@ -47,7 +47,7 @@ pub fn expect_twelves(tab: BrowserTab) {
   wait(300ms)
   expect tab.value("Scene") == "shared" and tab.is_visible("Play")
   expect tab.texts(css(".about")) == [question] and tab.count(css(".about *")) == 0
-  expect ledger(tab) == ["214", "37"]
+  expect ledger(tab) == "2^14 × 3^7"
   for (column, row) in [(50, 19), (50, 20), (50, 21), (49, 19), (49, 20), (51, 19), (51, 20)] {
     expect reading_at(tab, column, row) == "12"
   }
@@ -62,7 +62,7 @@ test "a link opens paused as Shared tank, which a reload, Start again and the li
     tab.click("Scoop")
     touch(tab, place(50, 20))
     tab.click("Play")
-    expect ledger(tab) == []
+    expect ledger(tab) == "1"
     if way is "list" | "paste" { tab.type("Scene", "Empty tank") }
     match way {
       "reload" => tab.reload()
@@ -91,7 +91,7 @@ test "a shared puzzle follows the puzzles' rules, but has no next one" {
   tab.click("Fast")
   tab.click("Open the taps")
   wait(8s)
-  expect ledger(tab) == ["2600", "5600"] and not tab.is_visible("Solved!")
+  expect ledger(tab) == "2^600 × 5^600" and not tab.is_visible("Solved!")
 
   tab.click("Start again")
   tab.click("Pass 2")
@@ -100,7 +100,7 @@ test "a shared puzzle follows the puzzles' rules, but has no next one" {
   tab.click("Open the taps")
   wait(300ms)
   tab.click("Drain, and keep my drawing")
-  expect ledger(tab) == []
+  expect ledger(tab) == "1"
   tab.click("Open the taps")
   point_at(tab, place(50, 14))
   expect tab.texts(css(".reading .mesh")) == ["It's a sieve that passes 5"]
@@ -111,7 +111,7 @@ test "a shared puzzle follows the puzzles' rules, but has no next one" {
   expect tab.count(css(".reading .mesh")) == 0 and not tab.is_visible("Solved!")
   tab.click("Open the taps")
   wait(6s)
-  expect ledger(tab) == ["2600", "5600"]
+  expect ledger(tab) == "2^600 × 5^600"
 }
 
 fn damaged_links() -> List<Text> {
@@ -174,5 +174,6 @@ test "a link that's pasted while the tank turns opens upright" {
 test "the fullest tank's link opens" {
   set_time_limit(5m)
   tab = open_link("/#{fragment_of(fullest_lesson())}")
-  expect ledger(tab).size == 25 and reading_at(tab, 50, 20) == "108,839,116,800,000,000"
+  expect tab.count(css(".ledger .power")) == 25
+  expect reading_at(tab, 50, 20) == "108,839,116,800,000,000"
 }

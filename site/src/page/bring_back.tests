@@ -118,7 +118,7 @@ test "refusals and strokes that do nothing leave the 7 to be brought back, and a
   tab.click(bring_back)
   expect is_wall(tab, 50, 30) == is_wall_drawn
   expect (reading_at(tab, 10, 10), ledger(tab))
-    == if is_wall_drawn { ("1", []) } else { ("7", ["7"]) }
+    == if is_wall_drawn { ("1", "1") } else { ("7", "7") }
 }
 
 // ## Every kind of tank, and every way of leaving it

@@ -30,15 +30,15 @@ test "12 is dropped over 18 and trades to 6 over 36, and then the 6 is given one
 
   // These two account for the whole ledger, so no other cell holds a factor.
   expect card(tab) == ["12", "12 over 18 trades to 6 over 36."]
-  expect reading_at(tab, 50, 61) == "18" and ledger(tab) == ["23", "33"]
+  expect reading_at(tab, 50, 61) == "18" and ledger(tab) == "2^3 × 3^3"
   tab.click("One step")
   expect [60, 61].map(row => reading_at(tab, 50, row)) == ["6", "36"]
-  expect ledger(tab) == ["23", "33"]
+  expect ledger(tab) == "2^3 × 3^3"
 
   tab.click("5")
   touch(tab, place(50, 60))
   expect card(tab) == ["30", "30 over 36 trades to 6 over 180."]
-  expect ledger(tab) == ["23", "33", "5"]
+  expect ledger(tab) == "2^3 × 3^3 × 5"
   tab.click("One step")
   expect [60, 61].map(row => reading_at(tab, 50, row)) == ["6", "180"]
 }
@@ -48,14 +48,14 @@ test "a drop multiplies the middle of a pour, where another pour changes nothing
   tab = open_empty_tank()
   use_tool(tab, "Pour", "12", 50, 20)
   use_tool(tab, "Drop", "12", 50, 20)
-  expect reading_at(tab, 50, 20) == "144" and ledger(tab) == ["216", "38"]
+  expect reading_at(tab, 50, 20) == "144" and ledger(tab) == "2^16 × 3^8"
   for (column, row) in [(50, 19), (50, 21), (49, 19), (49, 20), (51, 19), (51, 20)] {
     expect reading_at(tab, column, row) == "12"
   }
 
   for (tool, typed) in [("Drop", "35"), ("Pour", "2")] {
     use_tool(tab, tool, typed, 50, 20)
-    expect reading_at(tab, 50, 20) == "5,040" and ledger(tab) == ["216", "38", "5", "7"]
+    expect reading_at(tab, 50, 20) == "5,040" and ledger(tab) == "2^16 × 3^8 × 5 × 7"
   }
 }
 
@@ -69,7 +69,7 @@ test "a press that's held or dragged makes one drop, which can be brought back" 
   wait(2s)
   point_at(tab, place(30, 10))
   tab.pointer_up()
-  expect tab.texts(css(".reading strong")) == ["1"] and ledger(tab) == ["7"]
+  expect tab.texts(css(".reading strong")) == ["1"] and ledger(tab) == "7"
 
   for _ in 0..4 { tab.press("shift+left") }
   expect tab.texts(css(".reading strong")) == ["7"]
@@ -80,11 +80,11 @@ test "a press that's held or dragged makes one drop, which can be brought back" 
   }
 
   tab.key_up("space")
-  expect tab.texts(css(".reading strong")) == ["49"] and ledger(tab) == ["72"]
+  expect tab.texts(css(".reading strong")) == ["49"] and ledger(tab) == "7^2"
 
   tab.type("Scene", "Springs")
   tab.click("Bring back my last tank")
-  expect reading_at(tab, 10, 10) == "49" and ledger(tab) == ["72"]
+  expect reading_at(tab, 10, 10) == "49" and ledger(tab) == "7^2"
 }
 
 test "a drop on a sieve or a wall, or with no number, is refused with the reason" {
@@ -102,11 +102,11 @@ test "a drop on a sieve or a wall, or with no number, is refused with the reason
     ("101", 70, "Choose a number to drop first."),
   ] {
     use_tool(tab, "Drop", typed, column, 20)
-    expect tab.is_visible(reason) and ledger(tab) == ["214", "37"]
+    expect tab.is_visible(reason) and ledger(tab) == "2^14 × 3^7"
   }
 
   use_tool(tab, "Drop", "2", 70, 20)
-  expect ledger(tab) == ["215", "37"] and becomes_true(1s, () => tab.count(css(".toast")) == 0)
+  expect ledger(tab) == "2^15 × 3^7" and becomes_true(1s, () => tab.count(css(".toast")) == 0)
 }
 
 test "a drop that would give a cell too many of a prime is refused whole" {
@@ -114,7 +114,7 @@ test "a drop that would give a cell too many of a prime is refused whole" {
   tab = open_empty_tank()
   for _ in 0..2 { use_tool(tab, "Drop", "1,000,000", 50, 20) }
   expect tab.is_visible("A cell can't hold more than 8 factors of 5.")
-  expect reading_at(tab, 50, 20) == "1,000,000" and ledger(tab) == ["26", "56"]
+  expect reading_at(tab, 50, 20) == "1,000,000" and ledger(tab) == "2^6 × 5^6"
 }
 
 test "a refused drop, even one that's dragged, doesn't displace the tank that was set aside" {
@@ -126,7 +126,7 @@ test "a refused drop, even one that's dragged, doesn't displace the tank that wa
   drag(tab, place(10, 10), place(30, 10))
   tab.type("Scene", "Springs")
   tab.click("Bring back my last tank")
-  expect ledger(tab) == ["7"]
+  expect ledger(tab) == "7"
 }
 
 test "a drop ends the tour, and none is made while the tank turns" {
@@ -140,11 +140,12 @@ test "a drop ends the tour, and none is made while the tank turns" {
   tab.pointer_down()
   wait(2s)
   tab.pointer_up()
-  expect tab.attribute(css(".tank"), "aria-busy") == "false" and ledger(tab) == []
+  expect tab.attribute(css(".tank"), "aria-busy") == "false" and ledger(tab) == "1"
 
   tab.click("Tour the scenes")
   touch(tab, place(56, 2))
-  expect tab.attribute("Tour the scenes", "aria-pressed") == "false" and ledger(tab).has("97")
+  expect tab.attribute("Tour the scenes", "aria-pressed") == "false"
+    and ledger(tab).ends_with(" × 97")
 }
 
 test "a puzzle takes Drop out of the hand, and D doesn't pick it up" {
@@ -176,7 +177,7 @@ test "on a phone, each touch of a finger makes one drop, and the card shows it" 
   tab.finger_down(css("canvas"), x, y)
   tab.finger_down(css("canvas"), x + 60, y, finger: 2)
   tab.finger_move(css("canvas"), x - 60, y)
-  expect ledger(tab) == ["23", "33"]
+  expect ledger(tab) == "2^3 × 3^3"
 }
 
 test "in any window, each of the nine tools' names is whole, and stands clear of the next" {

@@ -38,7 +38,7 @@ test "jars are stood, refused and removed, and keep the tank from being turned o
 
   for column in [8, 56, 73, 103] { touch(tab, place(column, 55)) }
   expect tab.count(css(".goal")) == 0 and not is_wall(tab, 48, 46) and not is_wall(tab, 111, 61)
-  expect tab.is_enabled("Turn over") and ledger(tab) == ["214", "37"]
+  expect tab.is_enabled("Turn over") and ledger(tab) == "2^14 × 3^7"
 }
 
 test "outside a puzzle, a full jar only shows its progress" {

@@ -16,7 +16,7 @@ test "with only a keyboard, a person can reach the tank, pour a number and read 
   tab.press_in("100", "tab")
   expect tab.is_focused(css("canvas"))
   tab.press("space")
-  expect ledger(tab) == ["214", "37", "57"] and tab.texts(css(".reading strong")) == ["60"]
+  expect ledger(tab) == "2^14 × 3^7 × 5^7" and tab.texts(css(".reading strong")) == ["60"]
 }
 
 pub fn press_times(tab: BrowserTab, key: Str, times: Int) {
@@ -41,14 +41,14 @@ fn marks_of(tool_in_hand: Tool, by_keys: Bool) -> List<Text> {
     drag(tab, place(36, 11), place(36, 26))
   }
 
-  var marks = ledger(tab)
+  var marks: List<Text> = [ledger(tab)]
   tab.click("One step")
   for row in [9, 11, 20, 26, 33] {
     point_at(tab, place(36, row))
     marks += tab.texts(css(".reading"))
   }
 
-  marks += ledger(tab)
+  marks.push(ledger(tab))
   tab.close()
   marks
 }
@@ -85,7 +85,7 @@ test "a held key pours until the focus leaves, and the cell is still read out th
   wait(1s)
   tab.focus("Slow")
   poured = ledger(tab)
-  expect poured.size == 3 and poured != ["214", "37", "57"]
+  expect tab.count(css(".ledger .power")) == 3 and poured != "2^14 × 3^7 × 5^7"
   wait(1s)
   expect ledger(tab) == poured and tab.is_visible("This cell holds")
 }

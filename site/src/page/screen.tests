@@ -68,8 +68,22 @@ pub fn drag(tab: BrowserTab, from: Vec2, to: Vec2) {
 
 pub fn touch(tab: BrowserTab, at: Vec2) { drag(tab, at, at) }
 
-// A chip's text runs into its power's, so 2 to the power of 14 reads "214".
-pub fn ledger(tab: BrowserTab) -> List<Text> { tab.texts(css(".ledger .power")) }
+// The product of primes that a part of the page shows, written as in "2^14 × 3^7 × 5".
+pub fn product_in(tab: BrowserTab, part: Str) -> Text {
+  chips = tab.texts(css("{part} .power .prime"))
+  if chips.is_empty() { return tab.texts(css("{part} .product")).join("") }
+
+  // In the page's text, a chip runs straight into its exponent.
+  var powers = List<Text>()
+  for k, shown in tab.texts(css("{part} .power")) {
+    exponent = shown[chips[k].size..]
+    powers.push(if exponent.is_empty() { chips[k] } else { "{chips[k]}^{exponent}" })
+  }
+
+  powers.join(" × ")
+}
+
+pub fn ledger(tab: BrowserTab) -> Text { product_in(tab, ".ledger") }
 
 pub fn is_in_window(box: BoundingBox, width: Int, height: Int) -> Bool {
   0 <= box.x

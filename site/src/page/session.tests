@@ -50,7 +50,7 @@ test "whatever replaces a tank, and however many scenes follow, it comes back as
     tab.type("Scene", "Two jars")
     tab.click("Drain, and keep my drawing")
     tab.click("Bring back my last tank")
-    expect tab.value("Scene") == "empty" and has_wall(tab) and ledger(tab) == ["214", "37", "57"]
+    expect tab.value("Scene") == "empty" and has_wall(tab) and ledger(tab) == "2^14 × 3^7 × 5^7"
   }
 }
 
@@ -81,10 +81,10 @@ test "two tanks that were both worked on change places, and a puzzle still can't
 
   tab.click("Bring back my last tank")
   touch(tab, place(70, 10))
-  expect tab.value("Scene") == "threes" and has_wall(tab) and ledger(tab) == []
+  expect tab.value("Scene") == "threes" and has_wall(tab) and ledger(tab) == "1"
 
   tab.click("Bring back my last tank")
-  expect tab.value("Scene") == "empty" and ledger(tab) == ["214", "37", "57"]
+  expect tab.value("Scene") == "empty" and ledger(tab) == "2^14 × 3^7 × 5^7"
 }
 
 // ## While the tank is being turned over
@@ -109,7 +109,7 @@ test "a tank that stands on end isn't read as if it were upright" {
 test "a tank that stands on end takes no step" {
   tab = open_half_turned()
   tab.click("One step")
-  expect ledger(tab) == ["2180", "3140", "5100", "7100"]
+  expect ledger(tab) == "2^180 × 3^140 × 5^100 × 7^100"
 }
 
 test "no key or tool changes a tank while it turns" {

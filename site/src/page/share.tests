@@ -35,7 +35,7 @@ test "a tank is shared with a question, and its link opens in a new page" {
   tab.click("Copy link")
   expect tab.copied() == tab.value("Link") and tab.is_visible("Copied.")
   expect tab.address() == "/" and tab.stored_keys(:local) + tab.stored_keys(:session) == []
-  expect ledger(tab) == ["214", "37"]
+  expect ledger(tab) == "2^14 × 3^7"
 
   address = address_in(tab)
   tab.type("Question", "Another")

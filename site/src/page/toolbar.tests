@@ -8,20 +8,20 @@ test "the ledger grows while the taps run, and holds still while the tank settle
   tab = open_tab("/")
   tab.click("Pause")
   tab.type("Scene", "Shelves")
-  expect ledger(tab) == ["2180", "3140", "5100", "7100"]
+  expect ledger(tab) == "2^180 × 3^140 × 5^100 × 7^100"
 
   // The taps are on 420, 210, 840, 630 and 1260.
   tab.click("One step")
-  expect ledger(tab) == ["2189", "3147", "5105", "7105"]
+  expect ledger(tab) == "2^189 × 3^147 × 5^105 × 7^105"
 
   tab.click("Shut the taps")
   tab.click("Play")
   wait(2s)
-  expect ledger(tab) == ["2189", "3147", "5105", "7105"]
+  expect ledger(tab) == "2^189 × 3^147 × 5^105 × 7^105"
 
   tab.click("Open the taps")
   wait(5s)
-  expect ledger(tab) == ["21,900", "31,400", "51,000", "7500"]
+  expect ledger(tab) == "2^1,900 × 3^1,400 × 5^1,000 × 7^500"
 }
 
 test "each surprise is a new one" {
@@ -37,7 +37,7 @@ test "each surprise is a new one" {
 test "an empty tank multiplies to 1" {
   tab = open_tab("/")
   tab.type("Scene", "Empty tank")
-  expect tab.texts(css(".ledger .product")) == ["1"]
+  expect ledger(tab) == "1"
   expect tab.is_visible("1 digit")
 }
 
