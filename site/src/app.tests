@@ -1,8 +1,9 @@
 import shading { vec2 }
 import test_tabs { css, open_tab, wait }
+import ./helpers/tanks { place }
 import ./page/screen {
-  color_at, drag, is_in_window, ledger, look, open_page, pixel_of, place, point_at, product_in,
-  seen_at, touch,
+  color_at, drag, is_in_window, ledger, look, open_page, pixel_of, point_at, product_in, seen_at,
+  touch,
 }
 import ./picture/lens { Lens }
 

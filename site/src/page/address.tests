@@ -1,11 +1,10 @@
 import test_tabs { BrowserTab, becomes_true, css, open_tab, wait }
-import ../rules/primes { no_primes }
-import ../world/building { factored }
+import ../helpers/lessons { fullest_lesson }
+import ../helpers/tanks { brush, place }
 import ../world/lesson { Lesson }
-import ../world/link { fragment_of, fullest_lesson }
-import ../world/tools { Brush, Tool }
+import ../world/link { fragment_of }
 import ../world/world { World }
-import ./screen { drag, ledger, place, point_at, touch }
+import ./screen { drag, ledger, point_at, touch }
 import ./session { draw_wall, has_wall }
 
 with test_tabs
@@ -13,21 +12,17 @@ with test_tabs
 pub const question = "Où va le 3 ? <b>12</b> & 18 #1 100%"
 const damaged = "This link is damaged. Ask for a new one."
 
-fn press(edit world: World, tool: Tool, value: Int, column: Int, row: Int) {
-  Brush { tool, number: factored(value), passes: no_primes }.press(edit world, place(column, row))
-}
-
 pub fn twelves_link() -> Text {
   var world = World()
-  press(edit world, :pour, 12, 50, 20)
+  brush(:pour, 12).press(edit world, place(50, 20))
   "/#{fragment_of(Lesson.of(world, question, is_puzzle: false))}"
 }
 
 // Its taps were open when it was shared.
 pub fn puzzle_link() -> Text {
   var world = World()
-  press(edit world, :tap, 10, 56, 6)
-  press(edit world, :jar, 5, 56, 6)
+  brush(:tap, 10).press(edit world, place(56, 6))
+  brush(:jar, 5).press(edit world, place(56, 6))
   "/#{fragment_of(Lesson.of(world, "Fill it.", is_puzzle: true))}"
 }
 

@@ -1,16 +1,15 @@
 // Which tank is set aside, and how it comes back.
 import test_tabs { BrowserTab, becomes_true, css, role, wait }
-import ../rules/primes { PrimeSet }
-import ../world/building { factored }
+import ../helpers/tanks { brush, place }
 import ../world/lesson { Lesson }
 import ../world/link { fragment_of }
-import ../world/tools { Brush, Tool }
+import ../world/tools { Tool }
 import ../world/world { World }
 import ./address { open_link, puzzle_link, reading_at, twelves_link }
 import ./drops { open_empty_tank, use_tool }
 import ./goals { is_wall }
 import ./hand { press_times }
-import ./screen { drag, ledger, place, point_at, touch }
+import ./screen { drag, ledger, point_at, touch }
 import ./share { lesson_shown }
 
 with test_tabs
@@ -189,8 +188,7 @@ const sample_columns = [6, 16, 26, 36, 46, 56, 66, 76]
 fn samples() -> World {
   var world = World()
   for k, tool in [Tool.read, :read, :pour, :wall, :sieve, :tap, :tap, :jar] {
-    brush = Brush { tool, number: factored(12), passes: PrimeSet.of([2]) }
-    brush.press(edit world, place(sample_columns[k], sample_row))
+    brush(tool, 12, passes: [2]).press(edit world, place(sample_columns[k], sample_row))
   }
 
   world

@@ -1,7 +1,8 @@
 // The Drop tool, as a person uses it.
 import test_tabs { BrowserTab, becomes_true, css, wait }
+import ../helpers/tanks { place }
 import ./address { open_link, reading_at }
-import ./screen { drag, ledger, pixel_of, place, point_at, touch }
+import ./screen { drag, ledger, pixel_of, point_at, touch }
 
 with test_tabs
 

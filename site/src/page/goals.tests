@@ -1,5 +1,6 @@
 import test_tabs { BoundingBox, BrowserTab, becomes_true, css, open_tab, wait }
-import ./screen { drag, is_in_window, ledger, open_page, pixel_of, place, point_at, touch }
+import ../helpers/tanks { place }
+import ./screen { drag, is_in_window, ledger, open_page, pixel_of, point_at, touch }
 
 with test_tabs
 

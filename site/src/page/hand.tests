@@ -1,5 +1,6 @@
 import test_tabs { BrowserTab, css, open_tab, wait }
-import ./screen { drag, ledger, place, point_at }
+import ../helpers/tanks { place }
+import ./screen { drag, ledger, point_at }
 
 with test_tabs
 

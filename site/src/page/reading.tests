@@ -1,5 +1,5 @@
+import ../helpers/tanks { number, run_until_still }
 import ../rules/honeycomb { cell_count, columns, rows, spot }
-import ../world/helpers { number, run_until_still }
 import ../world/scenes { Scene }
 
 // A cell in the middle of the tank, and its three lower neighbors.

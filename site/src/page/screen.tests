@@ -1,8 +1,7 @@
 // Helpers for the tests that open the page in a tab with a GPU, and look at its picture.
-import shading { Vec2, vec2 }
+import shading { Vec2 }
 import test_tabs { BoundingBox, BrowserTab, TestColor, css, open_blank_tab, wait }
-import ../rules/honeycomb { Column, Row, spot }
-import ../world/geometry { camera, center_of }
+import ../world/geometry { camera }
 
 // Drawing in software is slow, so it's off except in `look`.
 pub fn open_page(width: Int = 1000, height: Int = 640) -> BrowserTab {
@@ -22,8 +21,6 @@ pub fn look(tab: BrowserTab) {
   wait(200ms)
   tab.set_gpu_drawing(false)
 }
-
-pub fn place(column: Column, row: Row) -> Vec2 { center_of(spot(column, row)) }
 
 pub fn pixel_of(tab: BrowserTab, at: Vec2) -> (F64, F64) {
   box = tab.bounding_box(css("canvas"))

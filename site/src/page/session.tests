@@ -1,6 +1,7 @@
 import test_tabs { BrowserTab, css, open_tab, wait }
+import ../helpers/tanks { place }
 import ./commands { shortcut_list }
-import ./screen { drag, ledger, place, point_at, touch }
+import ./screen { drag, ledger, point_at, touch }
 
 with test_tabs
 

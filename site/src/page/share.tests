@@ -1,8 +1,10 @@
-import test_tabs { BrowserTab, css, open_tab, wait }
-import ../world/link { fullest_lesson, lesson_in }
+import test_tabs { BrowserTab, css, wait }
+import ../helpers/lessons { fullest_lesson }
+import ../helpers/tanks { place }
+import ../world/link { lesson_in }
 import ../world/scenes { Scene }
 import ./address { expect_twelves, open_link, question, twelves_link }
-import ./screen { ledger, place, touch }
+import ./screen { ledger, touch }
 
 with test_tabs
 

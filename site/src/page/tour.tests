@@ -1,6 +1,7 @@
 import test_tabs { BrowserTab, becomes_true, css, open_tab, role, wait }
+import ../helpers/tanks { place }
 import ./commands { shortcut_list }
-import ./screen { ledger, place, point_at }
+import ./screen { ledger, point_at }
 
 with test_tabs
 

@@ -1,7 +1,6 @@
+import ../helpers/tanks { brush, number }
 import ../rules/honeycomb { spot }
-import ../rules/primes { no_primes }
-import ../world/helpers { number }
-import ../world/tools { Brush, Tool }
+import ../world/tools { Tool }
 import ../world/world { World }
 
 // Places a fifth of a cell apart, all round a tap.
@@ -12,7 +11,7 @@ fn places_around(at: Spot) -> List<Vec2> {
 fn is_erased_from(tap: Tap, place: Vec2) -> Bool {
   var world = World()
   world.taps.push(tap)
-  Brush { tool: :erase, number: none, passes: no_primes }.press(edit world, place)
+  brush(:erase).press(edit world, place)
   world.taps.is_empty()
 }
 

@@ -1,4 +1,4 @@
-import ../world/helpers { number }
+import ../helpers/tanks { number }
 
 fn spelled(value: Int) -> Text? {
   short = try short_value(number(value))

@@ -1,5 +1,5 @@
+import ../helpers/tanks { number }
 import ../rules/primes { primes }
-import ../world/helpers { number }
 
 // The tints of a prime's powers in Oklab, as far as a cell can hold them.
 fn tints_of_powers(prime: Prime) -> List<Vec3> {

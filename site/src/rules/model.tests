@@ -1,7 +1,7 @@
 // A plain model of the tank, to compare each step with. It holds ordinary numbers in a grid, and
 // shares nothing with the tank but its size and the dice that it rolls.
 import random { Rng }
-import ../world/helpers { number }
+import ../helpers/tanks { number }
 import ./honeycomb { columns, rows, spot }
 import ./primes { PrimeSet }
 import ./tank { Tank }

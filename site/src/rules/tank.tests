@@ -1,4 +1,4 @@
-import ../world/helpers { number, settle, value_at }
+import ../helpers/tanks { number, settle, value_at }
 import ./honeycomb { Row, columns, row_of, rows, spot }
 import ./primes { primes }
 

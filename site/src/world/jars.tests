@@ -1,5 +1,5 @@
+import ../helpers/tanks { number }
 import ../rules/honeycomb { cell_count }
-import ./helpers { number }
 import ./world { World }
 
 fn stand(edit world: World, middle: Column) -> JarRefusal? {

@@ -1,24 +1,14 @@
+import ../helpers/lessons { Move, after_moves, fullest_lesson, lessons_at_limits }
+import ../helpers/tanks { brush, number, place, run_until_still }
 import ../rules/digits { written }
 import ../rules/honeycomb { neighbors, spot }
-import ../rules/primes { no_primes, prime_count, primes }
-import ./building { factored }
-import ./geometry { center_of }
-import ./helpers { run_until_still }
-import ./lesson { Move, after_moves, lessons_at_limits }
+import ../rules/primes { prime_count, primes }
 import ./scenes { Scene }
-import ./tools { Brush, Tool }
 import ./world { World }
 
 fn fragment_for(world: World) -> Text { fragment_of(Lesson.of(world, "Why?", is_puzzle: false)) }
 
 fn opened(fragment: Str) -> World { (lesson_in(fragment) else panic("it was refused")).start() }
-
-fn touched(tool: Tool, value: Int, column: Int, row: Int) -> World {
-  var world = World()
-  brush = Brush { tool, number: factored(value), passes: no_primes }
-  brush.press(edit world, center_of(spot(column, row)))
-  world
-}
 
 test "whatever a person makes opens as it was shared" (moves: List<Move>, question: Text) {
   set_time_limit(120s)
@@ -37,7 +27,8 @@ test "each scene opens as it was shared, and a puzzle's link has room for any li
 
 test "a tap that has poured 100 of its 600 pours just the other 500" {
   set_time_limit(120s)
-  var world = touched(:tap, 6, 56, 6)
+  var world = World()
+  brush(:tap, 6).press(edit world, place(56, 6))
   for _ in 0..100 { world.step() }
   world = opened(fragment_for(world))
   expect world.tank.counts[..3] == [100, 100, 0]
@@ -62,19 +53,6 @@ test "a tap that's partway through a batch pours the rest of it, and then the ne
   expect next[..13] == [9, 9, 9, 9, 10, 10, 10, 10, 10, 10, 10, 10, 11].map(Number.of)
 }
 
-// Every cell has all 25 primes or nearly so, and no cell or sieve is like the one before it.
-pub fn fullest_lesson() -> Lesson {
-  var world = World()
-  for at in 0..cell_count {
-    var held = Number { powers: [3; prime_count] }
-    for prime in 0..7 { held.powers[prime] = u8((at >> (2 * prime)) & 3) }
-    world.tank.pour(at, if at == spot(50, 20) { factored(108_839_116_800_000_000) } else { held })
-    world.tank.set_sieve(at, PrimeSet.of([97, at % 2 + 2]))
-  }
-
-  Lesson.of(world, "🙂".repeat(200), is_puzzle: false)
-}
-
 test "a full tank with no two neighbors equal opens with every cell and the ledger as they were" {
   set_time_limit(120s)
   shared = fullest_lesson()
@@ -93,8 +71,7 @@ test "a cell that has been dropped into until it takes no more is shared, even a
   set_time_limit(120s)
   var world = World()
   for prime in primes {
-    brush = Brush { tool: :drop, number: factored(prime), passes: no_primes }
-    for _ in 0..300 { brush.press(edit world, center_of(spot(50, 20))) }
+    for _ in 0..300 { brush(:drop, prime).press(edit world, place(50, 20)) }
   }
 
   expect world.tank.counts[..4] == [19, 12, 8, 7] and world.tank.counts[24] == 3
@@ -108,7 +85,9 @@ test "a cell that has been dropped into until it takes no more is shared, even a
 
 test "a link that's cut short anywhere, or has any one character changed, is refused" {
   set_time_limit(120s)
-  fragment = fragment_for(touched(:pour, 12, 50, 20))
+  var world = World()
+  brush(:pour, 12).press(edit world, place(50, 20))
+  fragment = fragment_for(world)
   expect lesson_in(fragment) is not none and lesson_in("{fragment}A") is none
   for at in 0..fragment.size {
     expect lesson_in(fragment[..at]) is none
@@ -145,8 +124,9 @@ test "a forged link with a true checksum is refused, or else opens a tank with a
   changes: List<(u16, u8)>,
 ) {
   set_time_limit(120s)
-  var world = touched(:jar, 5, 56, 6)
-  world.taps.push(Tap(spot(56, 6), [factored(10), factored(97)], 300))
+  var world = World()
+  brush(:jar, 5).press(edit world, place(56, 6))
+  world.taps.push(Tap(spot(56, 6), [number(10), number(97)], 300))
   for _ in 0..3 { world.step() }
   var contents = bytes.encode(packed(Lesson.of(world, "é", is_puzzle: true)))
   for (at, byte) in changes[..min(changes.size, 2)] { contents[Int(at) % contents.size] = byte }
@@ -162,8 +142,9 @@ test "a forged link with a true checksum is refused, or else opens a tank with a
 // ## Links that have been handed out
 
 fn sample_lesson() -> Lesson {
-  var world = touched(:jar, 5, 56, 6)
-  world.taps.push(Tap(spot(56, 6), [factored(10), factored(97)], 300))
+  var world = World()
+  brush(:jar, 5).press(edit world, place(56, 6))
+  world.taps.push(Tap(spot(56, 6), [number(10), number(97)], 300))
   _ = world.taps[0].drip(edit world.tank)
   world.tank.set_sieve(spot(50, 14), PrimeSet.of([5]))
   Lesson.of(world, "Où?", is_puzzle: true)

@@ -1,14 +1,11 @@
+import ../helpers/tanks { brush, number, place }
 import ../rules/primes { PrimeSet }
-import ./geometry { center_of }
-import ./helpers { number }
 import ./jars { Jar }
 import ./scenes { Scene }
-import ./tools { Brush }
 
 // Draws as a person would, from one column and row to another.
 fn draw(edit world: World, passes: [Int], from: (Int, Int), to: (Int, Int)) {
-  brush = Brush { tool: :sieve, number: none, passes: PrimeSet.of(passes) }
-  brush.stroke(edit world, center_of(spot(from.0, from.1)), center_of(spot(to.0, to.1)))
+  brush(:sieve, passes: passes).stroke(edit world, place(from.0, from.1), place(to.0, to.1))
 }
 
 fn is_solved_by_pouring(edit world: World) -> Bool {

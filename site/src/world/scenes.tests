@@ -1,6 +1,6 @@
+import ../helpers/tanks { run_until_still }
 import ../rules/honeycomb { cell_count, column_of, row_of }
-import ../rules/primes { PrimeSet, prime_count, primes }
-import ./helpers { run_until_still }
+import ../rules/primes { prime_count, primes }
 
 // The primes that lie in a block of the tank.
 fn primes_in(world: World, left: Int, right: Int, top: Int, bottom: Int) -> List<Int> {

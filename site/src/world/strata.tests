@@ -1,5 +1,5 @@
+import ../helpers/tanks { number }
 import ../rules/honeycomb { spot }
-import ./helpers { number }
 
 fn fill(edit numbers: List<Number>, left: Int, top: Int, side: Int, value: Int) {
   for row in top..top + side {

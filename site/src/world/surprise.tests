@@ -1,6 +1,6 @@
+import ../helpers/tanks { run_until_still }
 import ../rules/honeycomb { cell_count }
 import ../rules/primes { prime_count }
-import ./helpers { run_until_still }
 
 test "any seed gives a tank with three to five taps" (seed: Int) {
   var world = World()

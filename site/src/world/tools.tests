@@ -1,11 +1,7 @@
 import shading { direction, vec2 }
-import ../rules/honeycomb { Way, below, columns, rows }
+import ../helpers/tanks { brush, number, place, run_until_still, value_at }
+import ../rules/honeycomb { Way, below, columns }
 import ./geometry { column_width, tank_size }
-import ./helpers { number, run_until_still, value_at }
-
-fn brush(tool: Tool, value: Int = 6) -> Brush {
-  Brush { tool, number: number(value), passes: PrimeSet.of([2]) }
-}
 
 type Height = Int where 150 <= it <= 500
 
@@ -82,7 +78,7 @@ test "a stroke at each angle leaves no gap, whether it's long or very short" {
 test "an upright stroke leaves no gap wherever it falls between two columns, and stays thin" {
   set_time_limit(120s)
   for hundredths in 0..=200 {
-    x = center_of(spot(40, 0)).x + column_width * F32(hundredths) / 100
+    x = place(40, 0).x + column_width * F32(hundredths) / 100
     (from, to) = (vec2(x, 10), vec2(x, 50))
     for tool in [Tool.sieve, :wall] {
       world = drawn(tool, from, to)
@@ -113,33 +109,33 @@ test "a heap that leans on a steep or upright sieve loses its 2s through it, and
 
 test "pouring fills the seven cells under the pointer, and scooping empties them" {
   var world = World()
-  brush(:pour, 12).press(edit world, center_of(spot(50, 20)))
+  brush(:pour, 12).press(edit world, place(50, 20))
   expect value_at(world.tank, spot(50, 20)) == 12 and world.tank.counts[..2] == [14, 7]
 
-  brush(:scoop).press(edit world, center_of(spot(51, 21)))
+  brush(:scoop).press(edit world, place(51, 21))
   expect world.tank.counts[..2] == [0, 0]
 }
 
 test "erasing takes away a wall and a tap" {
   var world = World()
-  brush(:wall).press(edit world, center_of(spot(50, 21)))
-  brush(:tap).press(edit world, center_of(spot(50, 20)))
+  brush(:wall).press(edit world, place(50, 21))
+  brush(:tap).press(edit world, place(50, 20))
   expect world.tank.passes[spot(50, 21)] == no_primes and world.taps.size == 1
 
-  brush(:erase).press(edit world, center_of(spot(50, 20)))
+  brush(:erase).press(edit world, place(50, 20))
   expect world.tank.passes.all(passes => passes == all_primes) and world.taps.is_empty()
 }
 
 test "a click of the eraser in a tap's bowl takes it away" {
   var world = World()
-  brush(:tap).press(edit world, center_of(spot(50, 20)))
-  brush(:erase).press(edit world, center_of(spot(50, 20)) - vec2(0, 2.5))
+  brush(:tap).press(edit world, place(50, 20))
+  brush(:erase).press(edit world, place(50, 20) - vec2(0, 2.5))
   expect world.taps.is_empty()
 }
 
 test "taps don't overlap or pile up, and can't hang outside the tank" {
   var world = World()
-  for place in [vec2(-1, 5), vec2(20, 5), vec2(21, 1)] { brush(:tap).press(edit world, place) }
+  for at in [vec2(-1, 5), vec2(20, 5), vec2(21, 1)] { brush(:tap).press(edit world, at) }
   expect world.taps.map(tap => tap.at) == [spot(23, 5)]
 
   for k in 1..18 { brush(:tap).press(edit world, vec2(F32(k) * 5, 20)) }
@@ -149,15 +145,15 @@ test "taps don't overlap or pile up, and can't hang outside the tank" {
 test "the Jar tool removes a jar only from inside it, and needs a number only to stand one" {
   var world = World()
   (jar, blank) = (brush(:jar), Brush { ..brush(:jar), number: none })
-  expect blank.press(edit world, center_of(spot(56, 3))) == :jar(:no_number)
+  expect blank.press(edit world, place(56, 3)) == :jar(:no_number)
   expect jar.press(edit world, vec2(50, -1)) == :jar(:outside)
   for inside in [spot(49, 46), spot(63, 61)] {
-    expect jar.press(edit world, center_of(spot(56, 3))) is none
+    expect jar.press(edit world, place(56, 3)) is none
     for outside in [spot(56, 45), spot(48, 50), spot(64, 50)] {
       expect jar.press(edit world, center_of(outside)) == :jar(:overlaps)
     }
 
-    jar.stroke(edit world, center_of(spot(20, 50)), center_of(inside))
+    jar.stroke(edit world, place(20, 50), center_of(inside))
     expect world.jars.map(stood => (stood.left, stood.wanted)) == [(48, number(6))]
     expect blank.press(edit world, center_of(inside)) is none
     expect world.jars.is_empty() and world.tank == Tank()
@@ -182,7 +178,7 @@ test "a drop anywhere in a cell goes into that cell alone, and a drag adds nothi
 test "a drop needs a number and a cell" {
   var world = World()
   blank = Brush { ..brush(:drop), number: none }
-  expect blank.press(edit world, center_of(spot(56, 3))) == :nothing_to_drop
+  expect blank.press(edit world, place(56, 3)) == :nothing_to_drop
   expect brush(:drop).press(edit world, vec2(50, -1)) == :drop_outside
   expect world.tank == Tank()
 }

@@ -1,6 +1,6 @@
+import ../helpers/tanks { number, run_until_still }
 import ../rules/honeycomb { spot }
 import ../rules/primes { all_primes, no_primes }
-import ./helpers { number, run_until_still }
 
 fn world_with_tap() -> World {
   var world = World()
