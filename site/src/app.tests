@@ -1,17 +1,15 @@
 import shading { vec2 }
 import test_tabs { css, open_tab, wait }
+import ./helpers/pixels { color_at, look, open_with_gpu, seen_at }
+import ./helpers/tabs { drag, is_in_window, ledger, pixel_of, point_at, product_in, touch }
 import ./helpers/tanks { place }
-import ./page/screen {
-  color_at, drag, is_in_window, ledger, look, open_page, pixel_of, point_at, product_in, seen_at,
-  touch,
-}
 import ./picture/lens { Lens }
 
 with test_tabs
 
 test "the first screen has water, a sieve, the 3s that it holds, and the 2s that it passed" {
   set_time_limit(5m)
-  tab = open_page()
+  tab = open_with_gpu()
   look(tab)
   expect seen_at(tab, place(4, 4)) == "dark"
   expect seen_at(tab, place(13, 19) + vec2(0, 0.38)) == "yellow"
@@ -21,7 +19,7 @@ test "the first screen has water, a sieve, the 3s that it holds, and the 2s that
 
 test "a drawn sieve holds back the 3s of poured 15s, and a wall catches the 5s" {
   set_time_limit(5m)
-  tab = open_page()
+  tab = open_with_gpu()
   tab.type("Scene", "Empty tank")
   tab.click("Sieve")
   tab.click("Pass 2")
@@ -54,7 +52,7 @@ test "a drawn sieve holds back the 3s of poured 15s, and a wall catches the 5s" 
 
 test "a wall that's dragged in one move past the tank's floor reaches it" {
   set_time_limit(5m)
-  tab = open_page()
+  tab = open_with_gpu()
   tab.type("Scene", "Empty tank")
   tab.click("Wall")
   drag(tab, place(40, 20), place(40, 61) + vec2(0, 5))
@@ -66,7 +64,7 @@ test "a wall that's dragged in one move past the tank's floor reaches it" {
 
 test "a typed number is poured, and one that the tank can't hold is refused" {
   set_time_limit(20m)
-  tab = open_page()
+  tab = open_with_gpu()
   tab.type("Scene", "Empty tank")
   tab.click("Pause")
   for refused in ["202", "1", "-6", "", "six", "1000002", "99999999999999999999"] {
@@ -88,7 +86,7 @@ test "a typed number is poured, and one that the tank can't hold is refused" {
 
 test "the largest pour reads back, and a multiple that outgrows 64 bits is read in full" {
   set_time_limit(20m)
-  tab = open_page()
+  tab = open_with_gpu()
   tab.type("Scene", "Empty tank")
   tab.click("Pause")
 
@@ -110,7 +108,7 @@ test "the largest pour reads back, and a multiple that outgrows 64 bits is read 
 
 test "a second finger doesn't disturb the first one's stroke" {
   set_time_limit(5m)
-  tab = open_page()
+  tab = open_with_gpu()
   tab.type("Scene", "Empty tank")
   tab.click("Pause")
   (first, second) = (pixel_of(tab, place(20, 20)), pixel_of(tab, place(80, 20)))
@@ -123,7 +121,7 @@ test "a second finger doesn't disturb the first one's stroke" {
 
 test "a touched cell is read out and outlined, and stays so when the pointer leaves" {
   set_time_limit(5m)
-  tab = open_page()
+  tab = open_with_gpu()
   tab.type("Scene", "Empty tank")
   tab.click("Pause")
   tab.click("84")
@@ -146,7 +144,7 @@ test "a touched cell is read out and outlined, and stays so when the pointer lea
 
 test "the card of a number on a dab of wall says that it will slide, and it does" {
   set_time_limit(5m)
-  tab = open_page()
+  tab = open_with_gpu()
   tab.type("Scene", "Empty tank")
   tab.click("Pause")
   tab.click("Tap")
@@ -168,7 +166,7 @@ test "the card of a number on a dab of wall says that it will slide, and it does
 
 test "the lens shows a cell's number, in a ring of its factors" {
   set_time_limit(5m)
-  tab = open_page(1440, 860)  // In a smaller window, the hole in a 0 is too fine to find.
+  tab = open_with_gpu(1440, 860)  // In a smaller window, the hole in a 0 is too fine to find.
   tab.type("Scene", "Empty tank")
   tab.click("Pause")
   tab.click("10")
@@ -190,7 +188,7 @@ test "the lens shows a cell's number, in a ring of its factors" {
 
 test "a tap is drawn and labeled, and so is the heap that it leaves" {
   set_time_limit(5m)
-  tab = open_page()
+  tab = open_with_gpu()
   tab.type("Scene", "Empty tank")
   tab.click("Tap")
   tab.click("5")
@@ -214,7 +212,7 @@ test "a tap is drawn and labeled, and so is the heap that it leaves" {
 
 test "turning the tank over carries a cell round to the opposite corner" {
   set_time_limit(5m)
-  tab = open_page()
+  tab = open_with_gpu()
   tab.type("Scene", "Empty tank")
   tab.click("Pause")
   tab.click("3")
@@ -234,7 +232,7 @@ test "turning the tank over carries a cell round to the opposite corner" {
 
 test "a puzzle can be drained and tried again, and then solved" {
   set_time_limit(5m)
-  tab = open_page()
+  tab = open_with_gpu()
   tab.type("Scene", "A jar of 3s")
   expect ["Pour", "Tap", "Jar", "Turn over"].all(button => tab.is_disabled(button))
   tab.press("p")
@@ -259,7 +257,7 @@ test "a puzzle can be drained and tried again, and then solved" {
 
 test "on a phone, the page fits, and a finger reads a cell" {
   set_time_limit(5m)
-  tab = open_page(390, 800)
+  tab = open_with_gpu(390, 800)
   expect not tab.overflows_horizontally(css("html"))
   tab.click("Pause")
   tab.click("Read")
@@ -273,7 +271,7 @@ test "on a phone, the page fits, and a finger reads a cell" {
 
 test "the tank is drawn again, as it was, after the GPU is lost" {
   set_time_limit(5m)
-  tab = open_page()
+  tab = open_with_gpu()
   tab.click("Pause")
   before = ledger(tab)
   tab.lose_gpu(missing_for: 1s)
@@ -284,7 +282,7 @@ test "the tank is drawn again, as it was, after the GPU is lost" {
 
 test "a cell has a bead of its factors' colors and lights the water, and the brush has a ring" {
   set_time_limit(5m)
-  tab = open_page(1920, 1200)  // A bead is only a few pixels across.
+  tab = open_with_gpu(1920, 1200)  // A bead is only a few pixels across.
   tab.type("Scene", "Empty tank")
   tab.click("Pause")
   tab.click("6")
@@ -302,7 +300,7 @@ test "a cell has a bead of its factors' colors and lights the water, and the bru
 
 test "8 and 16 are drawn in 2's yellow, and 12 isn't" {
   set_time_limit(5m)
-  tab = open_page(1440, 860)
+  tab = open_with_gpu(1440, 860)
   tab.type("Scene", "Empty tank")
   tab.click("Pause")
   for value in [8, 12, 16] {
@@ -321,7 +319,7 @@ test "8 and 16 are drawn in 2's yellow, and 12 isn't" {
 
 test "on a phone, the number of a tap at the tank's side isn't cut off" {
   set_time_limit(5m)
-  tab = open_page(390, 800)
+  tab = open_with_gpu(390, 800)
   tab.type("Scene", "Empty tank")
   tab.click("Tap")
   tab.type("Number to pour", "1,000,000")
@@ -349,7 +347,7 @@ test "in a laptop's short window, a touched cell's reading is in sight" {
 
 test "in any window, the taps' numbers, the typed number and the reading are all in sight" {
   set_time_limit(5m)
-  tab = open_page()
+  tab = open_with_gpu()
   tab.type("Scene", "Empty tank")
   tab.click("Pause")
   tab.click("Tap")

@@ -1,56 +1,17 @@
-import test_tabs { BrowserTab, becomes_true, css, open_tab, wait }
+import test_tabs { becomes_true, css, wait }
 import ../helpers/lessons { fullest_lesson }
-import ../helpers/tanks { brush, place }
-import ../world/lesson { Lesson }
+import ../helpers/links { expect_twelves, puzzle_link, twelves_link }
+import ../helpers/tabs { drag, is_wall, ledger, open_page, point_at, reading_at, touch, touch_with }
+import ../helpers/tanks { place }
 import ../world/link { fragment_of }
-import ../world/world { World }
-import ./screen { drag, ledger, point_at, touch }
-import ./session { draw_wall, has_wall }
 
 with test_tabs
 
-pub const question = "Où va le 3 ? <b>12</b> & 18 #1 100%"
 const damaged = "This link is damaged. Ask for a new one."
-
-pub fn twelves_link() -> Text {
-  var world = World()
-  brush(:pour, 12).press(edit world, place(50, 20))
-  "/#{fragment_of(Lesson.of(world, question, is_puzzle: false))}"
-}
-
-// Its taps were open when it was shared.
-pub fn puzzle_link() -> Text {
-  var world = World()
-  brush(:tap, 10).press(edit world, place(56, 6))
-  brush(:jar, 5).press(edit world, place(56, 6))
-  "/#{fragment_of(Lesson.of(world, "Fill it.", is_puzzle: true))}"
-}
-
-pub fn open_link(address: Str) -> BrowserTab {
-  tab = open_tab(address)
-  tab.set_frame_rate(10)
-  tab
-}
-
-pub fn reading_at(tab: BrowserTab, column: Int, row: Int) -> Text {
-  point_at(tab, place(column, row))
-  tab.texts(css(".reading strong")).join("")
-}
-
-// The 12s are where they were poured, under their question, and the clock is stopped.
-pub fn expect_twelves(tab: BrowserTab) {
-  wait(300ms)
-  expect tab.value("Scene") == "shared" and tab.is_visible("Play")
-  expect tab.texts(css(".about")) == [question] and tab.count(css(".about *")) == 0
-  expect ledger(tab) == "2^14 × 3^7"
-  for (column, row) in [(50, 19), (50, 20), (50, 21), (49, 19), (49, 20), (51, 19), (51, 20)] {
-    expect reading_at(tab, column, row) == "12"
-  }
-}
 
 test "a link opens paused as Shared tank, which a reload, Start again and the list return to" {
   set_time_limit(5m)
-  tab = open_link(twelves_link())
+  tab = open_page(twelves_link())
   expect tab.attribute("Tour the scenes", "aria-pressed") == "false"
   expect_twelves(tab)
   for way in ["reload", "start again", "list", "paste"] {
@@ -71,7 +32,7 @@ test "a link opens paused as Shared tank, which a reload, Start again and the li
 }
 
 test "the list has Shared tank only once a link has been opened, and the tour can leave it" {
-  tab = open_link("/")
+  tab = open_page()
   expect tab.count(css("option", text: "Shared tank")) == 0 and not tab.is_visible(damaged)
   tab.visit(twelves_link())
   tab.click("Tour the scenes")
@@ -80,7 +41,7 @@ test "the list has Shared tank only once a link has been opened, and the tour ca
 
 test "a shared puzzle follows the puzzles' rules, but has no next one" {
   set_time_limit(5m)
-  tab = open_link(puzzle_link())
+  tab = open_page(puzzle_link())
   expect ["Pour", "Tap", "Jar", "Turn over"].all(button => tab.is_disabled(button))
   expect tab.is_visible("Pause") and tab.attribute("Sieve", "aria-pressed") == "true"
   tab.click("Fast")
@@ -118,7 +79,7 @@ fn damaged_links() -> List<Text> {
 
 test "in a new page, a damaged link is refused, and Springs opens" {
   set_time_limit(5m)
-  tab = open_link(each(damaged_links()))
+  tab = open_page(each(damaged_links()))
   expect tab.is_visible(damaged) and tab.value("Scene") == "springs"
   tab.click("Pause")
   wait(1m)
@@ -130,11 +91,11 @@ test "in a new page, a damaged link is refused, and Springs opens" {
 
 test "pasted into a page, a damaged link leaves the tank, and the link that a reload returns to" {
   set_time_limit(5m)
-  tab = open_link(twelves_link())
-  draw_wall(tab)
+  tab = open_page(twelves_link())
+  touch_with(tab, "Wall", 25, 10)
   for address in damaged_links() {
     tab.visit(address)
-    expect tab.is_visible(damaged) and has_wall(tab) and tab.address() == twelves_link()
+    expect tab.is_visible(damaged) and is_wall(tab, 25, 10) and tab.address() == twelves_link()
     tab.click("OK")
     expect becomes_true(1s, () => not tab.is_visible(damaged))
   }
@@ -142,23 +103,25 @@ test "pasted into a page, a damaged link leaves the tank, and the link that a re
 
 test "a tank that a pasted link replaced comes back with its own question and its own start" {
   set_time_limit(5m)
-  tab = open_link(twelves_link())
-  draw_wall(tab)
+  tab = open_page(twelves_link())
+  touch_with(tab, "Wall", 25, 10)
   tab.visit(puzzle_link())
-  expect tab.texts(css(".about")) == ["Fill it."] and tab.is_disabled("Pour") and not has_wall(tab)
+  expect tab.texts(css(".about")) == ["Fill it."]
+    and tab.is_disabled("Pour")
+    and not is_wall(tab, 25, 10)
 
   tab.click("Bring back my last tank")
-  expect has_wall(tab) and tab.is_enabled("Pour") and tab.address() == twelves_link()
+  expect is_wall(tab, 25, 10) and tab.is_enabled("Pour") and tab.address() == twelves_link()
   expect_twelves(tab)
 
   tab.click("Start again")
-  expect not has_wall(tab)
+  expect not is_wall(tab, 25, 10)
   expect_twelves(tab)
 }
 
 test "a link that's pasted while the tank turns opens upright" {
   set_time_limit(5m)
-  tab = open_link("/")
+  tab = open_page()
   tab.click("Turn over")
   wait(800ms)
   tab.visit(twelves_link())
@@ -168,7 +131,7 @@ test "a link that's pasted while the tank turns opens upright" {
 
 test "the fullest tank's link opens" {
   set_time_limit(5m)
-  tab = open_link("/#{fragment_of(fullest_lesson())}")
+  tab = open_page("/#{fragment_of(fullest_lesson())}")
   expect tab.count(css(".ledger .power")) == 25
   expect reading_at(tab, 50, 20) == "108,839,116,800,000,000"
 }

@@ -1,24 +1,18 @@
 // Which tank is set aside, and how it comes back.
 import test_tabs { BrowserTab, becomes_true, css, role, wait }
+import ../helpers/links { lesson_shown, link_to, puzzle_link, twelves_link }
+import ../helpers/tabs {
+  drag, is_wall, ledger, open_empty_tank, open_page, point_at, press_times, reading_at, touch_with,
+  use_tool,
+}
 import ../helpers/tanks { brush, place }
 import ../world/lesson { Lesson }
-import ../world/link { fragment_of }
 import ../world/tools { Tool }
 import ../world/world { World }
-import ./address { open_link, puzzle_link, reading_at, twelves_link }
-import ./drops { open_empty_tank, use_tool }
-import ./goals { is_wall }
-import ./hand { press_times }
-import ./screen { drag, ledger, point_at, touch }
-import ./share { lesson_shown }
 
 with test_tabs
 
 const bring_back = "Bring back my last tank"
-
-fn link_to(world: World, is_puzzle: Bool = false) -> Text {
-  "/#{fragment_of(Lesson.of(world, "", is_puzzle))}"
-}
 
 // Its cells, ledger, sieves, taps and jars, as Share gives them.
 fn contents(tab: BrowserTab) -> Lesson {
@@ -28,14 +22,9 @@ fn contents(tab: BrowserTab) -> Lesson {
   lesson
 }
 
-fn dab_wall(tab: BrowserTab, column: Int, row: Int) {
-  tab.click("Wall")
-  touch(tab, place(column, row))
-}
-
 test "12 over 18 comes back paused, and has yet to trade" {
   set_time_limit(5m)
-  tab = if each(false, true) { open_link(link_to(World())) } else { open_empty_tank() }
+  tab = if each(false, true) { open_page(link_to(World())) } else { open_empty_tank() }
   tab.click("Wall")
   for column in [49, 51] { drag(tab, place(column, 55), place(column, 61)) }
   use_tool(tab, "Drop", "18", 50, 61)
@@ -58,7 +47,7 @@ test "a paused Hourglass comes back from the tour unsettled, and the right way u
   set_time_limit(5m)
   tab = open_empty_tank()
   tab.type("Scene", "Hourglass")
-  dab_wall(tab, 10, 30)
+  touch_with(tab, "Wall", 10, 30)
   before = contents(tab)
   tab.click("Fast")
   tab.click("Tour the scenes")
@@ -78,7 +67,7 @@ test "a tank that was left running comes back running" {
   set_time_limit(5m)
   tab = open_empty_tank()
   tab.click("Play")
-  dab_wall(tab, 10, 30)
+  touch_with(tab, "Wall", 10, 30)
   tab.type("Scene", "Springs")
   tab.click("Pause")
   tab.click(bring_back)
@@ -112,7 +101,7 @@ test "refusals and strokes that do nothing leave the 7 to be brought back, and a
 
   for tool in ["Pour", "Tap"] { use_tool(tab, tool, "101", 50, 30) }
   is_wall_drawn = each(false, true)
-  if is_wall_drawn { dab_wall(tab, 50, 30) }
+  if is_wall_drawn { touch_with(tab, "Wall", 50, 30) }
   tab.type("Scene", "Springs")
   tab.click(bring_back)
   expect is_wall(tab, 50, 30) == is_wall_drawn
@@ -146,7 +135,7 @@ fn all_that_shows(tab: BrowserTab) -> (Text, Bool, Lesson) {
 
 test "any tank comes back as it was left, whatever replaced it and whatever the clock did since" {
   set_time_limit(5m)
-  tab = open_link("/")
+  tab = open_page()
   name = each("Shelves", "Empty tank", "Two jars", "a link", "a puzzle's link")
   is_paused = each(true, false)
   for departure in Departure.all {
@@ -215,7 +204,7 @@ test "a touch takes the place of the tank that was set aside just when it change
   (tool, typed) = each(
     Tool.all.map(tool => (tool, "12")) + [Tool.pour, :drop, :tap, :jar].map(tool => (tool, "101"))
   )
-  tab = open_link(link_to(samples()))
+  tab = open_page(link_to(samples()))
   untouched = contents(tab)
   draw_by_keys(tab)
   var kept = contents(tab)

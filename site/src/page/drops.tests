@@ -1,23 +1,11 @@
 // The Drop tool, as a person uses it.
 import test_tabs { BrowserTab, becomes_true, css, wait }
+import ../helpers/tabs {
+  drag, ledger, open_empty_tank, pixel_of, point_at, reading_at, touch, use_tool,
+}
 import ../helpers/tanks { place }
-import ./address { open_link, reading_at }
-import ./screen { drag, ledger, pixel_of, point_at, touch }
 
 with test_tabs
-
-pub fn open_empty_tank() -> BrowserTab {
-  tab = open_link("/")
-  tab.type("Scene", "Empty tank")
-  tab.click("Pause")
-  tab
-}
-
-pub fn use_tool(tab: BrowserTab, tool: Str, typed: Str, column: Int, row: Int) {
-  tab.click(tool)
-  tab.type("Number to pour", typed)
-  touch(tab, place(column, row))
-}
 
 fn card(tab: BrowserTab) -> List<Text> { tab.texts(css(".reading strong, .outlook")) }
 

@@ -1,17 +1,13 @@
 import test_tabs { BoundingBox, BrowserTab, becomes_true, css, open_tab, wait }
+import ../helpers/pixels { open_with_gpu }
+import ../helpers/tabs { drag, is_in_window, is_wall, ledger, pixel_of, touch }
 import ../helpers/tanks { place }
-import ./screen { drag, is_in_window, ledger, open_page, pixel_of, point_at, touch }
 
 with test_tabs
 
-pub fn is_wall(tab: BrowserTab, column: Int, row: Int) -> Bool {
-  point_at(tab, place(column, row))
-  tab.texts(css(".reading .mesh")) == ["It's a wall."]
-}
-
 test "jars are stood, refused and removed, and keep the tank from being turned over" {
   set_time_limit(5m)
-  tab = open_page()
+  tab = open_with_gpu()
   tab.type("Scene", "Empty tank")
   tab.click("Pause")
   tab.click("12")
@@ -44,7 +40,7 @@ test "jars are stood, refused and removed, and keep the tank from being turned o
 
 test "outside a puzzle, a full jar only shows its progress" {
   set_time_limit(5m)
-  tab = open_page()
+  tab = open_with_gpu()
   tab.type("Scene", "Empty tank")
   tab.click("5")
   for tool in ["Jar", "Tap"] {
@@ -77,7 +73,7 @@ test "the tour moves on from a tank with a jar without turning it over" {
 
 test "the labels of jars that stand side by side don't cover each other, even on a phone" {
   set_time_limit(5m)
-  tab = open_page()
+  tab = open_with_gpu()
   tab.type("Scene", "Empty tank")
   tab.click("Jar")
   for k, typed in ["2", "999", "1,000,000", "1,000,000"] {

@@ -1,16 +1,8 @@
-import test_tabs { BrowserTab, css, open_tab, wait }
+import test_tabs { css, wait }
+import ../helpers/tabs { drag, ledger, open_empty_tank, point_at, press_times }
 import ../helpers/tanks { place }
-import ./screen { drag, ledger, point_at }
 
 with test_tabs
-
-fn open_empty_tank() -> BrowserTab {
-  tab = open_tab("/")
-  tab.set_frame_rate(10)
-  tab.type("Scene", "Empty tank")
-  tab.click("Pause")
-  tab
-}
 
 test "with only a keyboard, a person can reach the tank, pour a number and read it" {
   tab = open_empty_tank()
@@ -18,10 +10,6 @@ test "with only a keyboard, a person can reach the tank, pour a number and read 
   expect tab.is_focused(css("canvas"))
   tab.press("space")
   expect ledger(tab) == "2^14 × 3^7 × 5^7" and tab.texts(css(".reading strong")) == ["60"]
-}
-
-pub fn press_times(tab: BrowserTab, key: Str, times: Int) {
-  for _ in 0..times { tab.press(key) }
 }
 
 // The ledger, and the readings down a column, after a tool is drawn down part of it in Hourglass.

@@ -1,5 +1,5 @@
 import test_tabs { BrowserTab, becomes_true, css, open_tab, role, wait }
-import ./screen { is_in_window }
+import ../helpers/tabs { is_in_window }
 
 with test_tabs
 

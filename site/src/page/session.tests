@@ -1,36 +1,19 @@
-import test_tabs { BrowserTab, css, open_tab, wait }
+import test_tabs { BrowserTab, css, wait }
+import ../helpers/tabs { is_wall, ledger, open_scene, point_at, touch, touch_with }
 import ../helpers/tanks { place }
 import ./commands { shortcut_list }
-import ./screen { drag, ledger, point_at, touch }
 
 with test_tabs
-
-fn open_scene(title: Str) -> BrowserTab {
-  tab = open_tab("/")
-  tab.set_frame_rate(10)
-  tab.type("Scene", title)
-  tab
-}
-
-pub fn draw_wall(tab: BrowserTab) {
-  tab.click("Wall")
-  drag(tab, place(20, 10), place(30, 10))
-}
-
-pub fn has_wall(tab: BrowserTab) -> Bool {
-  point_at(tab, place(25, 10))
-  tab.texts(css(".reading .mesh")) == ["It's a wall."]
-}
 
 test "a drawing that the tour replaced can be brought back" {
   set_time_limit(5m)
   tab = open_scene("Empty tank")
-  draw_wall(tab)
+  touch_with(tab, "Wall", 25, 10)
   tab.click("Tour the scenes")
-  expect tab.value("Scene") == "springs" and not has_wall(tab)
+  expect tab.value("Scene") == "springs" and not is_wall(tab, 25, 10)
 
   tab.click("Bring back my last tank")
-  expect tab.value("Scene") == "empty" and has_wall(tab)
+  expect tab.value("Scene") == "empty" and is_wall(tab, 25, 10)
   expect tab.attribute("Tour the scenes", "aria-pressed") == "false"
 }
 
@@ -39,7 +22,7 @@ test "whatever replaces a tank, and however many scenes follow, it comes back as
   tab = open_scene("Empty tank")
   tab.click("Pause")
   touch(tab, place(60, 10))
-  draw_wall(tab)
+  touch_with(tab, "Wall", 25, 10)
   for way in ["Start again", "Shelves", "Make 15", "up", "h"] {
     match way {
       "Start again" => tab.click(way)
@@ -47,11 +30,13 @@ test "whatever replaces a tank, and however many scenes follow, it comes back as
       else => tab.type("Scene", way)
     }
 
-    expect not has_wall(tab)
+    expect not is_wall(tab, 25, 10)
     tab.type("Scene", "Two jars")
     tab.click("Drain, and keep my drawing")
     tab.click("Bring back my last tank")
-    expect tab.value("Scene") == "empty" and has_wall(tab) and ledger(tab) == "2^14 × 3^7 × 5^7"
+    expect tab.value("Scene") == "empty"
+      and is_wall(tab, 25, 10)
+      and ledger(tab) == "2^14 × 3^7 × 5^7"
   }
 }
 
@@ -73,7 +58,7 @@ test "an empty tank is set aside once it's touched by any tool but Read, Erase o
 test "two tanks that were both worked on change places, and a puzzle still can't be poured into" {
   set_time_limit(5m)
   tab = open_scene("A jar of 3s")
-  draw_wall(tab)
+  touch_with(tab, "Wall", 25, 10)
   tab.click("Drain, and keep my drawing")
   tab.type("Scene", "Empty tank")
   tab.click("Pause")
@@ -82,7 +67,7 @@ test "two tanks that were both worked on change places, and a puzzle still can't
 
   tab.click("Bring back my last tank")
   touch(tab, place(70, 10))
-  expect tab.value("Scene") == "threes" and has_wall(tab) and ledger(tab) == "1"
+  expect tab.value("Scene") == "threes" and is_wall(tab, 25, 10) and ledger(tab) == "1"
 
   tab.click("Bring back my last tank")
   expect tab.value("Scene") == "empty" and ledger(tab) == "2^14 × 3^7 × 5^7"

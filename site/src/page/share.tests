@@ -1,28 +1,11 @@
 import test_tabs { BrowserTab, css, wait }
 import ../helpers/lessons { fullest_lesson }
+import ../helpers/links { address_in, expect_twelves, lesson_shown, twelves_link, twelves_question }
+import ../helpers/tabs { ledger, open_page, open_scene, touch }
 import ../helpers/tanks { place }
-import ../world/link { lesson_in }
 import ../world/scenes { Scene }
-import ./address { expect_twelves, open_link, question, twelves_link }
-import ./screen { ledger, touch }
 
 with test_tabs
-
-const site = "https://page.test"
-
-fn open_scene(title: Str) -> BrowserTab {
-  tab = open_link("/")
-  tab.type("Scene", title)
-  tab
-}
-
-fn address_in(tab: BrowserTab) -> Text {
-  tab.value("Link").strip_prefix(site) else panic("the link isn't to this page")
-}
-
-pub fn lesson_shown(tab: BrowserTab) -> Lesson {
-  lesson_in(address_in(tab).strip_prefix("/#") else "") else panic("the link is damaged")
-}
 
 test "a tank is shared with a question, and its link opens in a new page" {
   set_time_limit(5m)
@@ -33,7 +16,7 @@ test "a tank is shared with a question, and its link opens in a new page" {
   tab.click("Share")
   expect tab.value("Question") == "Pour some numbers, and draw some sieves."
   expect tab.is_disabled("As a puzzle") and not tab.is_checked("As a puzzle")
-  tab.type("Question", question)
+  tab.type("Question", twelves_question)
   tab.click("Copy link")
   expect tab.copied() == tab.value("Link") and tab.is_visible("Copied.")
   expect tab.address() == "/" and tab.stored_keys(:local) + tab.stored_keys(:session) == []
@@ -43,7 +26,7 @@ test "a tank is shared with a question, and its link opens in a new page" {
   tab.type("Question", "Another")
   expect not tab.is_visible("Copied.")
   tab.close()
-  expect_twelves(open_link(address))
+  expect_twelves(open_page(address))
 }
 
 fn type_and_close(tab: BrowserTab, typed: Str) {
@@ -72,7 +55,7 @@ test "a typed question is still there after a jar is stood, and goes when a scen
   touch(tab, place(56, 20))
   tab.click("Share")
   expect tab.value("Question") == typed and tab.is_enabled("As a puzzle")
-  other = open_link(address_in(tab))
+  other = open_page(address_in(tab))
   expect other.texts(css(".about")) == [typed]
   other.close()
 
@@ -111,7 +94,7 @@ test "a question, even a blank or too long one, outlasts a turn, a damaged link 
 
 test "sharing ends the tour, and holds the tank as it stands until the dialog is closed" {
   set_time_limit(5m)
-  tab = open_link("/?from=mail")
+  tab = open_page("/?from=mail")
   wait(300ms)
   tab.click("Share")
   (before, address) = (ledger(tab), address_in(tab))
@@ -203,14 +186,14 @@ test "a teacher is warned of a puzzle whose jars are full" {
 test "the fullest tank is shared again just as it came" {
   set_time_limit(5m)
   address = "/#{fragment_of(fullest_lesson())}"
-  tab = open_link(address)
+  tab = open_page(address)
   tab.click("Share")
   expect address_in(tab) == address
 }
 
 test "on a phone, the dialog and a question with no spaces both fit" {
   set_time_limit(5m)
-  tab = open_link(twelves_link())
+  tab = open_page(twelves_link())
   tab.resize(340, 640)
   tab.tap("Share")
   tab.type("Question", "")

@@ -1,5 +1,5 @@
 import test_tabs { css, open_tab, wait }
-import ./screen { ledger }
+import ../helpers/tabs { ledger }
 
 with test_tabs
 

@@ -1,20 +1,19 @@
-import test_tabs { BrowserTab, becomes_true, css, open_tab, role, wait }
+import test_tabs { BrowserTab, becomes_true, css, role, wait }
+import ../helpers/tabs { is_touring, ledger, open_page, point_at }
 import ../helpers/tanks { place }
 import ./commands { shortcut_list }
-import ./screen { ledger, point_at }
 
 with test_tabs
 
-fn open_quickly() -> BrowserTab {
-  tab = open_tab("/")
-  tab.set_frame_rate(10)
+fn open_fast_tour() -> BrowserTab {
+  tab = open_page()
   tab.click("Fast")
   tab
 }
 
 test "left alone, the page turns the tank over, and then moves on to the next scene" {
   set_time_limit(5m)
-  tab = open_quickly()
+  tab = open_fast_tour()
   expect becomes_true(20s, () => tab.attribute(css(".tank"), "aria-busy") == "true")
   expect tab.value("Scene") == "springs"
   expect becomes_true(20s, () => tab.value("Scene") == "sorter")
@@ -22,7 +21,7 @@ test "left alone, the page turns the tank over, and then moves on to the next sc
 
 test "once somebody picks up a tool, their tank is left as it is" {
   set_time_limit(5m)
-  tab = open_quickly()
+  tab = open_fast_tour()
   tab.press("s")
   expect tab.attribute("Sieve", "aria-pressed") == "true"
   wait(30s)
@@ -31,14 +30,14 @@ test "once somebody picks up a tool, their tank is left as it is" {
 }
 
 test "the tour can be started from a tank that isn't on it" {
-  tab = open_quickly()
+  tab = open_fast_tour()
   tab.type("Scene", "Empty tank")
   tab.click("Tour the scenes")
   expect tab.value("Scene") == "springs"
 }
 
 test "the tour can be started while the tank is paused" {
-  tab = open_quickly()
+  tab = open_fast_tour()
   tab.type("Scene", "Empty tank")
   tab.click("Pause")
   tab.click("Tour the scenes")
@@ -47,7 +46,7 @@ test "the tour can be started while the tank is paused" {
 
 test "whatever was pressed before, the tour is running whenever its button is lit" {
   set_time_limit(5m)
-  tab = open_quickly()
+  tab = open_fast_tour()
   tab.type("Scene", "Empty tank")
   tab.click(each("One step", "Pause", "Shut the taps", "Turn over", "Start again", "Read"))
   tab.click("Tour the scenes")
@@ -59,13 +58,9 @@ test "whatever was pressed before, the tour is running whenever its button is li
 
 // ## Watching, and taking over
 
-fn is_touring(tab: BrowserTab) -> Bool {
-  tab.attribute(role(:button, "Tour the scenes"), "aria-pressed") == "true"
-}
-
 test "the tour goes on while it's watched, and ends at a number or an arrow key" {
   set_time_limit(5m)
-  tab = open_quickly()
+  tab = open_fast_tour()
   tab.click("Label the strata")
   for column in [10, 50, 100] { point_at(tab, place(column, 30)) }
   expect is_touring(tab)
@@ -81,7 +76,7 @@ test "the tour goes on while it's watched, and ends at a number or an arrow key"
 }
 
 test "choosing a sieve's prime ends the tour" {
-  tab = open_quickly()
+  tab = open_fast_tour()
   tab.click("Sieve")
   tab.click("Tour the scenes")
   expect is_touring(tab)
@@ -108,7 +103,7 @@ fn start_tour_holding(tab: BrowserTab, tool: Str) {
 
 test "every button on the page ends the tour, but for the speeds and the labels" {
   set_time_limit(5m)
-  tab = open_quickly()
+  tab = open_fast_tour()
   (tool, picked) = each(("Pour", "100"), ("Sieve", "Pass 97"))
   start_tour_holding(tab, tool)
   buttons = buttons_to_press(tab)
@@ -125,7 +120,7 @@ test "every button on the page ends the tour, but for the speeds and the labels"
 
 test "every key that works on the tank ends the tour but L, and so does whatever is typed" {
   set_time_limit(5m)
-  tab = open_quickly()
+  tab = open_fast_tour()
   arrows = ["left", "right", "up", "down"].flat_map(key => ["{key}", "shift+{key}"])
   keys = arrows + ["space", "enter"] + shortcut_list.map(shortcut => "{shortcut.keys}")
   ways_to_watch = keys.filter(key => {
