@@ -1,7 +1,10 @@
 import shading { vec2 }
-import test_tabs { css, open_tab, wait }
-import ./helpers/pixels { color_at, look, open_with_gpu, seen_at }
-import ./helpers/tabs { drag, is_in_window, ledger, pixel_of, point_at, product_in, touch }
+import test_tabs { css, wait }
+import ./helpers/pixels { color_at, look, open_empty_with_gpu, open_with_gpu, seen_at }
+import ./helpers/tabs {
+  drag, is_in_window, is_wall, ledger, open_page, open_scene, pixel_of, point_at, product_in, touch,
+  touch_with,
+}
 import ./helpers/tanks { place }
 import ./picture/lens { Lens }
 
@@ -56,17 +59,12 @@ test "a wall that's dragged in one move past the tank's floor reaches it" {
   tab.type("Scene", "Empty tank")
   tab.click("Wall")
   drag(tab, place(40, 20), place(40, 61) + vec2(0, 5))
-  for row in [20, 41, 61] {
-    point_at(tab, place(40, row))
-    expect tab.texts(css(".reading .mesh")) == ["It's a wall."]
-  }
+  for row in [20, 41, 61] { expect is_wall(tab, 40, row) }
 }
 
 test "a typed number is poured, and one that the tank can't hold is refused" {
   set_time_limit(20m)
-  tab = open_with_gpu()
-  tab.type("Scene", "Empty tank")
-  tab.click("Pause")
+  tab = open_empty_with_gpu()
   for refused in ["202", "1", "-6", "", "six", "1000002", "99999999999999999999"] {
     tab.type("Number to pour", refused)
     touch(tab, place(20, 20))
@@ -79,16 +77,13 @@ test "a typed number is poured, and one that the tank can't hold is refused" {
   touch(tab, place(20, 20))
   expect ledger(tab) == "2^14 × 3^7 × 97^7"
 
-  tab.click("Scoop")
-  touch(tab, place(20, 20))
+  touch_with(tab, "Scoop", 20, 20)
   expect tab.is_visible("1 digit")
 }
 
 test "the largest pour reads back, and a multiple that outgrows 64 bits is read in full" {
   set_time_limit(20m)
-  tab = open_with_gpu()
-  tab.type("Scene", "Empty tank")
-  tab.click("Pause")
+  tab = open_empty_with_gpu()
 
   // Factors of different primes don't get in each other's way, so all four land in one heap.
   for typed in ["1,000,000", "531,441", "823,543", "912,673"] {
@@ -101,16 +96,13 @@ test "the largest pour reads back, and a multiple that outgrows 64 bits is read 
     tab.click("Pause")
   }
 
-  tab.click("Read")
-  touch(tab, place(19, 61))
+  touch_with(tab, "Read", 19, 61)
   expect tab.texts(css(".reading strong")) == ["399,444,586,321,162,599,000,000"]
 }
 
 test "a second finger doesn't disturb the first one's stroke" {
   set_time_limit(5m)
-  tab = open_with_gpu()
-  tab.type("Scene", "Empty tank")
-  tab.click("Pause")
+  tab = open_empty_with_gpu()
   (first, second) = (pixel_of(tab, place(20, 20)), pixel_of(tab, place(80, 20)))
   tab.finger_down(css("canvas"), first.0, first.1)
   tab.finger_down(css("canvas"), second.0, second.1, finger: 2)
@@ -121,9 +113,7 @@ test "a second finger doesn't disturb the first one's stroke" {
 
 test "a touched cell is read out and outlined, and stays so when the pointer leaves" {
   set_time_limit(5m)
-  tab = open_with_gpu()
-  tab.type("Scene", "Empty tank")
-  tab.click("Pause")
+  tab = open_empty_with_gpu()
   tab.click("84")
   touch(tab, place(20, 20))
   tab.click("Sieve")
@@ -144,18 +134,14 @@ test "a touched cell is read out and outlined, and stays so when the pointer lea
 
 test "the card of a number on a dab of wall says that it will slide, and it does" {
   set_time_limit(5m)
-  tab = open_with_gpu()
-  tab.type("Scene", "Empty tank")
-  tab.click("Pause")
+  tab = open_empty_with_gpu()
   tab.click("Tap")
   tab.click("6")
   touch(tab, place(20, 20))
   tab.click("One step")
   tab.click("Shut the taps")
-  tab.click("Wall")
-  touch(tab, place(20, 21))
-  tab.click("Read")
-  touch(tab, place(20, 20))
+  touch_with(tab, "Wall", 20, 21)
+  touch_with(tab, "Read", 20, 20)
   expect tab.texts(css(".outlook")) == ["Sliding left, 6 over 1 trades to 1 over 6."]
 
   // The step may take it to either side.
@@ -166,9 +152,7 @@ test "the card of a number on a dab of wall says that it will slide, and it does
 
 test "the lens shows a cell's number, in a ring of its factors" {
   set_time_limit(5m)
-  tab = open_with_gpu(1440, 860)  // In a smaller window, the hole in a 0 is too fine to find.
-  tab.type("Scene", "Empty tank")
-  tab.click("Pause")
+  tab = open_empty_with_gpu(1440, 860)  // In a smaller window, the hole in a 0 is too fine to find.
   tab.click("10")
   touch(tab, place(50, 50))
   tab.click("Read")
@@ -212,9 +196,7 @@ test "a tap is drawn and labeled, and so is the heap that it leaves" {
 
 test "turning the tank over carries a cell round to the opposite corner" {
   set_time_limit(5m)
-  tab = open_with_gpu()
-  tab.type("Scene", "Empty tank")
-  tab.click("Pause")
+  tab = open_empty_with_gpu()
   tab.click("3")
   touch(tab, place(10, 55))
   tab.click("Turn over")
@@ -282,9 +264,7 @@ test "the tank is drawn again, as it was, after the GPU is lost" {
 
 test "a cell has a bead of its factors' colors and lights the water, and the brush has a ring" {
   set_time_limit(5m)
-  tab = open_with_gpu(1920, 1200)  // A bead is only a few pixels across.
-  tab.type("Scene", "Empty tank")
-  tab.click("Pause")
+  tab = open_empty_with_gpu(1920, 1200)  // A bead is only a few pixels across.
   tab.click("6")
   touch(tab, place(50, 50))
   tab.click("Scoop")
@@ -300,9 +280,7 @@ test "a cell has a bead of its factors' colors and lights the water, and the bru
 
 test "8 and 16 are drawn in 2's yellow, and 12 isn't" {
   set_time_limit(5m)
-  tab = open_with_gpu(1440, 860)
-  tab.type("Scene", "Empty tank")
-  tab.click("Pause")
+  tab = open_empty_with_gpu(1440, 860)
   for value in [8, 12, 16] {
     tab.click("{value}")
     touch(tab, place(4 * value, 50))
@@ -328,14 +306,14 @@ test "on a phone, the number of a tap at the tank's side isn't cut off" {
 }
 
 test "the largest pour fits in its field" {
-  tab = open_tab("/")
+  tab = open_page()
   tab.type("Number to pour", "1,000,000")
   expect not tab.overflows_horizontally("Number to pour")
 }
 
 test "in a laptop's short window, a touched cell's reading is in sight" {
   set_time_limit(5m)
-  tab = open_tab("/")
+  tab = open_page()
   tab.resize(1280, 560)
   touch(tab, place(50, 60))
   expect is_in_window(tab.bounding_box(css(".reading")), 1280, 560)
@@ -347,9 +325,7 @@ test "in a laptop's short window, a touched cell's reading is in sight" {
 
 test "in any window, the taps' numbers, the typed number and the reading are all in sight" {
   set_time_limit(5m)
-  tab = open_with_gpu()
-  tab.type("Scene", "Empty tank")
-  tab.click("Pause")
+  tab = open_empty_with_gpu()
   tab.click("Tap")
   tab.type("Number to pour", "1,000,000")
   for corner in [place(0, 0), place(111, 0), place(0, 61), place(111, 61)] { touch(tab, corner) }
@@ -372,9 +348,7 @@ test "in any window, the taps' numbers, the typed number and the reading are all
 
 test "a long number on the card breaks only after its commas, in its sentence too" {
   set_time_limit(5m)
-  tab = open_tab("/")
-  tab.set_frame_rate(10)
-  tab.type("Scene", "Empty tank")
+  tab = open_scene("Empty tank")
   for typed in ["1,000,000", "531,441", "823,543", "912,673", "704,969", "571,787", "493,039"] {
     tab.type("Number to pour", typed)
     touch(tab, place(19, 60))

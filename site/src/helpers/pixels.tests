@@ -1,7 +1,7 @@
 // Helpers for opening the page in a tab with a GPU, and looking at its picture.
 import shading { Vec2 }
 import test_tabs { BrowserTab, TestColor, css, open_blank_tab, wait }
-import ./tabs { pixel_of }
+import ./tabs { pause_on_empty_tank, pixel_of }
 
 // Drawing in software is slow, so it's off except in `look`.
 pub fn open_with_gpu(width: Int = 1000, height: Int = 640) -> BrowserTab {
@@ -12,6 +12,12 @@ pub fn open_with_gpu(width: Int = 1000, height: Int = 640) -> BrowserTab {
   tab.visit("/")
   tab.set_gpu_drawing(false)
   wait(200ms)
+  tab
+}
+
+pub fn open_empty_with_gpu(width: Int = 1000, height: Int = 640) -> BrowserTab {
+  tab = open_with_gpu(width, height)
+  pause_on_empty_tank(tab)
   tab
 }
 

@@ -103,10 +103,17 @@ pub fn is_wall(tab: BrowserTab, column: Int, row: Int) -> Bool {
 }
 
 pub fn is_touring(tab: BrowserTab) -> Bool {
-  tab.attribute(role(:button, "Tour the scenes"), "aria-pressed") == "true"
+  is_set(tab, role(:button, "Tour the scenes"), "aria-pressed")
 }
 
-pub fn is_turning(tab: BrowserTab) -> Bool { tab.attribute(css(".tank"), "aria-busy") == "true" }
+pub fn is_turning(tab: BrowserTab) -> Bool { is_set(tab, css(".tank"), "aria-busy") }
+
+// A missing attribute doesn't pass for one that's false.
+fn is_set(tab: BrowserTab, target: Str, attribute: Str) -> Bool {
+  state = tab.attribute(target, attribute)
+  expect state == "true" or state == "false"
+  state == "true"
+}
 
 pub fn is_in_window(box: BoundingBox, width: Int, height: Int) -> Bool {
   0 <= box.x

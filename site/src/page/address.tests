@@ -1,7 +1,9 @@
 import test_tabs { becomes_true, css, wait }
 import ../helpers/lessons { fullest_lesson }
 import ../helpers/links { expect_twelves, puzzle_link, twelves_link }
-import ../helpers/tabs { drag, is_wall, ledger, open_page, point_at, reading_at, touch, touch_with }
+import ../helpers/tabs {
+  drag, is_touring, is_wall, ledger, mesh_at, open_page, reading_at, touch_with,
+}
 import ../helpers/tanks { place }
 import ../world/link { fragment_of }
 
@@ -12,11 +14,10 @@ const damaged = "This link is damaged. Ask for a new one."
 test "a link opens paused as Shared tank, which a reload, Start again and the list return to" {
   set_time_limit(5m)
   tab = open_page(twelves_link())
-  expect tab.attribute("Tour the scenes", "aria-pressed") == "false"
+  expect not is_touring(tab)
   expect_twelves(tab)
   for way in ["reload", "start again", "list", "paste"] {
-    tab.click("Scoop")
-    touch(tab, place(50, 20))
+    touch_with(tab, "Scoop", 50, 20)
     tab.click("Play")
     expect ledger(tab) == "1"
     if way is "list" | "paste" { tab.type("Scene", "Empty tank") }
@@ -58,13 +59,11 @@ test "a shared puzzle follows the puzzles' rules, but has no next one" {
   tab.click("Drain, and keep my drawing")
   expect ledger(tab) == "1"
   tab.click("Open the taps")
-  point_at(tab, place(50, 14))
-  expect tab.texts(css(".reading .mesh")) == ["It's a sieve that passes 5"]
+  expect mesh_at(tab, 50, 14) == ["It's a sieve that passes 5"]
   expect becomes_true(8s, () => tab.is_visible("Solved!")) and not tab.is_visible("Next puzzle")
 
   tab.click("Start again")
-  point_at(tab, place(50, 14))
-  expect tab.count(css(".reading .mesh")) == 0 and not tab.is_visible("Solved!")
+  expect mesh_at(tab, 50, 14) == [] and not tab.is_visible("Solved!")
   tab.click("Open the taps")
   wait(6s)
   expect ledger(tab) == "2^600 × 5^600"

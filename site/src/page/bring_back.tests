@@ -1,9 +1,9 @@
 // Which tank is set aside, and how it comes back.
-import test_tabs { BrowserTab, becomes_true, css, role, wait }
+import test_tabs { BrowserTab, becomes_true, css, wait }
 import ../helpers/links { lesson_shown, link_to, puzzle_link, twelves_link }
 import ../helpers/tabs {
-  drag, is_wall, ledger, open_empty_tank, open_page, point_at, press_times, reading_at, touch_with,
-  use_tool,
+  drag, is_touring, is_turning, is_wall, ledger, open_empty_tank, open_page, point_at, press_times,
+  reading_at, touch_with, use_tool,
 }
 import ../helpers/tanks { brush, place }
 import ../world/lesson { Lesson }
@@ -53,7 +53,7 @@ test "a paused Hourglass comes back from the tour unsettled, and the right way u
   tab.click("Tour the scenes")
 
   // The tour still shows the tank that it began with, drawing and all.
-  expect becomes_true(30s, () => tab.attribute(css(".tank"), "aria-busy") == "true")
+  expect becomes_true(30s, () => is_turning(tab))
   wait(2s)
   expect tab.value("Scene") == "hourglass" and is_wall(tab, 101, 31)
   expect becomes_true(30s, () => tab.value("Scene") == "mountains")
@@ -84,7 +84,7 @@ test "a stroke that goes on after the tour has started ends it" {
   tab.press_in("Tour the scenes", "enter")
   wait(300ms)
   point_at(tab, place(30, 10))
-  expect tab.attribute(role(:button, "Tour the scenes"), "aria-pressed") == "false"
+  expect not is_touring(tab)
 }
 
 test "refusals and strokes that do nothing leave the 7 to be brought back, and a wall doesn't" {

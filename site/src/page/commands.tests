@@ -1,18 +1,17 @@
-import test_tabs { css, open_tab }
+import test_tabs { css }
+import ../helpers/tabs { open_page, open_scene }
 
 with test_tabs
 
 test "S picks up the sieve just after a scene is chosen, and leaves the scene alone" {
-  tab = open_tab("/")
-  tab.type("Scene", "Empty tank")
+  tab = open_scene("Empty tank")
   tab.press_in("Scene", "s")
   expect tab.value("Scene") == "empty" and tab.attribute("Sieve", "aria-pressed") == "true"
 }
 
 // What the page says of itself after each shortcut in turn is pressed in a control.
 fn states_after_shortcuts(control: Str) -> List<List<Text>> {
-  tab = open_tab("/")
-  tab.type("Scene", "Empty tank")
+  tab = open_scene("Empty tank")
   var states = List<List<Text>>()
   for shortcut in shortcut_list {
     tab.press_in(control, shortcut.keys)
@@ -37,7 +36,7 @@ test "each shortcut does the same in any control but the number's field, and kee
 }
 
 test "what's typed in the number's field isn't a shortcut" {
-  tab = open_tab("/")
+  tab = open_page()
   tab.type("Number to pour", "1.5s")
   expect tab.value("Number to pour") == "1.5s"
   expect tab.is_visible("Pause") and tab.attribute("Pour", "aria-pressed") == "true"

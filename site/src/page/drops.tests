@@ -1,7 +1,8 @@
 // The Drop tool, as a person uses it.
 import test_tabs { BrowserTab, becomes_true, css, wait }
 import ../helpers/tabs {
-  drag, ledger, open_empty_tank, pixel_of, point_at, reading_at, touch, use_tool,
+  drag, is_touring, is_turning, ledger, open_empty_tank, pixel_of, point_at, reading_at, touch,
+  touch_with, use_tool,
 }
 import ../helpers/tanks { place }
 
@@ -80,10 +81,7 @@ test "a drop on a sieve or a wall, or with no number, is refused with the reason
   set_time_limit(5m)
   tab = open_empty_tank()
   use_tool(tab, "Pour", "12", 50, 20)
-  for (tool, column) in [("Sieve", 50), ("Wall", 60)] {
-    tab.click(tool)
-    touch(tab, place(column, 20))
-  }
+  for (tool, column) in [("Sieve", 50), ("Wall", 60)] { touch_with(tab, tool, column, 20) }
 
   for (typed, column, reason) in [
     ("2", 50, "A number can't be dropped on a sieve."),
@@ -129,12 +127,11 @@ test "a drop ends the tour, and none is made while the tank turns" {
   tab.pointer_down()
   wait(2s)
   tab.pointer_up()
-  expect tab.attribute(css(".tank"), "aria-busy") == "false" and ledger(tab) == "1"
+  expect not is_turning(tab) and ledger(tab) == "1"
 
   tab.click("Tour the scenes")
   touch(tab, place(56, 2))
-  expect tab.attribute("Tour the scenes", "aria-pressed") == "false"
-    and ledger(tab).ends_with(" × 97")
+  expect not is_touring(tab) and ledger(tab).ends_with(" × 97")
 }
 
 test "a puzzle takes Drop out of the hand, and D doesn't pick it up" {

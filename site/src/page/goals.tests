@@ -1,15 +1,15 @@
-import test_tabs { BoundingBox, BrowserTab, becomes_true, css, open_tab, wait }
-import ../helpers/pixels { open_with_gpu }
-import ../helpers/tabs { drag, is_in_window, is_wall, ledger, pixel_of, touch }
+import test_tabs { BoundingBox, BrowserTab, becomes_true, css, wait }
+import ../helpers/pixels { open_empty_with_gpu, open_with_gpu }
+import ../helpers/tabs {
+  drag, is_in_window, is_turning, is_wall, ledger, open_page, pixel_of, touch, touch_with,
+}
 import ../helpers/tanks { place }
 
 with test_tabs
 
 test "jars are stood, refused and removed, and keep the tank from being turned over" {
   set_time_limit(5m)
-  tab = open_with_gpu()
-  tab.type("Scene", "Empty tank")
-  tab.click("Pause")
+  tab = open_empty_with_gpu()
   tab.click("12")
   touch(tab, place(48, 50))
   tab.click("Jar")
@@ -18,7 +18,7 @@ test "jars are stood, refused and removed, and keep the tank from being turned o
   expect is_wall(tab, 48, 46) and is_wall(tab, 64, 61) and not is_wall(tab, 64, 45)
   expect tab.texts(css(".goal")) == ["Fill with 5"] and tab.is_disabled("Turn over")
   tab.press("u")
-  expect tab.attribute(css(".tank"), "aria-busy") == "false"
+  expect not is_turning(tab)
   expect is_wall(tab, 48, 50) and tab.texts(css(".reading strong")) == ["12"]
 
   for (column, reason) in [
@@ -43,10 +43,7 @@ test "outside a puzzle, a full jar only shows its progress" {
   tab = open_with_gpu()
   tab.type("Scene", "Empty tank")
   tab.click("5")
-  for tool in ["Jar", "Tap"] {
-    tab.click(tool)
-    touch(tab, place(56, 40))
-  }
+  for tool in ["Jar", "Tap"] { touch_with(tab, tool, 56, 40) }
 
   tab.click("Fast")
   wait(2s)
@@ -55,8 +52,7 @@ test "outside a puzzle, a full jar only shows its progress" {
 
 test "the tour moves on from a tank with a jar without turning it over" {
   set_time_limit(5m)
-  tab = open_tab("/")
-  tab.set_frame_rate(10)
+  tab = open_page()
   tab.click("Fast")
   tab.press_in(css("canvas"), "j")
   tab.press("enter")
@@ -64,7 +60,7 @@ test "the tour moves on from a tank with a jar without turning it over" {
   tab.click("Tour the scenes")
   for _ in 0..60 {
     if tab.value("Scene") != "springs" { break }
-    expect tab.attribute(css(".tank"), "aria-busy") == "false"
+    expect not is_turning(tab)
     wait(500ms)
   }
 
@@ -92,8 +88,7 @@ test "the labels of jars that stand side by side don't cover each other, even on
 // ## Where "Solved!" shows
 
 fn open_with_sieve_for_3(width: Int, height: Int) -> BrowserTab {
-  tab = open_tab("/")
-  tab.set_frame_rate(10)
+  tab = open_page()
   tab.resize(width, height)
   for button in ["Sieve", "Pass 2", "Pass 3", "Fast"] { tab.click(button) }
   tab

@@ -1,5 +1,5 @@
 import test_tabs { css, wait }
-import ../helpers/tabs { drag, ledger, open_empty_tank, point_at, press_times }
+import ../helpers/tabs { drag, is_wall, ledger, open_empty_tank, point_at, press_times }
 import ../helpers/tanks { place }
 
 with test_tabs
@@ -59,10 +59,7 @@ test "the keys reach the tank's corners, and stop there" {
     tab.press("enter")
   }
 
-  for corner in [place(0, 0), place(111, 61)] {
-    point_at(tab, corner)
-    expect tab.texts(css(".reading .mesh")) == ["It's a wall."]
-  }
+  expect is_wall(tab, 0, 0) and is_wall(tab, 111, 61)
 }
 
 test "a held key pours until the focus leaves, and the cell is still read out then" {

@@ -1,5 +1,5 @@
-import test_tabs { BrowserTab, becomes_true, css, open_tab, role, wait }
-import ../helpers/tabs { is_in_window }
+import test_tabs { BrowserTab, becomes_true, css, role, wait }
+import ../helpers/tabs { is_in_window, open_page }
 
 with test_tabs
 
@@ -16,7 +16,7 @@ fn open_dialog(tab: BrowserTab, button: Str) {
 
 test "the help opens at its title and its first paragraph, even after it was read to its end" {
   set_time_limit(5m)
-  tab = open_tab("/")
+  tab = open_page()
   tab.click("Pause")
   for (width, height) in [(390, 664), (375, 550), (1366, 625)] {
     tab.resize(width, height)
@@ -33,7 +33,7 @@ test "the help opens at its title and its first paragraph, even after it was rea
 
 test "in any window, each dialog opens at its title, and Tab and Enter reach its end and close it" {
   set_time_limit(5m)
-  tab = open_tab("/")
+  tab = open_page()
   tab.click("Pause")
   for (width, height) in [(320, 480), (568, 320), (844, 340), (780, 500), (1920, 1080)] {
     tab.resize(width, height)
@@ -54,7 +54,7 @@ test "in any window, each dialog opens at its title, and Tab and Enter reach its
 
 test "the help is scrolled by the keys, and by a finger" {
   set_time_limit(5m)
-  tab = open_tab("/")
+  tab = open_page()
   tab.click("Pause")
   tab.resize(375, 550)
   open_dialog(tab, "How it works")
@@ -72,7 +72,7 @@ test "the help is scrolled by the keys, and by a finger" {
 
 test "on the narrowest phone, none of the help is cut off at either side" {
   set_time_limit(5m)
-  tab = open_tab("/")
+  tab = open_page()
   tab.click("Pause")
   tab.resize(320, 568)
   open_dialog(tab, "How it works")

@@ -1,5 +1,8 @@
 import test_tabs { BrowserTab, css, wait }
-import ../helpers/tabs { is_wall, ledger, open_scene, point_at, touch, touch_with }
+import ../helpers/tabs {
+  is_touring, is_turning, is_wall, ledger, open_empty_tank, open_scene, pause_on_empty_tank,
+  point_at, touch, touch_with,
+}
 import ../helpers/tanks { place }
 import ./commands { shortcut_list }
 
@@ -14,13 +17,12 @@ test "a drawing that the tour replaced can be brought back" {
 
   tab.click("Bring back my last tank")
   expect tab.value("Scene") == "empty" and is_wall(tab, 25, 10)
-  expect tab.attribute("Tour the scenes", "aria-pressed") == "false"
+  expect not is_touring(tab)
 }
 
 test "whatever replaces a tank, and however many scenes follow, it comes back as it was" {
   set_time_limit(5m)
-  tab = open_scene("Empty tank")
-  tab.click("Pause")
+  tab = open_empty_tank()
   touch(tab, place(60, 10))
   touch_with(tab, "Wall", 25, 10)
   for way in ["Start again", "Shelves", "Make 15", "up", "h"] {
@@ -46,8 +48,7 @@ test "an empty tank is set aside once it's touched by any tool but Read, Erase o
   for tool in ["Read", "Pour", "Drop", "Tap", "Sieve", "Wall", "Jar", "Erase", "Scoop"] {
     tab.type("Scene", "Empty tank")
     expect tab.is_disabled("Bring back my last tank")
-    tab.click(tool)
-    touch(tab, place(20, 10))
+    touch_with(tab, tool, 20, 10)
     tab.click("Start again")
     does_nothing = tool is "Read" | "Erase" | "Scoop"
     expect tab.is_disabled("Bring back my last tank") == does_nothing
@@ -60,10 +61,8 @@ test "two tanks that were both worked on change places, and a puzzle still can't
   tab = open_scene("A jar of 3s")
   touch_with(tab, "Wall", 25, 10)
   tab.click("Drain, and keep my drawing")
-  tab.type("Scene", "Empty tank")
-  tab.click("Pause")
-  tab.click("Pour")
-  touch(tab, place(60, 10))
+  pause_on_empty_tank(tab)
+  touch_with(tab, "Pour", 60, 10)
 
   tab.click("Bring back my last tank")
   touch(tab, place(70, 10))
@@ -105,6 +104,6 @@ test "no key or tool changes a tank while it turns" {
   for shortcut in shortcut_list {
     tab.press_in(css("canvas"), shortcut.keys)
     for key in ["space", "shift+up"] { tab.press(key) }
-    expect ledger(tab) == before and tab.attribute(css(".tank"), "aria-busy") == "true"
+    expect ledger(tab) == before and is_turning(tab)
   }
 }

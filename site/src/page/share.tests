@@ -1,7 +1,7 @@
 import test_tabs { BrowserTab, css, wait }
 import ../helpers/lessons { fullest_lesson }
 import ../helpers/links { address_in, expect_twelves, lesson_shown, twelves_link, twelves_question }
-import ../helpers/tabs { ledger, open_page, open_scene, touch }
+import ../helpers/tabs { is_touring, ledger, open_empty_tank, open_page, open_scene, touch }
 import ../helpers/tanks { place }
 import ../world/scenes { Scene }
 
@@ -9,8 +9,7 @@ with test_tabs
 
 test "a tank is shared with a question, and its link opens in a new page" {
   set_time_limit(5m)
-  tab = open_scene("Empty tank")
-  tab.click("Pause")
+  tab = open_empty_tank()
   tab.click("12")
   touch(tab, place(50, 20))
   tab.click("Share")
@@ -45,8 +44,7 @@ fn question_offered(tab: BrowserTab) -> Text {
 test "a typed question is still there after a jar is stood, and goes when a scene is chosen" {
   set_time_limit(5m)
   typed = "Can you fill the jar with 5s?"
-  tab = open_scene("Empty tank")
-  tab.click("Pause")
+  tab = open_empty_tank()
   type_and_close(tab, typed)
   expect tab.texts(css(".about")) == ["Pour some numbers, and draw some sieves."]
 
@@ -103,7 +101,7 @@ test "sharing ends the tour, and holds the tank as it stands until the dialog is
 
   tab.click("Close")
   wait(300ms)
-  expect ledger(tab) != before and tab.attribute("Tour the scenes", "aria-pressed") == "false"
+  expect ledger(tab) != before and not is_touring(tab)
   tab.visit(address)
   expect ledger(tab) == before
 }

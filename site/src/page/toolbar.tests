@@ -1,11 +1,11 @@
 import test_tabs { css, open_tab, wait }
-import ../helpers/tabs { ledger }
+import ../helpers/tabs { ledger, open_page, open_scene }
 
 with test_tabs
 
 test "the ledger grows while the taps run, and holds still while the tank settles" {
   set_time_limit(5m)
-  tab = open_tab("/")
+  tab = open_tab("/")  // At a browser's own frame rate, a step is due on only some frames.
   tab.click("Pause")
   tab.type("Scene", "Shelves")
   expect ledger(tab) == "2^180 × 3^140 × 5^100 × 7^100"
@@ -26,7 +26,7 @@ test "the ledger grows while the taps run, and holds still while the tank settle
 
 test "each surprise is a new one" {
   set_time_limit(5m)
-  tab = open_tab("/")
+  tab = open_page()
   tab.click("Pause")
   tab.type("Scene", "Surprise me")
   first = ledger(tab)
@@ -35,18 +35,17 @@ test "each surprise is a new one" {
 }
 
 test "an empty tank multiplies to 1" {
-  tab = open_tab("/")
-  tab.type("Scene", "Empty tank")
+  tab = open_scene("Empty tank")
   expect ledger(tab) == "1"
   expect tab.is_visible("1 digit")
 }
 
 test "a browser with no GPU is told what it needs" {
-  expect open_tab("/").is_visible("This page needs WebGPU.")
+  expect open_page().is_visible("This page needs WebGPU.")
 }
 
 test "the help works its example by the real rule, and lists the keys" {
-  tab = open_tab("/")
+  tab = open_page()
   tab.click("How it works")
   expect tab.texts(css(".example strong")) == ["12", "18", "6", "36"]
   expect tab.has_text(css(".help dl"), "Turn over")

@@ -1,5 +1,5 @@
 import test_tabs { BrowserTab, becomes_true, css, role, wait }
-import ../helpers/tabs { is_touring, ledger, open_page, point_at }
+import ../helpers/tabs { is_touring, is_turning, ledger, open_page, pause_on_empty_tank, point_at }
 import ../helpers/tanks { place }
 import ./commands { shortcut_list }
 
@@ -14,7 +14,7 @@ fn open_fast_tour() -> BrowserTab {
 test "left alone, the page turns the tank over, and then moves on to the next scene" {
   set_time_limit(5m)
   tab = open_fast_tour()
-  expect becomes_true(20s, () => tab.attribute(css(".tank"), "aria-busy") == "true")
+  expect becomes_true(20s, () => is_turning(tab))
   expect tab.value("Scene") == "springs"
   expect becomes_true(20s, () => tab.value("Scene") == "sorter")
 }
@@ -26,7 +26,7 @@ test "once somebody picks up a tool, their tank is left as it is" {
   expect tab.attribute("Sieve", "aria-pressed") == "true"
   wait(30s)
   expect tab.value("Scene") == "springs"
-  expect tab.attribute("Tour the scenes", "aria-pressed") == "false"
+  expect not is_touring(tab)
 }
 
 test "the tour can be started from a tank that isn't on it" {
@@ -38,8 +38,7 @@ test "the tour can be started from a tank that isn't on it" {
 
 test "the tour can be started while the tank is paused" {
   tab = open_fast_tour()
-  tab.type("Scene", "Empty tank")
-  tab.click("Pause")
+  pause_on_empty_tank(tab)
   tab.click("Tour the scenes")
   expect tab.value("Scene") == "springs" and tab.is_visible("Pause")
 }
@@ -52,7 +51,7 @@ test "whatever was pressed before, the tour is running whenever its button is li
   tab.click("Tour the scenes")
   before = ledger(tab)
   wait(500ms)
-  expect tab.attribute("Tour the scenes", "aria-pressed") == "true"
+  expect is_touring(tab)
   expect tab.value("Scene") == "springs" and ledger(tab) != before
 }
 
