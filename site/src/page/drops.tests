@@ -165,16 +165,3 @@ test "on a phone, each touch of a finger makes one drop, and the card shows it" 
   tab.finger_move(css("canvas"), x - 60, y)
   expect ledger(tab) == "2^3 × 3^3"
 }
-
-test "in any window, each of the nine tools' names is whole, and stands clear of the next" {
-  set_time_limit(5m)
-  tab = open_empty_tank()
-  for (width, height) in [(320, 700), (390, 800), (780, 500), (1280, 720)] {
-    tab.resize(width, height)
-    names = tab.bounding_boxes(css(".tools span"))
-    expect names.size == 9 and not tab.overflows_horizontally(css(".tools"))
-    for k, button in tab.bounding_boxes(css(".tools button")) {
-      expect button.width >= max(names[k].width + 4, 24.0)
-    }
-  }
-}

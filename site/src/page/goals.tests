@@ -85,6 +85,31 @@ test "the labels of jars that stand side by side don't cover each other, even on
   }
 }
 
+test "a puzzle can be drained and tried again, and then solved" {
+  set_time_limit(5m)
+  tab = open_with_gpu()
+  tab.type("Scene", "A jar of 3s")
+  expect ["Pour", "Tap", "Jar", "Turn over"].all(button => tab.is_disabled(button))
+  tab.press("p")
+  expect tab.attribute("Sieve", "aria-pressed") == "true"
+  expect tab.texts(css(".goal strong")) == ["3"]
+
+  tab.click("Pass 2")
+  tab.click("Pass 3")
+  drag(tab, place(50, 14), place(80, 29))
+  tab.click("Open the taps")
+  wait(500ms)
+  expect not tab.is_visible("1 digit") and not tab.is_visible("Solved!")
+  tab.click("Drain, and keep my drawing")
+  expect tab.is_visible("1 digit")
+
+  tab.click("Open the taps")
+  wait(6s)
+  expect tab.is_visible("Solved!") and tab.count(css(".goal.met")) == 1
+  tab.click("Next puzzle")
+  expect tab.texts(css(".goal strong")) == ["10", "21"] and tab.count(css(".goal.met")) == 0
+}
+
 // ## Where "Solved!" shows
 
 fn open_with_sieve_for_3(width: Int, height: Int) -> BrowserTab {

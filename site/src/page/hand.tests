@@ -1,5 +1,6 @@
 import test_tabs { css, wait }
-import ../helpers/tabs { drag, is_wall, ledger, open_empty_tank, point_at, press_times }
+import ../helpers/pixels { open_empty_with_gpu }
+import ../helpers/tabs { drag, is_wall, ledger, open_empty_tank, pixel_of, point_at, press_times }
 import ../helpers/tanks { place }
 
 with test_tabs
@@ -74,4 +75,15 @@ test "a held key pours until the focus leaves, and the cell is still read out th
   expect tab.count(css(".ledger .power")) == 3 and poured != "2^14 × 3^7 × 5^7"
   wait(1s)
   expect ledger(tab) == poured and tab.is_visible("This cell holds")
+}
+
+test "a second finger doesn't disturb the first one's stroke" {
+  set_time_limit(5m)
+  tab = open_empty_with_gpu()
+  (first, second) = (pixel_of(tab, place(20, 20)), pixel_of(tab, place(80, 20)))
+  tab.finger_down(css("canvas"), first.0, first.1)
+  tab.finger_down(css("canvas"), second.0, second.1, finger: 2)
+  tab.finger_move(css("canvas"), second.0, second.1 + 40, finger: 2)
+  wait(300ms)
+  expect ledger(tab) == "2^14 × 3^7 × 5^7"
 }

@@ -1,4 +1,8 @@
-import ../helpers/tanks { number, run_until_still }
+import shading { vec2 }
+import test_tabs { css, wait }
+import ../helpers/pixels { look, open_empty_with_gpu, seen_at }
+import ../helpers/tabs { ledger, open_scene, point_at, product_in, touch, touch_with }
+import ../helpers/tanks { number, place, run_until_still }
 import ../rules/honeycomb { cell_count, columns, rows, spot }
 import ../world/scenes { Scene }
 
@@ -175,5 +179,98 @@ test "any cell's card agrees with plain arithmetic" (cell: Drawn, around: [Drawn
 
       expect outlook(tank, at) == expected_card(cell, lower)
     }
+  }
+}
+
+// ## The card on the page
+
+test "a touched cell is read out and outlined, and stays so when the pointer leaves"
+    with test_tabs {
+  set_time_limit(5m)
+  tab = open_empty_with_gpu()
+  tab.click("84")
+  touch(tab, place(20, 20))
+  tab.click("Sieve")
+  tab.click("Pass 7")
+  touch(tab, place(20, 21))
+  expect tab.texts(css(".reading .mesh")) == ["It's a sieve that passes 2 7"]
+
+  point_at(tab, place(60, 20))
+  expect tab.texts(css(".reading strong")) == ["1"]
+
+  tab.hover("Read")
+  look(tab)
+  expect tab.texts(css(".reading strong")) == ["84"]
+  expect product_in(tab, ".reading") == "2^2 × 3 × 7"
+  expect tab.is_visible("84 over 1 trades to 3 over 28.")
+  expect seen_at(tab, place(20, 21) + vec2(0, 0.53)) == "white"
+}
+
+test "the card of a number on a dab of wall says that it will slide, and it does" with test_tabs {
+  set_time_limit(5m)
+  tab = open_empty_with_gpu()
+  tab.click("Tap")
+  tab.click("6")
+  touch(tab, place(20, 20))
+  tab.click("One step")
+  tab.click("Shut the taps")
+  touch_with(tab, "Wall", 20, 21)
+  touch_with(tab, "Read", 20, 20)
+  expect tab.texts(css(".outlook")) == ["Sliding left, 6 over 1 trades to 1 over 6."]
+
+  // The step may take it to either side.
+  tab.click("One step")
+  expect tab.texts(css(".outlook")) == ["Clear water has no prime factors."]
+  expect ledger(tab) == "2 × 3"
+}
+
+test "the largest pour reads back, and a multiple that outgrows 64 bits is read in full"
+    with test_tabs {
+  set_time_limit(20m)
+  tab = open_empty_with_gpu()
+
+  // Factors of different primes don't get in each other's way, so all four land in one heap.
+  for typed in ["1,000,000", "531,441", "823,543", "912,673"] {
+    tab.click("Pour")
+    tab.type("Number to pour", typed)
+    touch(tab, place(19, 52))
+    expect tab.texts(css(".reading strong")) == [typed]
+    tab.click("Play")
+    wait(1s)
+    tab.click("Pause")
+  }
+
+  touch_with(tab, "Read", 19, 61)
+  expect tab.texts(css(".reading strong")) == ["399,444,586,321,162,599,000,000"]
+}
+
+test "a long number on the card breaks only after its commas, in its sentence too" with test_tabs {
+  set_time_limit(5m)
+  tab = open_scene("Empty tank")
+  for typed in ["1,000,000", "531,441", "823,543", "912,673", "704,969", "571,787", "493,039"] {
+    tab.type("Number to pour", typed)
+    touch(tab, place(19, 60))
+    wait(500ms)
+  }
+
+  tab.click("Pause")
+  tab.click("Turn over")
+  wait(2s)
+  tab.click("Read")
+  for (width, height) in [(1280, 800), (320, 740)] {
+    tab.resize(width, height)
+    touch(tab, place(92, 0))
+    expect tab.texts(css(".reading strong"))
+      == ["79,385,669,263,537,487,082,532,387,932,310,683,000,000"]
+    expect not tab.overflows_horizontally(css(".reading"))
+
+    // A group of digits that was split would be two lines high.
+    for groups in [".reading strong span", ".outlook span:not(:first-of-type)"] {
+      boxes = tab.bounding_boxes(css(groups))[..12]
+      expect boxes.all(box => (box.height - boxes[0].height).abs() < 1)
+    }
+
+    boxes = tab.bounding_boxes(css(".reading strong span"))
+    expect boxes[boxes.size - 1].y > boxes[0].y
   }
 }

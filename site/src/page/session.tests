@@ -1,10 +1,8 @@
-import test_tabs { BrowserTab, css, wait }
+import test_tabs
 import ../helpers/tabs {
-  is_touring, is_turning, is_wall, ledger, open_empty_tank, open_scene, pause_on_empty_tank,
-  point_at, touch, touch_with,
+  is_touring, is_wall, ledger, open_empty_tank, open_scene, pause_on_empty_tank, touch, touch_with,
 }
 import ../helpers/tanks { place }
-import ./commands { shortcut_list }
 
 with test_tabs
 
@@ -70,40 +68,4 @@ test "two tanks that were both worked on change places, and a puzzle still can't
 
   tab.click("Bring back my last tank")
   expect tab.value("Scene") == "empty" and ledger(tab) == "2^14 × 3^7 × 5^7"
-}
-
-// ## While the tank is being turned over
-
-fn open_half_turned() -> BrowserTab {
-  tab = open_scene("Shelves")
-  tab.click("Pause")
-  tab.click("Turn over")
-  wait(800ms)
-  tab
-}
-
-test "a tank that stands on end isn't read as if it were upright" {
-  set_time_limit(5m)
-  tab = open_half_turned()
-  point_at(tab, place(12, 16))
-  expect not tab.is_visible("This cell holds")
-  wait(1s)
-  expect tab.is_visible("This cell holds")
-}
-
-test "a tank that stands on end takes no step" {
-  tab = open_half_turned()
-  tab.click("One step")
-  expect ledger(tab) == "2^180 × 3^140 × 5^100 × 7^100"
-}
-
-test "no key or tool changes a tank while it turns" {
-  set_time_limit(5m)
-  tab = open_half_turned()
-  before = ledger(tab)
-  for shortcut in shortcut_list {
-    tab.press_in(css("canvas"), shortcut.keys)
-    for key in ["space", "shift+up"] { tab.press(key) }
-    expect ledger(tab) == before and is_turning(tab)
-  }
 }

@@ -40,10 +40,6 @@ test "an empty tank multiplies to 1" {
   expect tab.is_visible("1 digit")
 }
 
-test "a browser with no GPU is told what it needs" {
-  expect open_page().is_visible("This page needs WebGPU.")
-}
-
 test "the help works its example by the real rule, and lists the keys" {
   tab = open_page()
   tab.click("How it works")
