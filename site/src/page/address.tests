@@ -100,24 +100,6 @@ test "pasted into a page, a damaged link leaves the tank, and the link that a re
   }
 }
 
-test "a tank that a pasted link replaced comes back with its own question and its own start" {
-  set_time_limit(5m)
-  tab = open_page(twelves_link())
-  touch_with(tab, "Wall", 25, 10)
-  tab.visit(puzzle_link())
-  expect tab.texts(css(".about")) == ["Fill it."]
-    and tab.is_disabled("Pour")
-    and not is_wall(tab, 25, 10)
-
-  tab.click("Bring back my last tank")
-  expect is_wall(tab, 25, 10) and tab.is_enabled("Pour") and tab.address() == twelves_link()
-  expect_twelves(tab)
-
-  tab.click("Start again")
-  expect not is_wall(tab, 25, 10)
-  expect_twelves(tab)
-}
-
 test "a link that's pasted while the tank turns opens upright" {
   set_time_limit(5m)
   tab = open_page()

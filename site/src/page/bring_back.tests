@@ -1,9 +1,9 @@
 // Which tank is set aside, and how it comes back.
 import test_tabs { BrowserTab, becomes_true, css, wait }
-import ../helpers/links { lesson_shown, link_to, puzzle_link, twelves_link }
+import ../helpers/links { expect_twelves, lesson_shown, link_to, puzzle_link, twelves_link }
 import ../helpers/tabs {
-  drag, is_touring, is_turning, is_wall, ledger, open_empty_tank, open_page, point_at, press_times,
-  reading_at, touch_with, use_tool,
+  drag, is_touring, is_turning, is_wall, ledger, open_empty_tank, open_page, open_scene,
+  pause_on_empty_tank, press_times, reading_at, touch, touch_with, use_tool,
 }
 import ../helpers/tanks { brush, place }
 import ../world/lesson { Lesson }
@@ -74,17 +74,98 @@ test "a tank that was left running comes back running" {
   expect is_wall(tab, 10, 30) and tab.is_visible("Pause")
 }
 
-test "a stroke that goes on after the tour has started ends it" {
+test "a drawing that the tour replaced can be brought back" {
+  set_time_limit(5m)
+  tab = open_scene("Empty tank")
+  touch_with(tab, "Wall", 25, 10)
+  tab.click("Tour the scenes")
+  expect tab.value("Scene") == "springs" and not is_wall(tab, 25, 10)
+
+  tab.click(bring_back)
+  expect tab.value("Scene") == "empty" and is_wall(tab, 25, 10)
+  expect not is_touring(tab)
+}
+
+test "whatever replaces a tank, and however many scenes follow, it comes back as it was" {
   set_time_limit(5m)
   tab = open_empty_tank()
-  tab.type("Scene", "Shelves")
-  tab.click(each("Pour", "Wall"))
-  point_at(tab, place(20, 10))
-  tab.pointer_down()
-  tab.press_in("Tour the scenes", "enter")
-  wait(300ms)
-  point_at(tab, place(30, 10))
-  expect not is_touring(tab)
+  touch(tab, place(60, 10))
+  touch_with(tab, "Wall", 25, 10)
+  for way in ["Start again", "Shelves", "Make 15", "up", "h"] {
+    match way {
+      "Start again" => tab.click(way)
+      "up" | "h" => tab.press_in("Scene", way)
+      else => tab.type("Scene", way)
+    }
+
+    expect not is_wall(tab, 25, 10)
+    tab.type("Scene", "Two jars")
+    tab.click("Drain, and keep my drawing")
+    tab.click(bring_back)
+    expect tab.value("Scene") == "empty"
+      and is_wall(tab, 25, 10)
+      and ledger(tab) == "2^14 × 3^7 × 5^7"
+  }
+}
+
+test "two tanks that were both worked on change places, and a puzzle still can't be poured into" {
+  set_time_limit(5m)
+  tab = open_scene("A jar of 3s")
+  touch_with(tab, "Wall", 25, 10)
+  tab.click("Drain, and keep my drawing")
+  pause_on_empty_tank(tab)
+  touch_with(tab, "Pour", 60, 10)
+
+  tab.click(bring_back)
+  touch(tab, place(70, 10))
+  expect tab.value("Scene") == "threes" and is_wall(tab, 25, 10) and ledger(tab) == "1"
+
+  tab.click(bring_back)
+  expect tab.value("Scene") == "empty" and ledger(tab) == "2^14 × 3^7 × 5^7"
+}
+
+test "a tank that a pasted link replaced comes back with its own question and its own start" {
+  set_time_limit(5m)
+  tab = open_page(twelves_link())
+  touch_with(tab, "Wall", 25, 10)
+  tab.visit(puzzle_link())
+  expect tab.texts(css(".about")) == ["Fill it."]
+    and tab.is_disabled("Pour")
+    and not is_wall(tab, 25, 10)
+
+  tab.click(bring_back)
+  expect is_wall(tab, 25, 10) and tab.is_enabled("Pour") and tab.address() == twelves_link()
+  expect_twelves(tab)
+
+  tab.click("Start again")
+  expect not is_wall(tab, 25, 10)
+  expect_twelves(tab)
+}
+
+test "an empty tank is set aside once it's touched by any tool but Read, Erase or Scoop" {
+  set_time_limit(5m)
+  tab = open_scene("Empty tank")
+  for tool in ["Read", "Pour", "Drop", "Tap", "Sieve", "Wall", "Jar", "Erase", "Scoop"] {
+    tab.type("Scene", "Empty tank")
+    expect tab.is_disabled(bring_back)
+    touch_with(tab, tool, 20, 10)
+    tab.click("Start again")
+    does_nothing = tool is "Read" | "Erase" | "Scoop"
+    expect tab.is_disabled(bring_back) == does_nothing
+    if not does_nothing { tab.reload() }
+  }
+}
+
+test "a refused drop, even one that's dragged, doesn't displace the tank that was set aside" {
+  set_time_limit(5m)
+  tab = open_empty_tank()
+  use_tool(tab, "Drop", "7", 10, 10)
+  tab.click("Start again")
+  tab.type("Number to pour", "101")
+  drag(tab, place(10, 10), place(30, 10))
+  tab.type("Scene", "Springs")
+  tab.click(bring_back)
+  expect ledger(tab) == "7"
 }
 
 test "refusals and strokes that do nothing leave the 7 to be brought back, and a wall doesn't" {

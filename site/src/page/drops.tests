@@ -104,18 +104,6 @@ test "a drop that would give a cell too many of a prime is refused whole" {
   expect reading_at(tab, 50, 20) == "1,000,000" and ledger(tab) == "2^6 × 5^6"
 }
 
-test "a refused drop, even one that's dragged, doesn't displace the tank that was set aside" {
-  set_time_limit(5m)
-  tab = open_empty_tank()
-  use_tool(tab, "Drop", "7", 10, 10)
-  tab.click("Start again")
-  tab.type("Number to pour", "101")
-  drag(tab, place(10, 10), place(30, 10))
-  tab.type("Scene", "Springs")
-  tab.click("Bring back my last tank")
-  expect ledger(tab) == "7"
-}
-
 test "a drop ends the tour, and none is made while the tank turns" {
   set_time_limit(5m)
   tab = open_empty_tank()

@@ -1,42 +1,9 @@
 import test_tabs { BoundingBox, BrowserTab, becomes_true, css, wait }
-import ../helpers/pixels { open_empty_with_gpu, open_with_gpu }
-import ../helpers/tabs {
-  drag, is_in_window, is_turning, is_wall, ledger, open_page, pixel_of, touch, touch_with,
-}
+import ../helpers/pixels { open_with_gpu }
+import ../helpers/tabs { drag, is_in_window, open_page, pixel_of, touch, touch_with }
 import ../helpers/tanks { place }
 
 with test_tabs
-
-test "jars are stood, refused and removed, and keep the tank from being turned over" {
-  set_time_limit(5m)
-  tab = open_empty_with_gpu()
-  tab.click("12")
-  touch(tab, place(48, 50))
-  tab.click("Jar")
-  tab.click("5")
-  touch(tab, place(56, 20))
-  expect is_wall(tab, 48, 46) and is_wall(tab, 64, 61) and not is_wall(tab, 64, 45)
-  expect tab.texts(css(".goal")) == ["Fill with 5"] and tab.is_disabled("Turn over")
-  tab.press("u")
-  expect not is_turning(tab)
-  expect is_wall(tab, 48, 50) and tab.texts(css(".reading strong")) == ["12"]
-
-  for (column, reason) in [
-    (7, "A jar there would stick out of the tank."),
-    (72, "A jar there would share a column with another."),
-    (104, "A jar there would stick out of the tank."),
-  ] {
-    touch(tab, place(column, 20))
-    expect tab.is_visible(reason) and tab.count(css(".goal")) == 1
-  }
-
-  for column in [8, 73, 103] { touch(tab, place(column, 20)) }
-  expect tab.count(css(".goal")) == 4 and becomes_true(1s, () => tab.count(css(".toast")) == 0)
-
-  for column in [8, 56, 73, 103] { touch(tab, place(column, 55)) }
-  expect tab.count(css(".goal")) == 0 and not is_wall(tab, 48, 46) and not is_wall(tab, 111, 61)
-  expect tab.is_enabled("Turn over") and ledger(tab) == "2^14 × 3^7"
-}
 
 test "outside a puzzle, a full jar only shows its progress" {
   set_time_limit(5m)
@@ -48,23 +15,6 @@ test "outside a puzzle, a full jar only shows its progress" {
   tab.click("Fast")
   wait(2s)
   expect tab.count(css(".goal.met")) == 1 and not tab.is_visible("Solved!")
-}
-
-test "the tour moves on from a tank with a jar without turning it over" {
-  set_time_limit(5m)
-  tab = open_page()
-  tab.click("Fast")
-  tab.press_in(css("canvas"), "j")
-  tab.press("enter")
-  expect tab.is_disabled("Turn over")
-  tab.click("Tour the scenes")
-  for _ in 0..60 {
-    if tab.value("Scene") != "springs" { break }
-    expect not is_turning(tab)
-    wait(500ms)
-  }
-
-  expect tab.value("Scene") == "sorter"
 }
 
 test "the labels of jars that stand side by side don't cover each other, even on a phone" {

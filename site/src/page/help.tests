@@ -3,6 +3,16 @@ import ../helpers/tabs { is_in_window, open_page }
 
 with test_tabs
 
+test "the help works its example by the real rule, and lists the keys" {
+  tab = open_page()
+  tab.click("How it works")
+  expect tab.texts(css(".example strong")) == ["12", "18", "6", "36"]
+  expect tab.has_text(css(".help dl"), "Turn over")
+
+  tab.click("Close")
+  expect tab.count(css(".help")) == 0
+}
+
 // A dialog hides whatever has been scrolled past its edges.
 fn is_in_dialog(tab: BrowserTab, target: Str) -> Bool {
   (box, dialog) = (tab.bounding_box(target), tab.bounding_box(css("dialog")))

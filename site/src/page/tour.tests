@@ -1,5 +1,7 @@
 import test_tabs { BrowserTab, becomes_true, css, role, wait }
-import ../helpers/tabs { is_touring, is_turning, ledger, open_page, pause_on_empty_tank, point_at }
+import ../helpers/tabs {
+  is_touring, is_turning, ledger, open_empty_tank, open_page, pause_on_empty_tank, point_at,
+}
 import ../helpers/tanks { place }
 import ./commands { shortcut_list }
 
@@ -53,6 +55,23 @@ test "whatever was pressed before, the tour is running whenever its button is li
   wait(500ms)
   expect is_touring(tab)
   expect tab.value("Scene") == "springs" and ledger(tab) != before
+}
+
+test "the tour moves on from a tank with a jar without turning it over" {
+  set_time_limit(5m)
+  tab = open_page()
+  tab.click("Fast")
+  tab.press_in(css("canvas"), "j")
+  tab.press("enter")
+  expect tab.is_disabled("Turn over")
+  tab.click("Tour the scenes")
+  for _ in 0..60 {
+    if tab.value("Scene") != "springs" { break }
+    expect not is_turning(tab)
+    wait(500ms)
+  }
+
+  expect tab.value("Scene") == "sorter"
 }
 
 // ## Watching, and taking over
@@ -134,4 +153,17 @@ test "every key that works on the tank ends the tour but L, and so does whatever
     tab.type("Number to pour", typed)
     expect not is_touring(tab)
   }
+}
+
+test "a stroke that goes on after the tour has started ends it" {
+  set_time_limit(5m)
+  tab = open_empty_tank()
+  tab.type("Scene", "Shelves")
+  tab.click(each("Pour", "Wall"))
+  point_at(tab, place(20, 10))
+  tab.pointer_down()
+  tab.press_in("Tour the scenes", "enter")
+  wait(300ms)
+  point_at(tab, place(30, 10))
+  expect not is_touring(tab)
 }
