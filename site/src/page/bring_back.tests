@@ -74,26 +74,14 @@ test "a tank that was left running comes back running" {
   expect is_wall(tab, 10, 30) and tab.is_visible("Pause")
 }
 
-test "a drawing that the tour replaced can be brought back" {
-  set_time_limit(5m)
-  tab = open_scene("Empty tank")
-  touch_with(tab, "Wall", 25, 10)
-  tab.click("Tour the scenes")
-  expect tab.value("Scene") == "springs" and not is_wall(tab, 25, 10)
-
-  tab.click(bring_back)
-  expect tab.value("Scene") == "empty" and is_wall(tab, 25, 10)
-  expect not is_touring(tab)
-}
-
 test "whatever replaces a tank, and however many scenes follow, it comes back as it was" {
   set_time_limit(5m)
   tab = open_empty_tank()
   touch(tab, place(60, 10))
   touch_with(tab, "Wall", 25, 10)
-  for way in ["Start again", "Shelves", "Make 15", "up", "h"] {
+  for way in ["Start again", "Tour the scenes", "Shelves", "Make 15", "up", "h"] {
     match way {
-      "Start again" => tab.click(way)
+      "Start again" | "Tour the scenes" => tab.click(way)
       "up" | "h" => tab.press_in("Scene", way)
       else => tab.type("Scene", way)
     }
@@ -142,32 +130,6 @@ test "a tank that a pasted link replaced comes back with its own question and it
   expect_twelves(tab)
 }
 
-test "an empty tank is set aside once it's touched by any tool but Read, Erase or Scoop" {
-  set_time_limit(5m)
-  tab = open_scene("Empty tank")
-  for tool in ["Read", "Pour", "Drop", "Tap", "Sieve", "Wall", "Jar", "Erase", "Scoop"] {
-    tab.type("Scene", "Empty tank")
-    expect tab.is_disabled(bring_back)
-    touch_with(tab, tool, 20, 10)
-    tab.click("Start again")
-    does_nothing = tool is "Read" | "Erase" | "Scoop"
-    expect tab.is_disabled(bring_back) == does_nothing
-    if not does_nothing { tab.reload() }
-  }
-}
-
-test "a refused drop, even one that's dragged, doesn't displace the tank that was set aside" {
-  set_time_limit(5m)
-  tab = open_empty_tank()
-  use_tool(tab, "Drop", "7", 10, 10)
-  tab.click("Start again")
-  tab.type("Number to pour", "101")
-  drag(tab, place(10, 10), place(30, 10))
-  tab.type("Scene", "Springs")
-  tab.click(bring_back)
-  expect ledger(tab) == "7"
-}
-
 test "refusals and strokes that do nothing leave the 7 to be brought back, and a wall doesn't" {
   set_time_limit(5m)
   tab = open_empty_tank()
@@ -175,12 +137,12 @@ test "refusals and strokes that do nothing leave the 7 to be brought back, and a
   tab.click("Start again")
   use_tool(tab, "Jar", "7", 2, 30)
   expect tab.is_visible("A jar there would stick out of the tank.")
-  for tool in ["Erase", "Scoop"] {
+  for tool in ["Pour", "Tap"] { use_tool(tab, tool, "101", 50, 30) }
+  for tool in ["Drop", "Erase", "Scoop", "Read"] {
     tab.click(tool)
     drag(tab, place(40, 30), place(60, 30))
   }
 
-  for tool in ["Pour", "Tap"] { use_tool(tab, tool, "101", 50, 30) }
   is_wall_drawn = each(false, true)
   if is_wall_drawn { touch_with(tab, "Wall", 50, 30) }
   tab.type("Scene", "Springs")
@@ -244,7 +206,7 @@ test "any tank comes back as it was left, whatever replaced it and whatever the 
     wait(300ms)
     set_paused(tab, not is_paused)
     tab.click(bring_back)
-    expect all_that_shows(tab) == left
+    expect not is_touring(tab) and all_that_shows(tab) == left
   }
 }
 
@@ -287,15 +249,20 @@ test "a touch takes the place of the tank that was set aside just when it change
   )
   tab = open_page(link_to(samples()))
   untouched = contents(tab)
+  tab.type("Number to pour", typed)
+  tab.click(tool.label)
+
+  // The keys start in clear water, at column 56 and row 30, and nothing has been set aside yet.
+  expect tab.is_disabled(bring_back)
+  use_by_keys(tab, is_dragged: false)
+  tab.click("Start again")
+  expect tab.is_disabled(bring_back) == (typed == "101" or tool is :read | :erase | :scoop)
+
   draw_by_keys(tab)
   var kept = contents(tab)
-
-  // The keys start from the cell at column 56 and row 30.
   tab.focus(css("canvas"))
   press_times(tab, "shift+left", 10)
   press_times(tab, "shift+down", 4)
-  tab.click("Pour")
-  tab.type("Number to pour", typed)
   tab.click(tool.label)
   for _ in sample_columns {
     for is_dragged in [false, true] {

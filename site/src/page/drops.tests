@@ -49,7 +49,7 @@ test "a drop multiplies the middle of a pour, where another pour changes nothing
   }
 }
 
-test "a press that's held or dragged makes one drop, which can be brought back" {
+test "a press that's held or dragged makes one drop" {
   set_time_limit(5m)
   tab = open_empty_tank()
   tab.press("d")
@@ -71,10 +71,6 @@ test "a press that's held or dragged makes one drop, which can be brought back" 
 
   tab.key_up("space")
   expect tab.texts(css(".reading strong")) == ["49"] and ledger(tab) == "7^2"
-
-  tab.type("Scene", "Springs")
-  tab.click("Bring back my last tank")
-  expect reading_at(tab, 10, 10) == "49" and ledger(tab) == "7^2"
 }
 
 test "a drop on a sieve or a wall, or with no number, is refused with the reason" {

@@ -1,4 +1,3 @@
-import test_tabs
 import ../helpers/tabs { ledger, open_page }
 
 with test_tabs
