@@ -58,6 +58,16 @@ pub fn touch_with(tab: BrowserTab, tool: Str, column: Int, row: Int) {
   touch(tab, place(column, row))
 }
 
+pub fn drag_with(tab: BrowserTab, tool: Str, from: Vec2, to: Vec2) {
+  tab.click(tool)
+  drag(tab, from, to)
+}
+
+// Two walls make a chute, so that what's in column 50 can only fall straight to the floor.
+pub fn draw_chute(tab: BrowserTab) {
+  for column in [49, 51] { drag_with(tab, "Wall", place(column, 55), place(column, 61)) }
+}
+
 pub fn use_tool(tab: BrowserTab, tool: Str, typed: Str, column: Int, row: Int) {
   tab.click(tool)
   tab.type("Number to pour", typed)
@@ -90,6 +100,12 @@ pub fn ledger(tab: BrowserTab) -> Text { product_in(tab, ".ledger") }
 pub fn reading_at(tab: BrowserTab, column: Int, row: Int) -> Text {
   point_at(tab, place(column, row))
   tab.texts(css(".reading strong")).join("")
+}
+
+// What a cell's card says of its next trade.
+pub fn outlook_at(tab: BrowserTab, column: Int, row: Int) -> Text {
+  point_at(tab, place(column, row))
+  tab.texts(css(".outlook")).join("")
 }
 
 // What a cell's card says of its sieve or wall, which is nothing in open water.

@@ -2,8 +2,8 @@
 import test_tabs { BrowserTab, becomes_true, css, wait }
 import ../helpers/links { expect_twelves, lesson_shown, link_to, puzzle_link, twelves_link }
 import ../helpers/tabs {
-  drag, is_touring, is_turning, is_wall, ledger, open_empty_tank, open_page, open_scene,
-  pause_on_empty_tank, press_times, reading_at, touch, touch_with, use_tool,
+  drag_with, draw_chute, is_touring, is_turning, is_wall, ledger, open_empty_tank, open_page,
+  open_scene, pause_on_empty_tank, press_times, reading_at, touch, touch_with, use_tool,
 }
 import ../helpers/tanks { brush, place }
 import ../world/lesson { Lesson }
@@ -25,8 +25,7 @@ fn contents(tab: BrowserTab) -> Lesson {
 test "12 over 18 comes back paused, and has yet to trade" {
   set_time_limit(5m)
   tab = if each(false, true) { open_page(link_to(World())) } else { open_empty_tank() }
-  tab.click("Wall")
-  for column in [49, 51] { drag(tab, place(column, 55), place(column, 61)) }
+  draw_chute(tab)
   use_tool(tab, "Drop", "18", 50, 61)
   use_tool(tab, "Drop", "12", 50, 60)
   if each(false, true) {
@@ -139,8 +138,7 @@ test "refusals and strokes that do nothing leave the 7 to be brought back, and a
   expect tab.is_visible("A jar there would stick out of the tank.")
   for tool in ["Pour", "Tap"] { use_tool(tab, tool, "101", 50, 30) }
   for tool in ["Drop", "Erase", "Scoop", "Read"] {
-    tab.click(tool)
-    drag(tab, place(40, 30), place(60, 30))
+    drag_with(tab, tool, place(40, 30), place(60, 30))
   }
 
   is_wall_drawn = each(false, true)

@@ -1,8 +1,8 @@
 // The Drop tool, as a person uses it.
 import test_tabs { BrowserTab, becomes_true, css, wait }
 import ../helpers/tabs {
-  drag, is_touring, is_turning, ledger, open_empty_tank, pixel_of, point_at, reading_at, touch,
-  touch_with, use_tool,
+  draw_chute, is_touring, is_turning, ledger, open_empty_tank, pixel_of, point_at, reading_at,
+  touch, touch_with, use_tool,
 }
 import ../helpers/tanks { place }
 
@@ -13,8 +13,7 @@ fn card(tab: BrowserTab) -> List<Text> { tab.texts(css(".reading strong, .outloo
 test "12 is dropped over 18 and trades to 6 over 36, and then the 6 is given one more 5" {
   set_time_limit(5m)
   tab = open_empty_tank()
-  tab.click("Wall")
-  for column in [49, 51] { drag(tab, place(column, 55), place(column, 61)) }
+  draw_chute(tab)
   use_tool(tab, "Drop", "18", 50, 61)
   use_tool(tab, "Drop", "12", 50, 60)
 

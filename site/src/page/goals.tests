@@ -1,6 +1,6 @@
 import test_tabs { BoundingBox, BrowserTab, becomes_true, css, wait }
 import ../helpers/pixels { open_with_gpu }
-import ../helpers/tabs { drag, is_in_window, open_page, pixel_of, touch, touch_with }
+import ../helpers/tabs { drag, drag_with, is_in_window, open_page, pixel_of, touch, touch_with }
 import ../helpers/tanks { place }
 
 with test_tabs
@@ -58,6 +58,28 @@ test "a puzzle can be drained and tried again, and then solved" {
   expect tab.is_visible("Solved!") and tab.count(css(".goal.met")) == 1
   tab.click("Next puzzle")
   expect tab.texts(css(".goal strong")) == ["10", "21"] and tab.count(css(".goal.met")) == 0
+}
+
+test "a solved puzzle stays solved when its jar is emptied, until it's started again" {
+  set_time_limit(5m)
+  tab = open_with_gpu()
+  tab.type("Scene", "A jar of 3s")
+  for button in ["Pass 2", "Pass 3", "Fast"] { tab.click(button) }
+  drag(tab, place(50, 14), place(80, 29))
+  tab.click("Open the taps")
+  expect becomes_true(8s, () => tab.is_visible("Solved!"))
+  tab.click("Shut the taps")
+  wait(3s)
+  tab.click("Pause")
+  expect tab.count(css(".goal.met")) == 1
+
+  for row in [48, 52, 56, 60] { drag_with(tab, "Scoop", place(49, row), place(63, row)) }
+  tab.click("One step")
+  expect tab.count(css(".goal")) == 1 and tab.count(css(".goal.met")) == 0
+  expect tab.is_visible("Solved!") and tab.is_visible("Next puzzle")
+
+  tab.click("Start again")
+  expect not tab.is_visible("Solved!")
 }
 
 // ## Where "Solved!" shows

@@ -1,3 +1,4 @@
+import test_tabs
 import ../helpers/tabs { ledger, open_page }
 
 with test_tabs

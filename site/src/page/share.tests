@@ -1,7 +1,9 @@
 import test_tabs { BrowserTab, css, wait }
 import ../helpers/lessons { fullest_lesson }
 import ../helpers/links { address_in, expect_twelves, lesson_shown, twelves_link, twelves_question }
-import ../helpers/tabs { is_touring, ledger, open_empty_tank, open_page, open_scene, touch }
+import ../helpers/tabs {
+  is_touring, ledger, open_empty_tank, open_page, open_scene, touch, use_tool,
+}
 import ../helpers/tanks { place }
 import ../world/scenes { Scene }
 
@@ -60,6 +62,20 @@ test "a typed question is still there after a jar is stood, and goes when a scen
   tab.click("Close")
   tab.type("Scene", "Springs")
   expect question_offered(tab) == scenes.about(:springs)
+}
+
+test "Share keeps the question when it's closed, but As a puzzle has to be ticked afresh" {
+  set_time_limit(5m)
+  tab = open_empty_tank()
+  use_tool(tab, "Jar", "5", 56, 20)
+  tab.click("Share")
+  tab.type("Question", "Why?")
+  tab.click("As a puzzle")
+  expect tab.is_checked("As a puzzle")
+  tab.click("Close")
+
+  tab.click("Share")
+  expect tab.value("Question") == "Why?" and not tab.is_checked("As a puzzle")
 }
 
 test "a typed question goes when a tank is started again, brought back, toured or opened" {

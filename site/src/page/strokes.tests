@@ -2,8 +2,12 @@
 import shading { vec2 }
 import test_tabs { wait }
 import ../helpers/pixels { look, open_with_gpu, seen_at }
-import ../helpers/tabs { drag, is_wall, ledger, point_at }
+import ../helpers/tabs {
+  drag, drag_with, draw_chute, is_wall, ledger, mesh_at, open_empty_tank, outlook_at, point_at,
+  reading_at, touch, touch_with, use_tool,
+}
 import ../helpers/tanks { place }
+import ../rules/primes { primes }
 
 with test_tabs
 
@@ -15,8 +19,7 @@ test "a drawn sieve holds back the 3s of poured 15s, and a wall catches the 5s" 
   tab.click("Pass 2")
   tab.click("Pass 5")
   drag(tab, place(20, 20), place(90, 20))
-  tab.click("Wall")
-  drag(tab, place(20, 40), place(90, 40))
+  drag_with(tab, "Wall", place(20, 40), place(90, 40))
   tab.click("Pour")
   tab.click("15")
   point_at(tab, place(56, 8))
@@ -31,8 +34,7 @@ test "a drawn sieve holds back the 3s of poured 15s, and a wall catches the 5s" 
 
   // Without the sieve, the 3s join the 5s again.
   before = ledger(tab)
-  tab.click("Erase")
-  drag(tab, place(20, 20), place(90, 20))
+  drag_with(tab, "Erase", place(20, 20), place(90, 20))
   wait(4s)
   look(tab)
   expect seen_at(tab, place(56, 17)) == "dark"
@@ -44,7 +46,51 @@ test "a wall that's dragged in one move past the tank's floor reaches it" {
   set_time_limit(5m)
   tab = open_with_gpu()
   tab.type("Scene", "Empty tank")
-  tab.click("Wall")
-  drag(tab, place(40, 20), place(40, 61) + vec2(0, 5))
+  drag_with(tab, "Wall", place(40, 20), place(40, 61) + vec2(0, 5))
   for row in [20, 41, 61] { expect is_wall(tab, 40, row) }
+}
+
+test "a sieve that's drawn over a wall makes a way through it" {
+  set_time_limit(5m)
+  tab = open_empty_tank()
+  draw_chute(tab)
+  touch_with(tab, "Wall", 50, 58)
+  use_tool(tab, "Drop", "6", 50, 57)
+  expect outlook_at(tab, 50, 57) == "A sieve or a wall holds it up."
+
+  touch_with(tab, "Sieve", 50, 58)
+  expect outlook_at(tab, 50, 57) == "6 over 1 trades to 3 over 2."
+  tab.click("Play")
+  wait(1s)
+  expect reading_at(tab, 50, 57) == "3" and reading_at(tab, 50, 61) == "2"
+}
+
+test "a sieve for all the primes is clear water, and one for none is a wall" {
+  set_time_limit(5m)
+  tab = open_empty_tank()
+  touch_with(tab, "Wall", 50, 20)
+  expect is_wall(tab, 50, 20)
+
+  // It passes 2 to begin with.
+  tab.click("Sieve")
+  for prime in primes[1..] { tab.click("Pass {prime}") }
+  touch(tab, place(50, 20))
+  expect outlook_at(tab, 50, 20) == "Clear water has no prime factors."
+  expect mesh_at(tab, 50, 20) == []
+
+  for prime in primes { tab.click("Pass {prime}") }
+  touch(tab, place(50, 20))
+  expect is_wall(tab, 50, 20)
+}
+
+test "a sieve that's drawn over a number keeps it, and Scoop takes the number but not the sieve" {
+  set_time_limit(5m)
+  tab = open_empty_tank()
+  use_tool(tab, "Drop", "6", 50, 20)
+  touch_with(tab, "Sieve", 50, 20)
+  expect reading_at(tab, 50, 20) == "6"
+
+  touch_with(tab, "Scoop", 50, 20)
+  expect reading_at(tab, 50, 20) == "1" and ledger(tab) == "1"
+  expect mesh_at(tab, 50, 20) == ["It's a sieve that passes 2"]
 }
