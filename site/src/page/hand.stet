@@ -2,7 +2,7 @@
 import shading { Vec2, vec2 }
 import ../picture/cursor { Cursor, nowhere }
 import ../picture/lens { Lens }
-import ../rules/digits { pourable }
+import ../rules/digits { parse_pour }
 import ../rules/honeycomb { Spot, column_of, columns, row_of, rows, spot }
 import ../rules/primes { Prime, PrimeSet }
 import ../world/geometry { camera, center_of, spot_at }
@@ -32,7 +32,7 @@ pub live probe = if @place is some(place) and spot_at(place) is some(at) {
   @touched
 }
 
-pub live number = pourable(@typed)
+pub live number = parse_pour(@typed)
 pub live brush = Brush { tool: @tool, number: @number, passes: @passes }
 
 pub live lens = if @tool == :read and @probe is some(at) {

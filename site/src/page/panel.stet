@@ -1,6 +1,6 @@
 // The panel beside the tank, for choosing a tool, a number to pour and a sieve's primes.
 import icons { Icon }
-import ../rules/digits { largest_pour }
+import ../rules/limits { largest_pour }
 import ../rules/number { Number }
 import ../rules/primes { prime_count, primes }
 import ../world/tools { Tool }

@@ -17,25 +17,25 @@ test "all that can be poured reads back as it was typed, and all else is refused
   for value, left in leftovers(1_001_000) {
     typed = value.with_commas()
     can_pour = 2 <= value <= 1_000_000 and left == 1
-    expect pourable(typed).map(written) == if can_pour { some(typed) } else { none }
+    expect parse_pour(typed).map(written) == if can_pour { some(typed) } else { none }
   }
 }
 
 test "a number may have spaces around it and commas between its thousands, but nothing else" {
   for typed in ["1164", " 1,164 ", "+1164", "001164"] {
-    expect pourable(typed).map(written) == "1,164"
+    expect parse_pour(typed).map(written) == "1,164"
   }
 
   for typed in [
     "", ",", "1 164", "1.164", "1164.0", "1e3", "0x10", "-1164", "18446744073709551622",
   ] {
-    expect pourable(typed) is none
+    expect parse_pour(typed) is none
   }
 }
 
 test "a decimal comma or a list isn't taken for another number" {
   for typed in ["1,5", "2,3", "2,3,5", "12,18", "0,012", ",500", "6,"] {
-    expect pourable(typed) is none
+    expect parse_pour(typed) is none
   }
 }
 
@@ -82,15 +82,4 @@ test "a product has as many digits as it's written with" (number: Number) {
   set_time_limit(120s)
   expect digits_for(number.powers.map(power => Int(power)))
     == written_by_hand(number).replace(",", "").size
-}
-
-test "a cell can gather just those powers of a prime that can be poured" {
-  for prime in 0..prime_count {
-    var number = Number { powers: [0; prime_count] }
-    for _ in 1..=25 {
-      number.powers[prime] += 1
-      expect could_gather(number) == (pourable(written(number)) is not none)
-      expect is_pourable(number) == could_gather(number)
-    }
-  }
 }

@@ -2,12 +2,12 @@
 // methods, so its rules hold whatever they do.
 import random { Rng }
 import ./arithmetic { count_of, product_of, value_of }
-import ./digits { could_gather, highest_powers }
 import ./honeycomb {
   Depth, Spot, Way, below, cell_count, column_of, depth_count, depth_of, layer_size, opposite,
   spot_in_layer,
 }
 import ./laws { are_sieves_tight, has_spare, is_settled }
+import ./limits { could_gather, highest_powers }
 import ./meetings { Meeting, after_meeting, is_by_trades }
 import ./number { Number, one, trade }
 import ./primes { Prime, PrimeSet, all_primes, no_primes, prime_count }

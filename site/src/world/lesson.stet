@@ -1,6 +1,6 @@
 // A tank that a teacher has prepared, which is all that a link holds.
 import unicode
-import ../rules/digits { could_gather, is_pourable }
+import ../rules/limits { could_gather, is_pourable }
 import ../rules/tank { Tank }
 import ./jars { Jar }
 import ./taps { Tap }

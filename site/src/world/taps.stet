@@ -1,8 +1,8 @@
 // A tap pours a list of numbers into one cell, a batch of each in turn, until it runs dry.
 import bytes { Bytes }
 import ../rules/arithmetic { count_of }
-import ../rules/digits { is_pourable }
 import ../rules/honeycomb { Spot, cell_count, column_of, row_of }
+import ../rules/limits { is_pourable }
 import ../rules/number { Number, one }
 import ../rules/primes { Prime, PrimeSet, all_primes }
 import ../rules/tank { Tank }

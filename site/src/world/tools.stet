@@ -1,7 +1,7 @@
 // What a person's strokes do to the world.
 import shading { Vec2, saturate }
-import ../rules/digits { highest_powers }
 import ../rules/honeycomb { Spot, cell_count, column_of, row_of, spot }
+import ../rules/limits { highest_powers }
 import ../rules/number { Number, one }
 import ../rules/primes { PrimeSet, all_primes, no_primes, primes }
 import ../rules/tank { DropRefusal, Tank }
