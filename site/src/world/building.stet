@@ -2,13 +2,15 @@
 import ../rules/honeycomb { Column, Row, Spot, Way, below, spot }
 import ../rules/number { Number }
 import ../rules/primes { PrimeSet }
-import ./taps { Tap }
+import ./taps { Tap, could_hang }
 import ./world { World }
 
 pub fn factored(value: Int) -> Number { Number.of(value) else panic("a scene can't pour {value}") }
 
-pub fn hang_tap(edit world: World, at: Spot, values: [Int], batch: Size) {
+// Unlike a person's tap, a scene's is never moved and replaces no other, so it has to fit as it is.
+pub fn add_tap(edit world: World, at: Spot, values: [Int], batch: Size) {
   world.taps.push(Tap(at, values.map(factored), batch))
+  if not could_hang(world.taps) { panic("a scene can't have this tap at cell {at}") }
 }
 
 // Lays a straight line of sieve, or of wall if it passes nothing. It stops at the tank's edge, and

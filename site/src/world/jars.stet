@@ -1,5 +1,6 @@
 // A jar, which stands on the tank's floor and has to be filled with one number.
 import ../rules/honeycomb { Column, Row, Spot, column_of, columns, row_of, rows, spot }
+import ../rules/limits { is_pourable }
 import ../rules/number { Number }
 import ../rules/primes { PrimeSet, all_primes, no_primes }
 import ../rules/tank { Tank }
@@ -45,6 +46,17 @@ pub fn Jar.is_apart_from(self, other: Jar) -> Bool {
   }
 
   @right < other.left or other.right < @left
+}
+
+// Whether these jars are apart, and each is for a number that can be poured.
+pub fn could_stand(jars: [Jar]) -> Bool {
+  for k, jar in jars {
+    if not (is_pourable(jar.wanted) and jars[..k].all(earlier => earlier.is_apart_from(jar))) {
+      return false
+    }
+  }
+
+  true
 }
 
 // Stands a jar that's centered on a column, or else changes nothing and says why it can't.

@@ -1,10 +1,9 @@
 // A tank that a teacher has prepared, which is all that a link holds.
 import unicode
-import ../rules/limits { could_gather, is_pourable }
+import ../rules/limits { could_gather }
 import ../rules/tank { Tank }
-import ./jars { Jar }
-import ./taps { Tap }
-import ./tools { could_hang }
+import ./jars { Jar, could_stand }
+import ./taps { Tap, could_hang }
 import ./world { World }
 
 pub const longest_question = 200
@@ -61,14 +60,4 @@ pub fn Lesson.is_within_limits(self) -> Bool {
     and @tank.numbers.all(could_gather)
     and could_hang(@taps)
     and could_stand(@jars)
-}
-
-fn could_stand(jars: [Jar]) -> Bool {
-  for k, jar in jars {
-    if not (is_pourable(jar.wanted) and jars[..k].all(earlier => earlier.is_apart_from(jar))) {
-      return false
-    }
-  }
-
-  true
 }

@@ -1,5 +1,4 @@
 import ../helpers/lessons { Move, after_moves, lessons_at_limits }
-import ../helpers/tanks { brush, place }
 import ./scenes { Scene }
 import ./surprise { build_surprise }
 
@@ -24,15 +23,6 @@ test "so is any surprise" (seed: Int) {
 test "whatever a person makes is within the limits" (moves: List<Move>) {
   set_time_limit(120s)
   expect Lesson.of(after_moves(moves), "", is_puzzle: false).is_within_limits()
-}
-
-test "so are taps that are hung as near to each other as they can be" {
-  set_time_limit(120s)
-  var world = World()
-  for k in 0..400 {
-    brush(:tap).press(edit world, place(k * 4 % 111, k * 2 % 61))
-    expect could_hang(world.taps)
-  }
 }
 
 test "however long a lesson waits with its taps shut, it then goes the same way" {

@@ -1,6 +1,6 @@
 // The ready-made tanks.
 import ../rules/honeycomb { Spot, Way, columns, rows, spot }
-import ./building { factored, hang_tap, lay, lay_shelf }
+import ./building { add_tap, factored, lay, lay_shelf }
 import ./puzzles { set_puzzle }
 import ./surprise { build_surprise }
 import ./world { World }
@@ -56,10 +56,10 @@ pub fn Scene.build(self, seed: Int = 0) -> World {
 }
 
 fn build_springs(edit world: World) {
-  hang_tap(edit world, spot(22, 6), [12, 6, 4], 480)
-  hang_tap(edit world, spot(46, 6), [15, 45], 560)
-  hang_tap(edit world, spot(68, 6), [14, 35], 560)
-  hang_tap(edit world, spot(92, 6), [30, 10], 640)
+  add_tap(edit world, spot(22, 6), [12, 6, 4], 480)
+  add_tap(edit world, spot(46, 6), [15, 45], 560)
+  add_tap(edit world, spot(68, 6), [14, 35], 560)
+  add_tap(edit world, spot(92, 6), [30, 10], 640)
 
   // The 3s drop through the ramp on the right, and the rest slides off its end.
   lay(edit world, spot(86, 13), :right, 17, [3])
@@ -70,8 +70,8 @@ fn build_springs(edit world: World) {
 }
 
 fn build_sorter(edit world: World) {
-  hang_tap(edit world, spot(53, 6), [2310], 300)
-  hang_tap(edit world, spot(59, 6), List.filled_by(99, k => k + 2), 8)
+  add_tap(edit world, spot(53, 6), [2310], 300)
+  add_tap(edit world, spot(59, 6), List.filled_by(99, k => k + 2), 8)
   lay(edit world, spot(56, 7), :down, rows, [])
   lay_roof(edit world, spot(55, 10), :left)
   lay_roof(edit world, spot(57, 10), :right)
@@ -89,7 +89,7 @@ fn lay_roof(edit world: World, top: Spot, way: Way) {
 
 fn build_shelves(edit world: World) {
   for k, values in [[420, 60], [210, 360], [840, 90], [630, 120], [1260, 30]] {
-    hang_tap(edit world, spot(12 + 22 * k, 6), values, 100)
+    add_tap(edit world, spot(12 + 22 * k, 6), values, 100)
   }
 
   lay_shelf(edit world, 17, 0, columns - 1, [2, 3, 5])
@@ -98,11 +98,11 @@ fn build_shelves(edit world: World) {
 }
 
 fn build_mountains(edit world: World) {
-  hang_tap(edit world, spot(10, 6), [27, 9, 3], 420)
-  hang_tap(edit world, spot(32, 6), [16, 8, 4, 2], 400)
-  hang_tap(edit world, spot(56, 6), [125, 25, 5], 800)
-  hang_tap(edit world, spot(80, 6), [49, 7], 800)
-  hang_tap(edit world, spot(102, 6), [121, 11], 620)
+  add_tap(edit world, spot(10, 6), [27, 9, 3], 420)
+  add_tap(edit world, spot(32, 6), [16, 8, 4, 2], 400)
+  add_tap(edit world, spot(56, 6), [125, 25, 5], 800)
+  add_tap(edit world, spot(80, 6), [49, 7], 800)
+  add_tap(edit world, spot(102, 6), [121, 11], 620)
 }
 
 fn build_hourglass(edit world: World) {

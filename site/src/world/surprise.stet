@@ -1,7 +1,7 @@
 // A scene that's different each time: a row of taps, most of them with a sieve underneath.
 import random { Rng }
 import ../rules/honeycomb { Column, Way, columns, spot }
-import ./building { hang_tap, lay }
+import ./building { add_tap, lay }
 import ./world { World }
 
 const candidates: List<Int> = [2, 3, 5, 7, 11, 13]
@@ -16,7 +16,7 @@ pub fn build_surprise(edit world: World, seed: Int) {
     column = columns * (2 * k + 1) / (2 * tap_count) + rng.below(5) - 2
     factors = rng.sample(chosen, 3)
     (main, second, third) = (factors[0], factors[1], factors[2])
-    hang_tap(
+    add_tap(
       edit world,
       spot(column, 6),
       [main * second * third, main * main * second, main * third],

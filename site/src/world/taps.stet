@@ -1,13 +1,20 @@
 // A tap pours a list of numbers into one cell, a batch of each in turn, until it runs dry.
 import bytes { Bytes }
 import ../rules/arithmetic { count_of }
-import ../rules/honeycomb { Spot, cell_count, column_of, row_of }
+import ../rules/honeycomb { Spot, cell_count, column_of, row_of, spot }
 import ../rules/limits { is_pourable }
 import ../rules/number { Number, one }
 import ../rules/primes { Prime, PrimeSet, all_primes }
 import ../rules/tank { Tank }
+import ./geometry { center_of }
 
-// No scene has a tap that fills more cells than this.
+const most_taps = 12
+
+// A tap needs room above it for its funnel and its number.
+const highest_tap_row = 5
+
+// A person's tap fills this many cells, and no scene's fills more than the largest supply.
+const usual_supply = 600
 const largest_supply = 2400
 
 pub type Tap { pub readonly at: Spot, numbers: List<Number>, batch: Size, poured: Size = 0 }
@@ -43,7 +50,7 @@ pub fn Tap.number(self) -> Number? {
 pub fn Tap.fullness(self) -> F32 { 1 - F32(@poured) / F32(max(@numbers.size * @batch, 1)) }
 
 // Whether its supply is one that a person's tap or a scene's could have. A dry tap is taken down.
-pub fn Tap.is_within_limits(self) -> Bool {
+fn Tap.is_within_limits(self) -> Bool {
   claim if result {
     1 <= @supply().size <= 2400 and every number in @supply() { is_pourable(number) }
   }
@@ -82,6 +89,29 @@ pub fn Tap.drip(edit self, edit tank: Tank) -> Bool {
   @poured += 1
   true
 }
+
+// ## Where taps may hang
+
+// A new tap replaces any that it would overlap, and the oldest one if there are too many.
+pub fn hang_tap(edit taps: List<Tap>, touched: Spot, number: Number) {
+  at = spot(column_of(touched), max(row_of(touched), highest_tap_row))
+  taps.retain(tap => are_apart(tap.at, at))
+  if taps.size >= most_taps { _ = taps.remove(0) }
+  taps.push(Tap(at, [number], usual_supply))
+}
+
+// Whether these taps keep to all the limits, as a person's, a scene's and a link's have to.
+pub fn could_hang(taps: [Tap]) -> Bool {
+  if taps.size > most_taps { return false }
+  for k, tap in taps {
+    if not tap.is_within_limits() or row_of(tap.at) < highest_tap_row { return false }
+    if not taps[..k].all(earlier => are_apart(earlier.at, tap.at)) { return false }
+  }
+
+  true
+}
+
+fn are_apart(a: Spot, b: Spot) -> Bool { (center_of(a) - center_of(b)).length() > 4 }
 
 // ## All the taps together
 

@@ -1,13 +1,13 @@
 // What a person's strokes do to the world.
 import shading { Vec2, saturate }
-import ../rules/honeycomb { Spot, cell_count, column_of, row_of, spot }
+import ../rules/honeycomb { Spot, cell_count, column_of }
 import ../rules/limits { highest_powers }
 import ../rules/number { Number, one }
 import ../rules/primes { PrimeSet, all_primes, no_primes, primes }
 import ../rules/tank { DropRefusal, Tank }
 import ./geometry { center_of, spot_at }
 import ./jars { JarRefusal, remove_jar, stand_jar }
-import ./taps { Tap }
+import ./taps { Tap, hang_tap }
 import ./world { World }
 
 // No radius is under 0.58, which is from a cell's center to its corner. So a stroke takes in every
@@ -23,12 +23,6 @@ pub table Tool | label: Str | radius: F32 | hint: Str {
   scoop        | "Scoop"    | 3.2         | "Take numbers out of the tank."
   read         | "Read"     | 0.6         | "Touch any cell to see what has gathered there."
 }
-
-const tap_supply = 600
-const most_taps = 12
-
-// A tap needs room above it for its funnel and its number.
-const highest_tap_row = 5
 
 // No part of a funnel is farther than this from the cells up its middle.
 const funnel_reach: F32 = 2.3
@@ -78,7 +72,10 @@ pub fn Brush.press(self, edit world: World, place: Vec2) -> ignorable Refusal? {
   }
 
   if @tool == :drop { return @make_drop(edit world, place) }
-  if @tool == :tap { @hang_tap(edit world, place) }
+  if @tool == :tap and (spot_at(place), @number) is (some(touched), some(number)) {
+    hang_tap(edit world.taps, touched, number)
+  }
+
   @stroke(edit world, place, place)
   none
 }
@@ -98,28 +95,6 @@ fn Brush.stand_or_remove_jar(self, edit world: World, place: Vec2) -> JarRefusal
 
   wanted = @number else return :no_number
   stand_jar(edit world.jars, edit world.tank, column_of(touched), wanted)
-}
-
-// A new tap replaces any that it would overlap, and the oldest one if there are too many.
-fn Brush.hang_tap(self, edit world: World, place: Vec2) {
-  (some(touched), some(number)) = (spot_at(place), @number) else return
-  at = spot(column_of(touched), max(row_of(touched), highest_tap_row))
-  world.taps.retain(tap => are_apart(tap.at, at))
-  if world.taps.size >= most_taps { _ = world.taps.remove(0) }
-  world.taps.push(Tap(at, [number], tap_supply))
-}
-
-fn are_apart(a: Spot, b: Spot) -> Bool { (center_of(a) - center_of(b)).length() > 4 }
-
-// Whether these taps keep to all that `hang_tap` and the scenes do.
-pub fn could_hang(taps: [Tap]) -> Bool {
-  if taps.size > most_taps { return false }
-  for k, tap in taps {
-    if not tap.is_within_limits() or row_of(tap.at) < highest_tap_row { return false }
-    if not taps[..k].all(earlier => are_apart(earlier.at, tap.at)) { return false }
-  }
-
-  true
 }
 
 pub fn Brush.stroke(self, edit world: World, from: Vec2, to: Vec2) {

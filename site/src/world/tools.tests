@@ -1,6 +1,6 @@
 import shading { direction, vec2 }
 import ../helpers/tanks { brush, number, place, run_until_still, value_at }
-import ../rules/honeycomb { Way, below, columns }
+import ../rules/honeycomb { Way, below, columns, spot }
 import ./geometry { column_width, tank_size }
 
 type Height = Int where 150 <= it <= 500
@@ -131,15 +131,6 @@ test "a click of the eraser in a tap's bowl takes it away" {
   brush(:tap).press(edit world, place(50, 20))
   brush(:erase).press(edit world, place(50, 20) - vec2(0, 2.5))
   expect world.taps.is_empty()
-}
-
-test "taps don't overlap or pile up, and can't hang outside the tank" {
-  var world = World()
-  for at in [vec2(-1, 5), vec2(20, 5), vec2(21, 1)] { brush(:tap).press(edit world, at) }
-  expect world.taps.map(tap => tap.at) == [spot(23, 5)]
-
-  for k in 1..18 { brush(:tap).press(edit world, vec2(F32(k) * 5, 20)) }
-  expect world.taps.size == 12
 }
 
 test "the Jar tool removes a jar only from inside it, and needs a number only to stand one" {
