@@ -4,6 +4,7 @@ import shading { Vec2 }
 import ../world/lesson { Lesson }
 import ../world/link { fragment_of }
 import ../world/origin { Origin }
+import ../world/refusals { reason_for }
 import ../world/scenes { Scene }
 import ../world/tools { Brush }
 import ../world/world { World }
@@ -144,7 +145,9 @@ pub fn toggle_taps() { @world.are_taps_open = not @world.are_taps_open }
 pub fn press(brush: Brush, place: Vec2) {
   use_tool(() => {
     if brush.tool is :jar | :drop { notice.clear() }
-    if brush.press(edit @world, place) is some(refusal) { notice.show(refusal.reason(), 6s) }
+    if brush.press(edit @world, place) is some(refusal) {
+      notice.show(reason_for(refusal, brush.tool), 6s)
+    }
   })
 }
 

@@ -14,13 +14,6 @@ const rim_row = 46
 pub data Jar { left: Column, right: Column, top: Row, wanted: Number }
   where right - left == 2 * half_width and top == rim_row
 
-pub table JarRefusal | reason: Str {
-  no_number          | "Choose a number for the jar first."
-  outside            | "Touch a cell of the tank to stand a jar below it."
-  sticks_out         | "A jar there would stick out of the tank."
-  overlaps           | "A jar there would share a column with another."
-}
-
 // How many of its cells hold exactly the number that's wanted.
 pub fn Jar.progress(self, tank: Tank) -> Int {
   var count = 0
@@ -58,6 +51,8 @@ pub fn could_stand(jars: [Jar]) -> Bool {
 
   true
 }
+
+pub type JarRefusal = sticks_out | overlaps
 
 // Stands a jar that's centered on a column, or else changes nothing and says why it can't.
 pub fn stand_jar(

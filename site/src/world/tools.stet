@@ -1,12 +1,12 @@
 // What a person's strokes do to the world.
 import shading { Vec2, saturate }
 import ../rules/honeycomb { Spot, cell_count, column_of }
-import ../rules/limits { highest_powers }
 import ../rules/number { Number, one }
-import ../rules/primes { PrimeSet, all_primes, no_primes, primes }
-import ../rules/tank { DropRefusal, Tank }
+import ../rules/primes { PrimeSet, all_primes, no_primes }
+import ../rules/tank { Tank }
 import ./geometry { center_of, spot_at }
-import ./jars { JarRefusal, remove_jar, stand_jar }
+import ./jars { remove_jar, stand_jar }
+import ./refusals { Refusal }
 import ./taps { Tap, hang_tap }
 import ./world { World }
 
@@ -29,20 +29,6 @@ const funnel_reach: F32 = 2.3
 
 // What a person is holding. `number` is none while what they've typed can't be poured.
 pub data Brush { tool: Tool, number: Number?, passes: PrimeSet }
-
-pub type Refusal = jar(JarRefusal) | drop(DropRefusal) | nothing_to_drop | drop_outside
-
-pub fn Refusal.reason(self) -> Text {
-  match self {
-    :jar(refusal) => refusal.reason
-    :nothing_to_drop => "Choose a number to drop first."
-    :drop_outside => "Touch a cell of the tank to drop a number into it."
-    :drop(:wall) => "A number can't be dropped on a wall."
-    :drop(:sieve) => "A number can't be dropped on a sieve."
-    :drop(:too_many(prime)) =>
-      "A cell can't hold more than {highest_powers[prime]} factors of {primes[prime]}."
-  }
-}
 
 // If it refuses a jar or a drop, it returns the reason.
 pub fn Brush.press(self, edit world: World, place: Vec2) -> ignorable Refusal? {
@@ -67,10 +53,7 @@ pub fn Brush.press(self, edit world: World, place: Vec2) -> ignorable Refusal? {
     world.jars == old world.jars and world.tank.passes == old world.tank.passes
   }
 
-  if @tool == :jar {
-    return @stand_or_remove_jar(edit world, place).map(refusal => Refusal.jar(refusal))
-  }
-
+  if @tool == :jar { return @stand_or_remove_jar(edit world, place) }
   if @tool == :drop { return @make_drop(edit world, place) }
   if @tool == :tap and (spot_at(place), @number) is (some(touched), some(number)) {
     hang_tap(edit world.taps, touched, number)
@@ -81,12 +64,12 @@ pub fn Brush.press(self, edit world: World, place: Vec2) -> ignorable Refusal? {
 }
 
 fn Brush.make_drop(self, edit world: World, place: Vec2) -> Refusal? {
-  number = @number else return :nothing_to_drop
-  touched = spot_at(place) else return :drop_outside
+  number = @number else return :no_number
+  touched = spot_at(place) else return :outside
   world.tank.drop_into(touched, number).map(refusal => Refusal.drop(refusal))
 }
 
-fn Brush.stand_or_remove_jar(self, edit world: World, place: Vec2) -> JarRefusal? {
+fn Brush.stand_or_remove_jar(self, edit world: World, place: Vec2) -> Refusal? {
   touched = spot_at(place) else return :outside
   if world.jars.find_where(jar => jar.holds(touched)) is some(found) {
     remove_jar(edit world.jars, edit world.tank, found)
@@ -95,6 +78,7 @@ fn Brush.stand_or_remove_jar(self, edit world: World, place: Vec2) -> JarRefusal
 
   wanted = @number else return :no_number
   stand_jar(edit world.jars, edit world.tank, column_of(touched), wanted)
+    .map(refusal => Refusal.jar(refusal))
 }
 
 pub fn Brush.stroke(self, edit world: World, from: Vec2, to: Vec2) {

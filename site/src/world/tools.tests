@@ -136,8 +136,8 @@ test "a click of the eraser in a tap's bowl takes it away" {
 test "the Jar tool removes a jar only from inside it, and needs a number only to stand one" {
   var world = World()
   (jar, blank) = (brush(:jar), Brush { ..brush(:jar), number: none })
-  expect blank.press(edit world, place(56, 3)) == :jar(:no_number)
-  expect jar.press(edit world, vec2(50, -1)) == :jar(:outside)
+  expect blank.press(edit world, place(56, 3)) == :no_number
+  expect jar.press(edit world, vec2(50, -1)) == :outside
   for inside in [spot(49, 46), spot(63, 61)] {
     expect jar.press(edit world, place(56, 3)) is none
     for outside in [spot(56, 45), spot(48, 50), spot(64, 50)] {
@@ -169,7 +169,7 @@ test "a drop anywhere in a cell goes into that cell alone, and a drag adds nothi
 test "a drop needs a number and a cell" {
   var world = World()
   blank = Brush { ..brush(:drop), number: none }
-  expect blank.press(edit world, place(56, 3)) == :nothing_to_drop
-  expect brush(:drop).press(edit world, vec2(50, -1)) == :drop_outside
+  expect blank.press(edit world, place(56, 3)) == :no_number
+  expect brush(:drop).press(edit world, vec2(50, -1)) == :outside
   expect world.tank == Tank()
 }
