@@ -50,7 +50,7 @@ pub fn run_shortcut(key: KeyEvent) {
 pub fn is_allowed(chosen: Action) -> Bool {
   match chosen {
     // A puzzle has to be solved with its own numbers and jars.
-    :pick_up(:pour | :drop | :tap | :jar) => not session.origin.is_puzzle()
+    :pick_up(tool) if tool.needs == :number => not session.origin.is_puzzle()
     :turn_over => session.world.can_turn_over()
     :share => session.turn is none
     else => true

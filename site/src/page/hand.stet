@@ -59,7 +59,7 @@ pub fn toggle_prime(prime: Prime) {
 }
 
 pub fn marks() -> Cursor {
-  has_brush = @tool is not :read | :drop | :tap | :jar
+  has_brush = @tool.reach != :one_cell
   Cursor {
     probe: @probe.map(center_of) else nowhere,
     brush: if has_brush { @place else nowhere } else { nowhere },
@@ -144,9 +144,8 @@ fn put_down(presser: Presser) {
 // Only one finger, mouse or key draws at a time, or a stroke would jump between them.
 fn is_shut_out(presser: Presser) -> Bool { @pressed is some(other) and other != presser }
 
-// Pouring and scooping go on while the pointer is held still.
 task keep_working {
-  run while @pressed is not none and @tool is :pour | :scoop
+  run while @pressed is not none and @tool.reach == :held_stroke
 
   loop {
     _ = await Window.next_frame()

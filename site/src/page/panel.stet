@@ -23,6 +23,18 @@ table icon_of(tool: Tool) -> icons.Drawing {
   :read  => icons.search
 }
 
+table hint_for(tool: Tool) -> Str {
+  :pour  => "Hold to pour your number into clear water."
+  :drop  => "Touch one cell to multiply it by your number."
+  :tap   => "Click to hang a tap that pours by itself."
+  :sieve => "Draw a sieve that passes only the primes you choose."
+  :wall  => "Draw a wall, which passes nothing."
+  :jar   => "Click to stand a jar for your number, or inside one to remove it."
+  :erase => "Rub out sieves, walls and taps. The numbers stay."
+  :scoop => "Take numbers out of the tank."
+  :read  => "Touch any cell to see what has gathered there."
+}
+
 pub view Panel() {
   <aside class="panel">
     <div class="tools" role="group" aria-label="Tools">
@@ -37,9 +49,9 @@ pub view Panel() {
         </button>
       }
     </div>
-    <p class="hint">{hand.tool.hint}</p>
-    if hand.tool is :pour | :drop | :tap | :jar { <NumberPicker/> }
-    if hand.tool == :sieve { <PrimePicker/> }
+    <p class="hint">{hint_for(hand.tool)}</p>
+    if hand.tool.needs == :number { <NumberPicker/> }
+    if hand.tool.needs == :primes { <PrimePicker/> }
     if session.origin.is_puzzle() { <PuzzleCard/> }
     <Reading/>
   </aside>

@@ -1,4 +1,4 @@
-import test_tabs { css }
+import test_tabs { BrowserTab, css }
 import ../helpers/pixels { open_empty_with_gpu }
 import ../helpers/tabs { ledger, open_empty_tank, open_page, product_in, touch, touch_with }
 import ../helpers/tanks { place }
@@ -41,4 +41,20 @@ test "in any window, each of the nine tools' names is whole, and stands clear of
       expect button.width >= max(names[k].width + 4, 24.0)
     }
   }
+}
+
+fn tools_with(tab: BrowserTab, picker: Str) -> List<Text> {
+  tab.texts(css(".tools button")).filter(tool => {
+    tab.click(tool)
+    tab.count(css(picker)) == 1
+  })
+}
+
+test "each tool has the picker that it needs, and a puzzle allows only those that need no number" {
+  tab = open_empty_tank()
+  expect tools_with(tab, ".hundred") == ["Pour", "Drop", "Tap", "Jar"]
+  expect tools_with(tab, ".prime-picker") == ["Sieve"]
+
+  tab.type("Scene", "A jar of 3s")
+  expect tab.texts(css(".tools button:disabled")) == ["Pour", "Drop", "Tap", "Jar"]
 }

@@ -144,7 +144,7 @@ pub fn toggle_taps() { @world.are_taps_open = not @world.are_taps_open }
 
 pub fn press(brush: Brush, place: Vec2) {
   use_tool(() => {
-    if brush.tool is :jar | :drop { notice.clear() }
+    if brush.tool.can_refuse { notice.clear() }
     if brush.press(edit @world, place) is some(refusal) {
       notice.show(reason_for(refusal, brush.tool), 6s)
     }

@@ -1,4 +1,4 @@
-// What a person's strokes do to the world.
+// The tools, and what a press or a stroke of each does to the world.
 import shading { Vec2, saturate }
 import ../rules/honeycomb { Spot, cell_count, column_of }
 import ../rules/number { Number, one }
@@ -10,18 +10,25 @@ import ./refusals { Refusal }
 import ./taps { Tap, hang_tap }
 import ./world { World }
 
+// What a person has to choose before a tool can be used.
+pub type Need = nothing | number | primes
+
+// A tool acts on the one cell that's pressed, or on all that a stroke covers. A held stroke goes on
+// acting while the pointer is still.
+pub type Reach = one_cell | stroke | held_stroke
+
 // No radius is under 0.58, which is from a cell's center to its corner. So a stroke takes in every
 // cell that it crosses, and a sieve has no gaps.
-pub table Tool | label: Str | radius: F32 | hint: Str {
-  pour         | "Pour"     | 1.2         | "Hold to pour your number into clear water."
-  drop         | "Drop"     | 0.6         | "Touch one cell to multiply it by your number."
-  tap          | "Tap"      | 0.6         | "Click to hang a tap that pours by itself."
-  sieve        | "Sieve"    | 0.8         | "Draw a sieve that passes only the primes you choose."
-  wall         | "Wall"     | 0.8         | "Draw a wall, which passes nothing."
-  jar          | "Jar"      | 0.6         | "Click to stand a jar for your number, or inside one to remove it."
-  erase        | "Erase"    | 2.2         | "Rub out sieves, walls and taps. The numbers stay."
-  scoop        | "Scoop"    | 3.2         | "Take numbers out of the tank."
-  read         | "Read"     | 0.6         | "Touch any cell to see what has gathered there."
+pub table Tool | label: Str | needs: Need | reach: Reach | radius: F32 | can_refuse: Bool {
+  pour         | "Pour"     | :number     | :held_stroke | 1.2         | false
+  drop         | "Drop"     | :number     | :one_cell    | 0.6         | true
+  tap          | "Tap"      | :number     | :one_cell    | 0.6         | false
+  sieve        | "Sieve"    | :primes     | :stroke      | 0.8         | false
+  wall         | "Wall"     | :nothing    | :stroke      | 0.8         | false
+  jar          | "Jar"      | :number     | :one_cell    | 0.6         | true
+  erase        | "Erase"    | :nothing    | :stroke      | 2.2         | false
+  scoop        | "Scoop"    | :nothing    | :held_stroke | 3.2         | false
+  read         | "Read"     | :nothing    | :one_cell    | 0.6         | false
 }
 
 // No part of a funnel is farther than this from the cells up its middle.
@@ -49,17 +56,19 @@ pub fn Brush.press(self, edit world: World, place: Vec2) -> ignorable Refusal? {
       and world.jars == old world.jars
   }
 
+  claim result is none or @tool.can_refuse
   claim if result is not none {
     world.jars == old world.jars and world.tank.passes == old world.tank.passes
   }
 
-  if @tool == :jar { return @stand_or_remove_jar(edit world, place) }
-  if @tool == :drop { return @make_drop(edit world, place) }
-  if @tool == :tap and (spot_at(place), @number) is (some(touched), some(number)) {
-    hang_tap(edit world.taps, touched, number)
+  match @tool {
+    :drop => return @make_drop(edit world, place)
+    :jar => return @stand_or_remove_jar(edit world, place)
+    :tap => @place_tap(edit world, place)
+    :pour | :sieve | :wall | :erase | :scoop => @stroke(edit world, place, place)
+    :read => {}
   }
 
-  @stroke(edit world, place, place)
   none
 }
 
@@ -79,6 +88,12 @@ fn Brush.stand_or_remove_jar(self, edit world: World, place: Vec2) -> Refusal? {
   wanted = @number else return :no_number
   stand_jar(edit world.jars, edit world.tank, column_of(touched), wanted)
     .map(refusal => Refusal.jar(refusal))
+}
+
+// With no number or no cell, it does nothing and gives no reason.
+fn Brush.place_tap(self, edit world: World, place: Vec2) {
+  (some(touched), some(number)) = (spot_at(place), @number) else return
+  hang_tap(edit world.taps, touched, number)
 }
 
 pub fn Brush.stroke(self, edit world: World, from: Vec2, to: Vec2) {
