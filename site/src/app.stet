@@ -18,8 +18,8 @@ view Page() {
     <p class="about" dir="auto">{session.origin.question()}</p>
     <Stage/>
     <Ledger/>
-    if commands.is_help_open { <Help/> }
-    if session.is_sharing { <Share/> }
+    if help.is_open { <Help/> }
+    if share.is_open { <Share/> }
     <ToastList/>
     <Tooltips/>
   </main>

@@ -3,9 +3,11 @@ import widgets/shortcuts { Command, Listener }
 import ../world/origin { Origin }
 import ../world/tools { Tool }
 import ./hand
+import ./help
 import ./labels
 import ./notice
 import ./session
+import ./share
 import ./tour
 
 pub type Action =
@@ -23,7 +25,6 @@ pub type Action =
   | share
   | help
 
-pub var is_help_open = false
 var listener = Listener()
 
 pub const shortcut_list: List<Command<Action>> = [
@@ -73,8 +74,8 @@ pub fn run(chosen: Action) {
     :toggle_taps => session.toggle_taps()
     :toggle_labels => labels.toggle()
     :toggle_tour => tour.toggle()
-    :share => session.share()
-    :help => @is_help_open = not @is_help_open
+    :share => share.open()
+    :help => help.open()
   }
 
   if chosen is :open(_) | :bring_back {

@@ -8,8 +8,14 @@ import ../world/building { factored }
 import ./commands
 import ./factors { Factors }
 
+pub var is_open = false
+
+pub fn open() { @is_open = true }
+
+fn close() { @is_open = false }
+
 pub view Help() {
-  <Dialog class="help" aria-label="How it works" on.close={commands.run(:help)}>
+  <Dialog class="help" aria-label="How it works" on.close={close()}>
     // Otherwise the focus would start on Close, and the browser would scroll down to it.
     <h2 tabindex="-1" autofocus>"How it works"</h2>
     <p>
@@ -23,7 +29,7 @@ pub view Help() {
       "Without a mouse, Tab to the tank. The arrow keys move your tool, faster with Shift, and holding Space or Enter uses it."
     </p>
     <shortcuts.Sheet commands={commands.shortcut_list}/>
-    <footer><button class="primary" on.click={commands.run(:help)}>"Close"</button></footer>
+    <footer><button class="primary" on.click={close()}>"Close"</button></footer>
   </Dialog>
 }
 

@@ -1,14 +1,13 @@
 // The world that's on the page, and the clock that runs it.
-import router
 import shading { Vec2 }
-import ../world/lesson { Lesson }
-import ../world/link { fragment_of }
 import ../world/origin { Origin }
 import ../world/refusals { reason_for }
 import ../world/scenes { Scene }
 import ../world/tools { Brush }
 import ../world/world { World }
+import ./address
 import ./notice
+import ./share
 
 pub table Speed | label: Str | steps_a_second: F64 {
   slow          | "Slow"     | 5.0
@@ -28,9 +27,6 @@ pub var world = Scene.springs.build()
 pub var speed = Speed.normal
 pub var is_paused = false
 
-// "Shared tank" is the lesson of the last link that was opened or brought back.
-pub var shared: Lesson? = none
-
 // A tank that a person has changed with a tool is set aside when it's replaced or the tour starts.
 pub var is_worked_on = false
 var set_aside: Work? = none
@@ -43,16 +39,9 @@ pub var upsets = 0
 // While the tank is being turned over, this goes from 0.0 to 1.0, and time stands still.
 pub var turn: F64? = none
 
-// Time stands still while the tank is being shared too, so that its link holds what's on the page.
-pub var is_sharing = false
-
-// The question in Share outlasts the dialog, but not the tank that it was typed for.
-var typed_question: Text? = none
-
-pub live question_to_share = @typed_question else @origin.question()
-
+// Time stands still while the tank is being shared, so that its link holds what's on the page.
 task keep_time {
-  run while not @is_paused and @turn is none and not @is_sharing
+  run while not @is_paused and @turn is none and not share.is_open
 
   var last_frame = await Window.next_frame(), steps_due = 0.0
   loop {
@@ -86,20 +75,11 @@ pub fn set_work_aside() {
 
 fn replace_tank(origin: Origin, take world: World) {
   turn_over.stop()
-  stop_sharing()
+  share.reset()
   set_work_aside()
   (@origin, @world, @turn) = (origin, world, none)
-  @typed_question = none
   @upsets += 1
-  if origin is :shared(lesson) {
-    @shared = lesson
-    put_link_in_address()
-  }
-}
-
-// A reload then gives the same tank as "Shared tank" does.
-pub fn put_link_in_address() {
-  if @shared is some(lesson) { router.replace("#{fragment_of(lesson)}") }
+  if origin is :shared(lesson) { address.remember(lesson) }
 }
 
 // Starts a puzzle afresh, but with the sieves and walls that are in the tank now.
@@ -124,12 +104,6 @@ pub action turn_over() {
   @turn = none
   @upsets += 1
 }
-
-pub fn share() { @is_sharing = true }
-
-pub fn stop_sharing() { @is_sharing = false }
-
-pub fn type_question(text: Str) { @typed_question = text }
 
 pub fn set_speed(speed: Speed) { @speed = speed }
 

@@ -8,13 +8,25 @@ import ./session
 
 data Copying { link: Text, has_worked: Bool }
 
+pub var is_open = false
+
+// The question outlasts the dialog, but not the tank that it was typed for.
+var typed_question: Text? = none
+
+pub fn open() { @is_open = true }
+
+fn close() { @is_open = false }
+
+// Closes the dialog and forgets its question, for a tank that's being replaced.
+pub fn reset() { (@is_open, @typed_question) = (false, none) }
+
 pub view Share() {
   var is_puzzle = session.origin.is_puzzle()
   var origin = window.origin
   var field: HTMLInputElement? = none
   var last_copy: Copying? = none
 
-  live question = session.question_to_share
+  live question = @typed_question else session.origin.question()
   live room = longest_question - length_of(@question)
   live page = "{@origin}{router.url.cut('#').0.cut('?').0}"
   live link = if @room >= 0 {
@@ -30,7 +42,7 @@ pub view Share() {
     @last_copy = Copying { link: text, has_worked: await Clipboard.write(text) }
   }
 
-  <Dialog class="share" aria-label="Share this tank" on.close={session.stop_sharing()}>
+  <Dialog class="share" aria-label="Share this tank" on.close={close()}>
     <h2>"Share this tank"</h2>
     <label>
       "Question"
@@ -41,7 +53,7 @@ pub view Share() {
         autocomplete="off"
         dir="auto"
         value={@question}
-        on.input={session.type_question(value)}
+        on.input={@typed_question = value}
       ></textarea>
       <small id="room" class.danger={@room < 0}>
         {@room.abs().with_noun("character", "characters")}
@@ -67,7 +79,7 @@ pub view Share() {
           if last.has_worked { "Copied." } else { "Select the link, and copy it yourself." }
         }
       </p>
-      <button on.click={session.stop_sharing()}>"Close"</button>
+      <button on.click={close()}>"Close"</button>
       <button class="primary" disabled={@link is none} on.click={copy_link()}>"Copy link"</button>
     </footer>
   </Dialog>

@@ -1,6 +1,7 @@
 // The bar along the top, which chooses the scene and runs the clock.
 import icons { Icon }
 import ../world/scenes { Scene }
+import ./address
 import ./commands { run }
 import ./labels
 import ./session { Speed }
@@ -17,7 +18,7 @@ pub view Toolbar() {
         on.change={choose(value)}
         on.keydown={commands.run_shortcut(KeyEvent { ..event, in_text_field: false })}
       >
-        if session.shared is not none { <option value="shared">"Shared tank"</option> }
+        if address.last_lesson is not none { <option value="shared">"Shared tank"</option> }
         for (group, are_puzzles) in [("Tanks", false), ("Puzzles", true)] key group {
           <optgroup label={group}>
             for scene in Scene.all if scene.is_puzzle == are_puzzles {
@@ -61,7 +62,7 @@ pub view Toolbar() {
 fn choose(name: Str) {
   if Scene.from_name(name) is some(scene) {
     run(:open(:built_in(scene)))
-  } else if session.shared is some(lesson) {
+  } else if address.last_lesson is some(lesson) {
     run(:open(:shared(lesson)))
   }
 }
