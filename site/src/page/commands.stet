@@ -2,6 +2,7 @@
 import widgets/shortcuts { Command, Listener }
 import ../world/origin { Origin }
 import ../world/tools { Tool }
+import ./clock
 import ./hand
 import ./help
 import ./labels
@@ -9,6 +10,7 @@ import ./notice
 import ./session
 import ./share
 import ./tour
+import ./turning
 
 pub type Action =
   | pick_up(Tool)
@@ -53,7 +55,7 @@ pub fn is_allowed(chosen: Action) -> Bool {
     // A puzzle has to be solved with its own numbers and jars.
     :pick_up(tool) if tool.needs == :number => not session.origin.is_puzzle()
     :turn_over => session.world.can_turn_over()
-    :share => session.turn is none
+    :share => not turning.is_under_way
     else => true
   }
 }
@@ -68,9 +70,9 @@ pub fn run(chosen: Action) {
     :bring_back => session.bring_back()
     :try_again => session.try_again()
     :start_again => session.open(session.origin)
-    :pause => session.toggle_pause()
-    :step => session.step_once()
-    :turn_over => session.turn_over()
+    :pause => clock.set_paused(not clock.is_paused)
+    :step => clock.step_once()
+    :turn_over => turning.start()
     :toggle_taps => session.toggle_taps()
     :toggle_labels => labels.toggle()
     :toggle_tour => tour.toggle()

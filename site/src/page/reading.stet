@@ -7,10 +7,11 @@ import ../rules/tank { Tank }
 import ./factors { Chip, Factors }
 import ./hand
 import ./session
+import ./turning
 
 pub view Reading() {
   <section class="reading" aria-label="Reading">
-    if session.turn is none and hand.probe is some(at) {
+    if not turning.is_under_way and hand.probe is some(at) {
       <Cell at={at}/>
     } else {
       <h2>"Touch any cell to read it."</h2>

@@ -4,10 +4,12 @@ import gpu
 import graphics
 import ../picture/picture { Picture }
 import ../world/geometry { camera }
+import ./clock
 import ./goals { Goals }
 import ./hand
 import ./labels { Labels }
 import ./session
+import ./turning
 
 var screen: HTMLCanvasElement? = none
 var has_gpu: Bool? = none
@@ -32,11 +34,11 @@ task draw {
   var last_frame = await Window.next_frame()
   loop {
     now = await Window.next_frame()
-    seconds = min((now - last_frame) / 1000.0, session.longest_frame_seconds)
+    seconds = min((now - last_frame) / 1000.0, clock.longest_frame_seconds)
     last_frame = now
     graphics.resize_to_display(canvas)
     picture.follow(session.world, F32(seconds))
-    if session.turn is some(progress) {
+    if turning.progress is some(progress) {
       picture.draw_turning(canvas, F32(progress))
     } else {
       picture.draw(canvas, hand.marks(), hand.lens)
@@ -46,7 +48,7 @@ task draw {
 
 pub view Stage() {
   <div id="stage" class="stage" style.--aspect={camera.size.x / camera.size.y}>
-    <div class="tank" aria-busy={session.turn is not none}>
+    <div class="tank" aria-busy={turning.is_under_way}>
       <canvas
         role="application"
         tabindex="0"
@@ -61,7 +63,7 @@ pub view Stage() {
         on.keyup={hand.lift_key(event)}
         on.blur={hand.lose_focus()}
       ></canvas>
-      if @has_gpu == true and session.turn is none {
+      if @has_gpu == true and not turning.is_under_way {
         <Labels/>
         <Goals/>
       }

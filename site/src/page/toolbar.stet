@@ -2,9 +2,10 @@
 import icons { Icon }
 import ../world/scenes { Scene }
 import ./address
+import ./clock { Speed }
 import ./commands { run }
 import ./labels
-import ./session { Speed }
+import ./session
 import ./tour
 
 pub view Toolbar() {
@@ -76,14 +77,14 @@ view Transport() {
       if session.world.are_taps_open { "Shut the taps" } else { "Open the taps" }
     </button>
     <IconButton
-      label={if session.is_paused { "Play" } else { "Pause" }}
-      icon={if session.is_paused { icons.play } else { icons.pause }}
+      label={if clock.is_paused { "Play" } else { "Pause" }}
+      icon={if clock.is_paused { icons.play } else { icons.pause }}
       on.click={run(:pause)}
     />
     <IconButton label="One step" icon={icons.step_forward} on.click={run(:step)}/>
     <div class="segmented" role="group" aria-label="Speed">
       for speed in Speed.all {
-        <button aria-pressed={speed == session.speed} on.click={session.set_speed(speed)}>
+        <button aria-pressed={speed == clock.speed} on.click={clock.set_speed(speed)}>
           {speed.label}
         </button>
       }

@@ -1,7 +1,9 @@
 // Until somebody takes over, the page shows itself: each scene settles, is turned over, settles
 // again, and makes way for the next.
 import ../world/scenes { Scene }
+import ./clock
 import ./session
+import ./turning
 
 const stops: List<Scene> = [:springs, :sorter, :hourglass, :mountains, :shelves, :surprise]
 const time_to_look = 4s
@@ -17,7 +19,7 @@ task lead {
   loop {
     if session.origin.scene() is some(scene) and stops.has(scene) {
       await watch_it_settle()
-      session.turn_over()
+      turning.start()
       await sleep(time_to_look)
       await watch_it_settle()
     }
@@ -40,7 +42,7 @@ pub fn toggle() {
   @is_on = not @is_on
   if not @is_on { return }
   session.set_work_aside()
-  if session.is_paused { session.toggle_pause() }
+  clock.set_paused(false)
 }
 
 pub fn stop() { @is_on = false }
