@@ -2,6 +2,7 @@
 import widgets/shortcuts { Command, Listener }
 import ../world/origin { Origin }
 import ../world/tools { Tool }
+import ./bring_back
 import ./clock
 import ./hand
 import ./help
@@ -17,7 +18,7 @@ pub type Action =
   | open(Origin)
   | start_again
   | bring_back
-  | try_again
+  | drain
   | pause
   | step
   | turn_over
@@ -67,8 +68,8 @@ pub fn run(chosen: Action) {
   match chosen {
     :pick_up(tool) => hand.pick_up(tool)
     :open(origin) => session.open(origin)
-    :bring_back => session.bring_back()
-    :try_again => session.try_again()
+    :bring_back => bring_back.restore()
+    :drain => session.drain()
     :start_again => session.open(session.origin)
     :pause => clock.set_paused(not clock.is_paused)
     :step => clock.step_once()

@@ -40,7 +40,7 @@ pub view PuzzleCard() {
     }
     <div class="advice">
       <p>"Draw sieves and walls, and then open the taps. Numbers slide best down a steep line."</p>
-      <button on.click={commands.run(:try_again)}>"Drain, and keep my drawing"</button>
+      <button on.click={commands.run(:drain)}>"Drain, and keep my drawing"</button>
     </div>
   </section>
 }

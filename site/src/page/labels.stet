@@ -22,7 +22,7 @@ pub fn toggle() { @are_on = not @are_on }
 
 task survey {
   run while @are_on
-  restart on session.upsets
+  restart on session.whole_tank_changes
 
   loop {
     @labels = label_strata()

@@ -6,64 +6,46 @@ import ../world/scenes { Scene }
 import ../world/tools { Brush }
 import ../world/world { World }
 import ./address
+import ./bring_back
 import ./clock
 import ./notice
 import ./share
 import ./turning
 
-data Work { origin: Origin, world: World, was_paused: Bool }
-
 pub var origin = Origin.built_in(:springs)
 pub var world = Scene.springs.build()
 
-// A tank that a person has changed with a tool is set aside when it's replaced or the tour starts.
-pub var is_worked_on = false
-var set_aside: Work? = none
-
-pub live can_bring_back = @set_aside is not none
-
-// This counts the times that the whole tank has changed at once.
-pub var upsets = 0
+// This counts the times that the tank has been replaced, drained or turned over. Whatever was
+// worked out from its cells before such a change is no use after it.
+pub var whole_tank_changes = 0
 
 pub fn open(origin: Origin) {
   replace_tank(origin, origin.build(seed: Random.below(1_000_000)))
   if origin is :shared(lesson) { clock.set_paused(not lesson.is_puzzle) }
 }
 
-pub fn bring_back() {
-  work = @set_aside.take() else return
-  replace_tank(work.origin, work.world)
-  @is_worked_on = true
-  clock.set_paused(work.was_paused)
-}
-
-// What stays on the page is then only a copy, until a tool changes it.
-pub fn set_work_aside() {
-  if not @is_worked_on { return }
-  @set_aside = Work { origin: @origin, world: @world, was_paused: clock.is_paused }
-  @is_worked_on = false
-}
-
-fn replace_tank(origin: Origin, take world: World) {
+pub fn replace_tank(origin: Origin, take world: World) {
   turning.cancel()
   share.reset()
-  set_work_aside()
+  bring_back.set_work_aside()
   (@origin, @world) = (origin, world)
-  @upsets += 1
+  @whole_tank_changes += 1
   if origin is :shared(lesson) { address.remember(lesson) }
 }
 
-// Starts a puzzle afresh, but with the sieves and walls that are in the tank now.
-pub fn try_again() {
+// Starts a puzzle afresh, but with the sieves and walls that are in the tank now. The person is
+// still at work on the same tank, so this doesn't go through `replace_tank`, which would set the
+// tank aside and forget the question in Share.
+pub fn drain() {
   var drained = @origin.build()
   for at, passes in @world.tank.passes { drained.tank.set_sieve(at, passes) }
   @world = drained
-  @upsets += 1
+  @whole_tank_changes += 1
 }
 
 pub fn turn_over() {
   @world.turn_over()
-  @upsets += 1
+  @whole_tank_changes += 1
 }
 
 pub fn step() { @world.step() }
@@ -84,10 +66,14 @@ pub fn stroke(brush: Brush, from: Vec2, to: Vec2) {
 }
 
 // A touch is work only if it changes something, so one that doesn't can't cost the tank that was
-// set aside.
+// set aside. Once there's new work, the tank needn't be copied and compared again.
 fn use_tool(touch: fn()) {
   if turning.is_under_way { return }
-  before = if @is_worked_on { none } else { some(@world) }
-  touch()
-  if before is some(untouched) { @is_worked_on = not @world.has_same_contents(untouched) }
+  if bring_back.has_new_work {
+    touch()
+  } else {
+    before = copy @world
+    touch()
+    if not @world.has_same_contents(before) { bring_back.note_work() }
+  }
 }

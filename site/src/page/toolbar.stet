@@ -2,6 +2,7 @@
 import icons { Icon }
 import ../world/scenes { Scene }
 import ./address
+import ./bring_back
 import ./clock { Speed }
 import ./commands { run }
 import ./labels
@@ -32,7 +33,7 @@ pub view Toolbar() {
       <IconButton
         label="Bring back my last tank"
         icon={icons.undo_2}
-        disabled={not session.can_bring_back}
+        disabled={not bring_back.is_possible}
         on.click={run(:bring_back)}
       />
       <IconButton

@@ -1,6 +1,7 @@
 // Until somebody takes over, the page shows itself: each scene settles, is turned over, settles
 // again, and makes way for the next.
 import ../world/scenes { Scene }
+import ./bring_back
 import ./clock
 import ./session
 import ./turning
@@ -11,7 +12,7 @@ const time_to_look = 4s
 pub var is_on = true
 
 // The tour runs tanks and turns them over, so it never has the only copy of a person's work.
-tested claim not (@is_on and session.is_worked_on)
+tested claim not (@is_on and bring_back.has_new_work)
 
 task lead {
   run while @is_on
@@ -41,7 +42,7 @@ expect stop_after(:shelves) == :surprise and stop_after(:surprise) == :surprise
 pub fn toggle() {
   @is_on = not @is_on
   if not @is_on { return }
-  session.set_work_aside()
+  bring_back.set_work_aside()
   clock.set_paused(false)
 }
 
