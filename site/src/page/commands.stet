@@ -1,9 +1,13 @@
-// What the toolbar's buttons and the keyboard can ask for.
+// What a person can ask for, by a control, a key or a touch of the tank. Outside the dialogs, all
+// of it goes through `run`, which is how the tour hears of it.
+import shading { Vec2 }
 import widgets/shortcuts { Command, Listener }
+import ../rules/honeycomb { Spot }
+import ../rules/primes { Prime }
 import ../world/origin { Origin }
 import ../world/tools { Tool }
 import ./bring_back
-import ./clock
+import ./clock { Speed }
 import ./hand
 import ./help
 import ./labels
@@ -15,12 +19,18 @@ import ./turning
 
 pub type Action =
   | pick_up(Tool)
+  | type_number(Text)
+  | toggle_prime(Prime)
+  | walk_to(Spot)
+  | press(Vec2)
+  | stroke(from: Vec2, to: Vec2)
   | open(Origin)
   | start_again
   | bring_back
   | drain
   | pause
   | step
+  | set_speed(Speed)
   | turn_over
   | toggle_taps
   | toggle_labels
@@ -61,18 +71,23 @@ pub fn is_allowed(chosen: Action) -> Bool {
   }
 }
 
-// The tour would turn over or throw away a person's work, so it ends as soon as they act.
 pub fn run(chosen: Action) {
   if not is_allowed(chosen) { return }
-  if chosen is not :toggle_tour | :toggle_labels { tour.stop() }
+  tour.give_way_to(chosen)
   match chosen {
     :pick_up(tool) => hand.pick_up(tool)
+    :type_number(text) => hand.type_number(text)
+    :toggle_prime(prime) => hand.toggle_prime(prime)
+    :walk_to(at) => hand.walk_to(at)
+    :press(place) => session.press(hand.brush, place)
+    :stroke(from, to) => session.stroke(hand.brush, from, to)
     :open(origin) => session.open(origin)
     :bring_back => bring_back.restore()
     :drain => session.drain()
     :start_again => session.open(session.origin)
     :pause => clock.set_paused(not clock.is_paused)
     :step => clock.step_once()
+    :set_speed(speed) => clock.set_speed(speed)
     :turn_over => turning.start()
     :toggle_taps => session.toggle_taps()
     :toggle_labels => labels.toggle()

@@ -7,8 +7,7 @@ import ../rules/honeycomb { Spot, column_of, columns, row_of, rows, spot }
 import ../rules/primes { Prime, PrimeSet }
 import ../world/geometry { camera, center_of, spot_at }
 import ../world/tools { Brush, Tool }
-import ./session
-import ./tour
+import ./commands
 
 // Shift and an arrow key move this many cells.
 const long_stride = 5
@@ -48,15 +47,9 @@ fn focus_near(at: Spot) -> Vec2 {
 
 pub fn pick_up(tool: Tool) { @tool = tool }
 
-pub fn type_number(text: Str) {
-  tour.stop()
-  @typed = text
-}
+pub fn type_number(text: Str) { @typed = text }
 
-pub fn toggle_prime(prime: Prime) {
-  tour.stop()
-  @passes.toggle(prime)
-}
+pub fn toggle_prime(prime: Prime) { @passes.toggle(prime) }
 
 pub fn marks() -> Cursor {
   has_brush = @tool.reach != :one_cell
@@ -110,27 +103,21 @@ pub fn lose_focus() { put_down(:keyboard) }
 fn walk(from: Spot, across: Int, down: Int) {
   column = (column_of(from) + across).clamp(0, columns - 1)
   row = (row_of(from) + down).clamp(0, rows - 1)
-  tour.stop()
-  move_to(:keyboard, center_of(spot(column, row)))
+  commands.run(:walk_to(spot(column, row)))
 }
+
+pub fn walk_to(at: Spot) { move_to(:keyboard, center_of(at)) }
 
 fn press_at(presser: Presser, at: Vec2) {
   if is_shut_out(presser) { return }
   (@pressed, @place) = (presser, at)
-  tour.stop()
-  session.press(@brush, at)
+  commands.run(:press(at))
 }
 
 fn move_to(presser: Presser, to: Vec2) {
   if is_shut_out(presser) { return }
-  if @pressed is not none and @place is some(from) { stroke(from, to) }
+  if @pressed is not none and @place is some(from) { commands.run(:stroke(from, to)) }
   @place = to
-}
-
-// The keys can start the tour while the mouse is held down.
-fn stroke(from: Vec2, to: Vec2) {
-  tour.stop()
-  session.stroke(@brush, from, to)
 }
 
 fn lift_at(presser: Presser, at: Spot?) {
@@ -149,6 +136,6 @@ task keep_working {
 
   loop {
     _ = await Window.next_frame()
-    if @place is some(place) { stroke(place, place) }
+    if @place is some(place) { commands.run(:stroke(place, place)) }
   }
 }

@@ -65,7 +65,7 @@ view NumberPicker() {
         inputmode="numeric"
         aria-invalid={hand.number is none}
         value={hand.typed}
-        on.input={hand.type_number(value)}
+        on.input={commands.run(:type_number(value))}
       />
       if hand.number is some(number) {
         <output>"= " <Factors number={number}/></output>
@@ -82,7 +82,7 @@ view NumberPicker() {
           class="plain"
           disabled={value == 1}
           aria-pressed={hand.number == number}
-          on.click={hand.type_number("{value}")}
+          on.click={commands.run(:type_number("{value}"))}
         >
           {value}
           <Stripe number={number}/>
@@ -99,7 +99,7 @@ view PrimePicker() {
         class="plain"
         aria-label="Pass {primes[prime]}"
         aria-pressed={hand.passes.has(prime)}
-        on.click={hand.toggle_prime(prime)}
+        on.click={commands.run(:toggle_prime(prime))}
       >
         <Chip prime={prime}/>
       </button>

@@ -85,7 +85,7 @@ view Transport() {
     <IconButton label="One step" icon={icons.step_forward} on.click={run(:step)}/>
     <div class="segmented" role="group" aria-label="Speed">
       for speed in Speed.all {
-        <button aria-pressed={speed == clock.speed} on.click={clock.set_speed(speed)}>
+        <button aria-pressed={speed == clock.speed} on.click={run(:set_speed(speed))}>
           {speed.label}
         </button>
       }

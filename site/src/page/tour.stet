@@ -3,6 +3,7 @@
 import ../world/scenes { Scene }
 import ./bring_back
 import ./clock
+import ./commands { Action }
 import ./session
 import ./turning
 
@@ -46,4 +47,11 @@ pub fn toggle() {
   clock.set_paused(false)
 }
 
-pub fn stop() { @is_on = false }
+// The tour would turn over or throw away a person's work, so whatever they ask for ends it, apart
+// from the ways to watch it and its own button. Just moving the mouse asks for nothing.
+pub fn give_way_to(chosen: Action) {
+  match chosen {
+    :set_speed(_) | :toggle_labels | :toggle_tour => {}
+    else => @is_on = false
+  }
+}
