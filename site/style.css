@@ -114,10 +114,8 @@ h1 span { font-style: italic; font-weight: 400; color: var(--faint); }
 .prime-picker [aria-pressed="false"] .prime { scale: 0.8; opacity: 0.6; }
 
 .puzzle { padding-top: 0.7rem; border-top: 1px solid var(--line); }
-.verdict, .advice { display: grid; gap: 0.5rem; }
-.verdict + .advice { display: none; }
+.advice { display: grid; gap: 0.5rem; }
 .puzzle p { margin: 0; font-size: 0.85rem; }
-.puzzle strong { font: 700 1.6rem/1.2 Georgia, "Liberation Serif", serif; color: var(--primary); }
 
 .reading {
   flex: none;
@@ -162,7 +160,7 @@ h1 span { font-style: italic; font-weight: 400; color: var(--faint); }
 
 canvas { position: absolute; inset: 0; width: 100%; height: 100%; touch-action: none; }
 canvas:focus-visible { outline-offset: -3px; }
-.notice { position: absolute; inset: 45% 0 auto; text-align: center; }
+.no-gpu { position: absolute; inset: 45% 0 auto; text-align: center; }
 
 .tag {
   position: absolute;
@@ -235,6 +233,8 @@ canvas:focus-visible { outline-offset: -3px; }
 .ledger h2 { flex: none; text-align: right; }
 .ledger small { display: block; font-size: inherit; font-variant-numeric: tabular-nums; color: white; }
 .ledger .product { line-height: 1.9; }
+
+/* Eleven primes or more are set smaller, to fit. With a × between each two, the 11th is child 21. */
 .ledger .product:has(.power:nth-child(21)) { font-size: 0.8rem; }
 
 /* Dialogs */
@@ -274,7 +274,13 @@ canvas:focus-visible { outline-offset: -3px; }
 /* A narrow window, which has the panel below the tank, and scrolls */
 
 @media (max-width: 760px), (max-height: 480px) {
-  main { grid-template: "toolbar" "about" "stage" "ledger" "panel" 1fr / minmax(0, 1fr); height: auto; min-height: 100dvh; }
+  main {
+    position: relative; /* The verdict is placed in this grid. */
+    grid-template: "toolbar" "about" "stage" "ledger" "panel" 1fr / minmax(0, 1fr);
+    height: auto;
+    min-height: 100dvh;
+  }
+
   .toolbar { padding-inline: 0.5rem; }
   .toolbar .row { --gap: 0.2rem; }
   .toolbar .transport { margin-left: 0; font-size: 0.85rem; }
@@ -286,17 +292,41 @@ canvas:focus-visible { outline-offset: -3px; }
   /* The tank leaves room for a line of the question, and isn't cut when a scroll is rounded. */
   .stage { height: min(100vw / var(--aspect), 92dvh, 100dvh - 2.1rem); scroll-margin-bottom: 1px; }
   .ledger { gap: 0.75rem; font-size: 0.85rem; }
-  .panel { width: auto; border: 0; }
+
+  /* The tank would jump if the browser held the panel still as the page changed above it. */
+  .panel { width: auto; border: 0; overflow-anchor: none; }
 
   /* The reading stays in sight of the tank. Its height is fixed, so the picker below holds still. */
   .tools { order: -2; }
   .reading { order: -1; height: 8.5rem; min-height: 0; margin: 0; padding-block: 0.5rem; gap: 0.2rem; overflow-y: auto; }
   .reading strong { font-size: 1.4rem; }
   .hundred button { line-height: 1.9rem; }
+}
 
-  /* "Solved!" is at the tank's right, above any jar. */
-  main { position: relative; }
+/* A phone, where the only room for Share is beside the title, and the help's example is tight */
 
+@media (max-width: 480px) {
+  .toolbar { position: relative; }
+  .share-button { position: absolute; top: 0.25rem; right: 0.5rem; height: 1.9rem; min-height: 0; padding-block: 0; font-size: 0.78rem; }
+  .example { gap: 0.3rem; }
+  .example p { padding-inline: 0.35rem; }
+}
+
+/* The verdict, which is "Solved!" and "Next puzzle" */
+
+.verdict { display: grid; gap: 0.5rem; }
+.verdict strong { font: 700 1.6rem/1.2 Georgia, "Liberation Serif", serif; color: var(--primary); }
+
+/* The advice keeps its room, since a tank that's been scrolled to would jump if the page shrank. */
+.verdict + .advice { visibility: hidden; }
+
+/* A wide window doesn't scroll, so there the verdict takes the advice's room in the panel. */
+@media (width > 760px) and (height > 480px) {
+  .verdict + .advice { height: 0; overflow: hidden; }
+}
+
+/* In a narrow window it's at the tank's right, above any jar. */
+@media (max-width: 760px), (max-height: 480px) {
   .verdict {
     position: absolute;
     grid-area: stage;
@@ -307,24 +337,10 @@ canvas:focus-visible { outline-offset: -3px; }
     text-align: center;
     background: var(--panel);
   }
-
-  /* The tank would jump if the page got shorter, or if the browser held the panel still instead. */
-  .verdict + .advice { display: grid; visibility: hidden; }
-  .panel { overflow-anchor: none; }
 }
 
-/* A narrow window that's upright, which has room for "Solved!" just below the tank */
-
+/* One that's upright has room for it just below the tank. */
 @media (max-width: 760px) and (min-height: 500px) and (max-aspect-ratio: 3 / 4) {
   main:has(.verdict) .stage { margin-bottom: 3rem; }
   .verdict { inset: auto 0.5rem 0; display: flex; align-items: center; justify-content: center; gap: 1rem; height: 3rem; padding: 0; }
-}
-
-/* A phone, where the only room for Share is beside the title, and the help's example is tight */
-
-@media (max-width: 480px) {
-  .toolbar { position: relative; }
-  .share-button { position: absolute; top: 0.25rem; right: 0.5rem; height: 1.9rem; min-height: 0; padding-block: 0; font-size: 0.78rem; }
-  .example { gap: 0.3rem; }
-  .example p { padding-inline: 0.35rem; }
 }

@@ -67,7 +67,7 @@ pub view Stage() {
         <Labels/>
         <Goals/>
       }
-      if @has_gpu == false { <p class="notice">"This page needs WebGPU."</p> }
+      if @has_gpu == false { <p class="no-gpu">"This page needs WebGPU."</p> }
     </div>
   </div>
 }
