@@ -33,7 +33,7 @@ test "a link opens paused as Shared tank, which a reload, Start again and the li
 }
 
 test "the list has Shared tank only once a link has been opened, and the tour can leave it" {
-  tab = open_page()
+  tab = open_page(each("/", "/#"))
   expect tab.count(css("option", text: "Shared tank")) == 0 and not tab.is_visible(damaged)
   tab.visit(twelves_link())
   tab.click("Tour the scenes")

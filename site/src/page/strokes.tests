@@ -1,7 +1,7 @@
 // The tools that are dragged, as a person uses them.
 import shading { vec2 }
 import test_tabs { wait }
-import ../helpers/pixels { look, open_with_gpu, seen_at }
+import ../helpers/pixels { look, open_empty_with_gpu, open_with_gpu, seen_at }
 import ../helpers/tabs {
   drag, drag_with, draw_chute, is_wall, ledger, mesh_at, open_empty_tank, outlook_at, point_at,
   reading_at, touch, touch_with, use_tool,
@@ -10,6 +10,25 @@ import ../helpers/tanks { place }
 import ../rules/primes { primes }
 
 with test_tabs
+
+test "the README's example parts 12 into 3s on the sieve and 4s on the floor" {
+  set_time_limit(5m)
+  tab = open_empty_with_gpu()
+  for button in ["Pour", "12"] { tab.click(button) }
+  touch(tab, place(56, 8))
+  expect reading_at(tab, 56, 8) == "12" and ledger(tab) == "2^14 × 3^7"
+
+  drag_with(tab, "Sieve", place(0, 30), place(111, 30))
+  tab.click("Play")
+  wait(4s)
+  tab.click("Read")
+  for (row, gathered) in [(29, "3"), (61, "4")] {
+    held = List.filled_by(13, k => reading_at(tab, 50 + k, row))
+    expect held.has(gathered) and held.all(text => text == gathered or text == "1")
+  }
+
+  expect ledger(tab) == "2^14 × 3^7"
+}
 
 test "a drawn sieve holds back the 3s of poured 15s, and a wall catches the 5s" {
   set_time_limit(5m)
